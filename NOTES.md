@@ -1,0 +1,29 @@
+# Notes
+
+## Open questions
+SPEC.md leaves these open. Each says what the program does today.
+
+1. **Is a trigger that's already true at the first timestamp a trigger?** No. Nobody saw it happen,
+   so no deadline can be measured from it, and counting it would let "when the ignition is off, the
+   lamp is off" pass on a bench that never ran.
+2. **Does a release cancel a response that's still owed?** No. After a 10 ms tap on the switch, the
+   lamp still has to light within its 50 ms. It just needn't stay on.
+3. **Does a response that flickers get a second try?** No. The hold starts at the first response, so
+   a lamp that lights, goes out and lights again before the deadline fails.
+4. **Is a hold of exactly the stated length enough?** Yes, like a response exactly at its deadline.
+   A lamp that has to stay on for 100 ms may go out 100 ms after it lit.
+5. **What if one timestamp gives a signal two values?** The later one counts, and the earlier one is
+   never seen by any rule.
+6. **What if the stream breaks off, or has a bad line?** The run is reported as aborted. Its last
+   timestamp may be missing some changes, so it isn't judged unless a `sync` completed it.
+
+## Rules that must always hold
+1. A pass or a failure is what the signals really showed. A response exactly at its deadline passes.
+2. Every trigger gets exactly one verdict, however many obligations overlap.
+3. I get each verdict as soon as the evidence settles it, and never before.
+4. Changes with the same timestamp are judged together, in whatever order or lines they arrive.
+5. What's still open when the stream ends is undecided, and never a pass or a failure.
+6. A requirement that was never triggered is never reported as passed.
+7. Another bench on the same server can't change my verdicts.
+
+## Other rules
