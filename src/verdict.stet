@@ -1,0 +1,49 @@
+// What became of each obligation, and what those verdicts add up to for a requirement.
+import ./nanos { Nanos }
+
+pub type Grade = pass | failure | undecided
+
+pub table Outcome | grade: Grade {
+  responded       | :pass       // The response came in time, and didn't have to hold.
+  held            | :pass       // It came in time, and held for long enough.
+  released        | :pass       // It came in time, and held until the release.
+  missed          | :failure    // The deadline passed with no response.
+  dropped         | :failure    // It came in time, but didn't hold.
+  waiting         | :undecided  // There's no response yet, but there's still time.
+  holding         | :undecided  // It came in time, and has held so far.
+}
+
+pub data Verdict {
+  number: Int,  // 1 for a requirement's first trigger, and so on
+  outcome: Outcome,
+  at: Int,  // the moment that decided it, or the end of the stream
+  triggered: Nanos,
+  deadline: Int,
+  responded: Nanos?,
+}
+
+// How long before its deadline the response came.
+pub fn Verdict.spare(self) -> Int? { @deadline - try @responded }
+
+pub type Status = passed | failed | undecided | unexercised
+
+pub data Tally { passes: Int = 0, failures: Int = 0, undecided: Int = 0, least_spare: Int? = none }
+
+pub fn Tally.total(self) -> Int { @passes + @failures + @undecided }
+
+pub fn Tally.add(edit self, verdict: Verdict) {
+  match verdict.outcome.grade {
+    :pass => @passes += 1
+    :failure => @failures += 1
+    :undecided => @undecided += 1
+  }
+
+  if verdict.spare() is some(spare) { @least_spare = min(spare, @least_spare else spare) }
+}
+
+// A requirement is only as good as its worst verdict.
+pub fn Tally.status(self) -> Status {
+  if @failures > 0 { return :failed }
+  if @undecided > 0 { return :undecided }
+  if @passes > 0 { :passed } else { :unexercised }
+}
