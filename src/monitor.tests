@@ -1,0 +1,83 @@
+// Plays a stream, in which each timestamp lists the conditions that are true then: `t` for the
+// trigger, `r` for the response and `x` for the release. It starts at 0 with all three false.
+fn play(timing: Timing, stream: [(Nanos, Str)]) -> Text {
+  var monitor = Monitor(timing)
+  var verdicts = monitor.observe(facts_of(""))
+  for (time, letters) in stream {
+    verdicts += monitor.advance(time)
+    verdicts += monitor.observe(facts_of(letters))
+  }
+
+  verdicts += monitor.finish()
+  verdicts.map(verdict => "{verdict.outcome.name} at {verdict.at}").join(", ")
+}
+
+fn facts_of(letters: Str) -> Facts {
+  Facts { trigger: letters.has('t'), response: letters.has('r'), release: letters.has('x') }
+}
+
+const at_once = Timing { within: 0, hold: :nothing }
+const in_time = Timing { within: 50, hold: :nothing }
+const lasting = Timing { within: 50, hold: :lasting(100) }
+const until_release = Timing { within: 50, hold: :until_release }
+
+test "a response passes up to its deadline, and no later" {
+  expect play(in_time, [(10, "tr")]) == "responded at 10"
+  expect play(in_time, [(10, "t"), (60, "tr")]) == "responded at 60"
+  expect play(in_time, [(10, "t"), (61, "tr")]) == "missed at 60"
+  expect play(in_time, [(10, "t"), (60, "t")]) == "missed at 60"
+  expect play(in_time, [(10, "t"), (59, "t")]) == "waiting at 59"
+  expect play(at_once, [(10, "tr"), (20, ""), (30, "t")]) == "responded at 10, missed at 30"
+}
+
+test "a response from before the trigger only counts if it's still true" {
+  expect play(in_time, [(5, "r"), (10, "tr")]) == "responded at 10"
+  expect play(in_time, [(5, "r"), (10, "t"), (99, "t")]) == "missed at 60"
+}
+
+test "each rise of the trigger opens one obligation, with its own deadline" {
+  expect play(in_time, [(10, "t"), (20, "t"), (30, "tr")]) == "responded at 30"
+  expect play(in_time, [(10, "t"), (20, ""), (30, "t"), (70, "r")])
+    == "missed at 60, responded at 70"
+}
+
+test "a trigger that's true from the start wasn't seen to happen" {
+  var monitor = Monitor(in_time)
+  expect monitor.observe(facts_of("tr")).is_empty()
+  expect monitor.finish().is_empty()
+  expect monitor.tally().status() == :unexercised
+}
+
+test "a timed hold runs from the response, and may end exactly on time" {
+  expect play(lasting, [(10, "t"), (30, "r"), (130, "")]) == "held at 130"
+  expect play(lasting, [(10, "t"), (30, "r"), (129, "")]) == "dropped at 129"
+  expect play(lasting, [(10, "t"), (30, "r"), (129, "r")]) == "holding at 129"
+  expect play(lasting, [(5, "r"), (10, "tr"), (500, "")]) == "held at 110"
+}
+
+test "a response that flickers gets no second try" {
+  expect play(lasting, [(10, "t"), (20, "tr"), (21, "t"), (22, "tr"), (500, "")]) == "dropped at 21"
+}
+
+test "a response may end with its release, but not before" {
+  expect play(until_release, [(10, "t"), (30, "tr"), (90, "x")]) == "released at 90"
+  expect play(until_release, [(10, "t"), (30, "tr"), (89, "t"), (90, "x")]) == "dropped at 89"
+  expect play(until_release, [(5, "x"), (10, "t"), (30, "tr")]) == "holding at 30"
+}
+
+test "an early release ends the hold, but the response is still owed" {
+  expect play(until_release, [(10, "t"), (20, "x"), (99, "x")]) == "missed at 60"
+  expect play(until_release, [(10, "t"), (20, "x"), (30, "t"), (40, "tr"), (45, "t")])
+    == "released at 40, dropped at 45"
+}
+
+test "a deadline stays open until its own timestamp has been observed" {
+  var monitor = Monitor(in_time)
+  _ = monitor.observe(facts_of(""))
+  _ = monitor.advance(10)
+  _ = monitor.observe(facts_of("t"))
+  expect monitor.advance(60).is_empty()
+  expect monitor.observe(facts_of("r")) == [
+    Verdict { number: 1, outcome: :responded, at: 60, triggered: 10, deadline: 60, responded: 60 },
+  ]
+}
