@@ -1,0 +1,58 @@
+// The signals that a run's rules name, and their latest values.
+
+pub type Value = number(F64) | word(Text)
+pub type Kind = number | word
+
+pub fn Value.kind(self) -> Kind {
+  match self {
+    :number(_) => :number
+    :word(_) => :word
+  }
+}
+
+pub fn Value.text(self) -> Text {
+  match self {
+    :number(number) => "{number}"
+    :word(word) => word
+  }
+}
+
+// A signal's position in its Signals.
+pub type Id = Size
+
+type Signal { name: Text, kind: Kind, value: Value? = none }
+
+pub type Signals { list: List<Signal> = [], ids: Map<Text, Id> = Map() }
+
+pub fn Signals.new() -> Signals { Signals {} }
+
+// A signal is only ever a number or only ever a word. Otherwise `lamp != off` would quietly be true
+// on a bench that sends `lamp=0`.
+pub data WrongKind { expected: Kind }
+
+// Returns none for a signal that no rule names.
+pub fn Signals.find(self, name: Str, kind: Kind) -> Id? fails WrongKind {
+  id = try @ids.get(name)
+  if @list[id].kind != kind { fail WrongKind { expected: @list[id].kind } }
+  id
+}
+
+pub fn Signals.find_or_add(edit self, name: Str, kind: Kind) -> Id fails WrongKind {
+  if @find(name, kind) is some(id) { return id }
+  id = @list.size
+  @list.push(Signal { name, kind })
+  @ids[name] = id
+  id
+}
+
+pub fn Signals.set(edit self, id: Id, take value: Value) { @list[id].value = value }
+
+pub fn Signals.name(self, id: Id) -> Str { @list[id].name }
+
+pub fn Signals.value(self, id: Id) -> read Value {
+  @list[id].value else panic("nothing is judged until every signal has a value")
+}
+
+pub fn Signals.first_without_value(self) -> Str? {
+  (try @list.first_where(signal => signal.value is none)).name
+}

@@ -1,0 +1,61 @@
+// The pieces that every command is made of: names, keywords, times and values.
+import scan { Scanner }
+import ./nanos { Nanos }
+import ./signals { Value }
+
+const max_name_size = 128
+
+const name_bytes = ascii_set_where(c => c.is_letter() or c.is_digit() or c is '_' | '.' | '-')
+
+// A number's sign and exponent can also have a plus.
+const token_bytes = ascii_set_where(c => name_bytes.has(c) or c == '+')
+
+pub fn scanner(line: Str) -> Scanner { scan.new(line, scan.Comments { line: "#" }) }
+
+pub fn eat_keyword(edit input: Scanner, keyword: Str) -> Bool {
+  input.eat_keyword(keyword, token_bytes)
+}
+
+pub fn expect_keyword(edit input: Scanner, keyword: Str) {
+  if not eat_keyword(edit input, keyword) { fail input.error("expected `{keyword}`") }
+}
+
+// Returns where the next token starts, for an error about it.
+pub fn next_offset(edit input: Scanner) -> Size {
+  _ = input.skip_to_token()
+  input.offset()
+}
+
+pub fn read_name(edit input: Scanner) -> Text {
+  start = next_offset(edit input)
+  name = input.eat_word(name_bytes)
+  if not (name.get(0) is some(first) and (first.is_letter() or first == '_')) {
+    fail input.error_at(start, "expected a name")
+  }
+
+  if name.size > max_name_size {
+    fail input.error_at(start, "a name can have at most {max_name_size} characters")
+  }
+
+  name
+}
+
+pub fn read_time(edit input: Scanner) -> Nanos {
+  start = next_offset(edit input)
+  nanos.parse(input.eat_word(token_bytes)) else fail input.error_at(
+    start,
+    "expected a time such as 50ms, in whole nanoseconds from 0s to 4e9s",
+  )
+}
+
+pub fn read_value(edit input: Scanner) -> Value {
+  if input.skip_to_token() is some(first) and (first.is_letter() or first == '_') {
+    return :word(read_name(edit input))
+  }
+
+  start = input.offset()
+  :number(
+    input.eat_word(token_bytes).to_float()
+      else fail input.error_at(start, "expected a number or a word")
+  )
+}
