@@ -1,0 +1,122 @@
+// Conditions on the signals' values, such as `gear == park and not speed > 0.5`.
+import scan { Scanner }
+import ./signals { Id, Signals, Value }
+import ./syntax
+
+// Each symbol comes before any that it starts with.
+table Relation | symbol: Str | is_order: Bool {
+  equal        | "=="        | false
+  unequal      | "!="        | false
+  at_most      | "<="        | true
+  at_least     | ">="        | true
+  below        | "<"         | true
+  above        | ">"         | true
+}
+
+fn Relation.holds(self, actual: Value, wanted: Value) -> Bool {
+  match self {
+    :equal => actual == wanted
+    :unequal => actual != wanted
+    :at_most => number_in(actual) <= number_in(wanted)
+    :at_least => number_in(actual) >= number_in(wanted)
+    :below => number_in(actual) < number_in(wanted)
+    :above => number_in(actual) > number_in(wanted)
+  }
+}
+
+fn number_in(value: Value) -> F64 {
+  :number(number) = value else panic("only a signal that's a number is compared by order")
+  number
+}
+
+pub type Condition =
+  | compare(signal: Id, relation: Relation, wanted: Value)
+  | opposite(Condition)
+  | all_of(List<Condition>)
+  | any_of(List<Condition>)
+
+pub fn Condition.holds(self, signals: Signals) -> Bool {
+  match self {
+    :compare(signal, relation, wanted) => relation.holds(signals.value(signal), wanted)
+    :opposite(inner) => not inner.holds(signals)
+    :all_of(parts) => parts.all(part => part.holds(signals))
+    :any_of(parts) => parts.any(part => part.holds(signals))
+  }
+}
+
+// Counts the comparisons and the `not`s, as a measure of the condition's memory and time.
+pub fn Condition.term_count(self) -> Int {
+  match self {
+    :compare(_, _, _) => 1
+    :opposite(inner) => 1 + inner.term_count()
+    :all_of(parts) | :any_of(parts) => parts.sum(part => part.term_count())
+  }
+}
+
+pub fn Condition.add_signals_to(self, edit ids: Set<Id>) {
+  match self {
+    :compare(signal, _, _) => ids.add(signal)
+    :opposite(inner) => inner.add_signals_to(edit ids)
+    :all_of(parts) | :any_of(parts) => for part in parts { part.add_signals_to(edit ids) }
+  }
+}
+
+const max_nesting = 32
+
+// Reads a condition, and adds the signals that it names. `not` binds most tightly, and then `and`.
+pub fn parse(edit input: Scanner, edit signals: Signals, depth: Int = 0) -> Condition {
+  var parts: List<Condition> = [parse_conjunction(edit input, edit signals, depth)]
+  while syntax.eat_keyword(edit input, "or") {
+    parts.push(parse_conjunction(edit input, edit signals, depth))
+  }
+
+  if parts.size == 1 { parts.remove(0) } else { :any_of(parts) }
+}
+
+fn parse_conjunction(edit input: Scanner, edit signals: Signals, depth: Int) -> Condition {
+  var parts: List<Condition> = [parse_term(edit input, edit signals, depth)]
+  while syntax.eat_keyword(edit input, "and") {
+    parts.push(parse_term(edit input, edit signals, depth))
+  }
+
+  if parts.size == 1 { parts.remove(0) } else { :all_of(parts) }
+}
+
+fn parse_term(edit input: Scanner, edit signals: Signals, depth: Int) -> Condition {
+  if depth > max_nesting {
+    fail input.error("a condition can nest at most {max_nesting} deep")
+  }
+
+  if syntax.eat_keyword(edit input, "not") {
+    return :opposite(parse_term(edit input, edit signals, depth + 1))
+  }
+
+  if not input.eat_token("(") { return parse_comparison(edit input, edit signals) }
+  inner = parse(edit input, edit signals, depth + 1)
+  if not input.eat_token(")") { fail input.error("expected `)`") }
+  inner
+}
+
+fn parse_comparison(edit input: Scanner, edit signals: Signals) -> Condition {
+  name = syntax.read_name(edit input)
+  relation = parse_relation(edit input)
+  start = syntax.next_offset(edit input)
+  wanted = syntax.read_value(edit input)
+  if relation.is_order and wanted is :word(_) {
+    fail input.error_at(start, "expected a number after `{relation.symbol}`")
+  }
+
+  signal = signals.find_or_add(name, wanted.kind()) catch e {
+    fail input.error_at(start, "expected a {e.expected.name} for {name}")
+  }
+
+  :compare(signal, relation, wanted)
+}
+
+fn parse_relation(edit input: Scanner) -> Relation {
+  for relation in Relation.all {
+    if input.eat_token(relation.symbol) { return relation }
+  }
+
+  fail input.error("expected one of == != < <= > >=")
+}

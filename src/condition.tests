@@ -1,0 +1,56 @@
+// Says whether a condition holds when volts is 12 and gear is park, or else what's wrong with it.
+fn answer(text: Str) -> Text {
+  var signals = Signals(), input = syntax.scanner(text)
+  signals.set(signals.find_or_add("volts", :number), :number(12.0))
+  signals.set(signals.find_or_add("gear", :word), :word("park"))
+  condition = parse(edit input, edit signals) catch e { return "{e.column}: {e.message}" }
+  input.expect_end()
+  "{condition.holds(signals)}"
+}
+
+fn answers(symbol: Str) -> Text {
+  ["11.9", "12.0", "12.1"].map(number => answer("volts {symbol} {number}")).join(" ")
+}
+
+test answers {
+  "==" => "false true false"
+  "!=" => "true false true"
+  "<"  => "false false true"
+  "<=" => "false true true"
+  ">"  => "true false false"
+  ">=" => "true true false"
+}
+
+test answer {
+  "gear == park"                                  => "true"
+  "gear==Park"                                    => "false"
+  "gear != drive"                                 => "true"
+  "gear == park and volts > 12"                   => "false"
+  "gear == drive or volts >= 12"                  => "true"
+  "gear == park or gear == drive and volts < 0"   => "true"
+  "(gear == park or gear == drive) and volts < 0" => "false"
+  "not gear == park and volts < 0"                => "false"
+  "not (gear == park and volts < 0)"              => "true"
+  "gear > park"                                   => "8: expected a number after `>`"
+  "gear == 1"                                     => "9: expected a word for gear"
+  "volts != limit"                                => "10: expected a number for volts"
+  "volts = 1"                                     => "7: expected one of == != < <= > >="
+  "(volts > 1"                                    => "11: expected `)`"
+  "volts > 1 and"                                 => "14: expected a name"
+}
+
+test "a condition nests at most 32 deep" {
+  expect answer("{"(".repeat(32)}volts > 1{")".repeat(32)}") == "true"
+  expect answer("(".repeat(9999)) == "34: a condition can nest at most 32 deep"
+  expect answer("not ".repeat(9999)).ends_with("a condition can nest at most 32 deep")
+}
+
+test "a condition knows its size, and names each signal once" {
+  var signals = Signals()
+  var input = syntax.scanner("a > 1 and not (b == on or a > 5)")
+  var ids = Set<Id>()
+  condition = parse(edit input, edit signals)
+  condition.add_signals_to(edit ids)
+  expect condition.term_count() == 4
+  expect ids.keys().map(id => copy signals.name(id)) == ["a", "b"]
+}
