@@ -1,0 +1,106 @@
+// Parses the lines that a bench sends.
+import scan { Scanner }
+import ./condition { Condition }
+import ./monitor { Facts, Hold, Timing }
+import ./nanos { Nanos }
+import ./signals { Id, Signals, Value }
+import ./syntax { eat_keyword, expect_keyword, read_time }
+
+// A requirement, as its engineer stated it.
+pub data Rule {
+  name: Text,
+  trigger: Condition,
+  response: Condition,
+  release: Condition?,
+  timing: Timing,
+}
+
+pub fn Rule.facts(self, signals: Signals) -> Facts {
+  Facts {
+    trigger: @trigger.holds(signals),
+    response: @response.holds(signals),
+    release: @release is some(release) and release.holds(signals),
+  }
+}
+
+pub fn Rule.term_count(self) -> Int {
+  @trigger.term_count() + @response.term_count() + (@release?.term_count() else 0)
+}
+
+// Returns each signal that the rule names, in the order that it first does.
+pub fn Rule.signal_ids(self) -> List<Id> {
+  var ids = Set<Id>()
+  @trigger.add_signals_to(edit ids)
+  @response.add_signals_to(edit ids)
+  if @release is some(release) { release.add_signals_to(edit ids) }
+  ids.keys()
+}
+
+pub data Change { signal: Id, value: Value }
+
+pub type Command =
+  | blank
+  | rule(Rule)
+  | at(time: Nanos, changes: List<Change>)
+  | sync(Nanos)
+  | end(Nanos?)
+
+// A rule adds the signals that it names, and changes to any other signals are left out.
+pub fn parse(line: Str, edit signals: Signals) -> Command {
+  var input = syntax.scanner(line)
+  if input.skip_to_token() is none { return :blank }
+
+  command: Command = if eat_keyword(edit input, "at") {
+    time = read_time(edit input)
+    :at(time, parse_changes(edit input, signals))
+  } else if eat_keyword(edit input, "sync") {
+    :sync(read_time(edit input))
+  } else if eat_keyword(edit input, "rule") {
+    :rule(parse_rule(edit input, edit signals))
+  } else if eat_keyword(edit input, "end") {
+    :end(if input.skip_to_token() is none { none } else { read_time(edit input) })
+  } else {
+    fail input.error("expected `rule`, `at`, `sync` or `end`")
+  }
+
+  if input.skip_to_token() is not none { fail input.error("expected the end of the line") }
+  command
+}
+
+// NAME: when CONDITION then CONDITION [within TIME] [for TIME | until CONDITION]
+fn parse_rule(edit input: Scanner, edit signals: Signals) -> Rule {
+  name = syntax.read_name(edit input)
+  if not input.eat_token(":") { fail input.error("expected `:`") }
+  expect_keyword(edit input, "when")
+  trigger = condition.parse(edit input, edit signals)
+  expect_keyword(edit input, "then")
+  response = condition.parse(edit input, edit signals)
+  within: Nanos = if eat_keyword(edit input, "within") { read_time(edit input) } else { 0 }
+
+  var hold = Hold.nothing, release: Condition? = none
+  if eat_keyword(edit input, "for") {
+    hold = :lasting(read_time(edit input))
+  } else if eat_keyword(edit input, "until") {
+    hold = :until_release
+    release = condition.parse(edit input, edit signals)
+  }
+
+  Rule { name, trigger, response, release, timing: Timing { within, hold } }
+}
+
+fn parse_changes(edit input: Scanner, signals: Signals) -> List<Change> {
+  var changes = List<Change>()
+  while input.skip_to_token() is not none {
+    name = syntax.read_name(edit input)
+    if not input.eat_token("=") { fail input.error("expected `=`") }
+    start = syntax.next_offset(edit input)
+    value = syntax.read_value(edit input)
+    found = signals.find(name, value.kind()) catch e {
+      fail input.error_at(start, "expected a {e.expected.name} for {name}")
+    }
+
+    if found is some(signal) { changes.push(Change { signal, value }) }
+  }
+
+  changes
+}

@@ -1,0 +1,57 @@
+// Parses a line in a run whose rules name only `lamp`, which is a word.
+fn parsed(line: Str) -> Command {
+  var signals = Signals()
+  _ = signals.find_or_add("lamp", :word)
+  parse(line, edit signals)
+}
+
+fn timing_of(ending: Str) -> Timing? {
+  :rule(rule) = parsed("rule REQ-1.2: when switch == 1 then lamp == on {ending}") else return none
+  rule.timing
+}
+
+fn error_in(line: Str) -> Text {
+  _ = parsed(line) catch scan.ParseError(e) { return "{e.column}: {e.message}" }
+  "no error"
+}
+
+test "a rule's deadline and hold are both optional" {
+  expect timing_of("") == Timing { within: 0, hold: :nothing }
+  expect timing_of("within 5ns") == Timing { within: 5, hold: :nothing }
+  expect timing_of("for 1us") == Timing { within: 0, hold: :lasting(1000) }
+  expect timing_of("within 5ns for 7ns") == Timing { within: 5, hold: :lasting(7) }
+  expect timing_of("within 5ns until switch == 0") == Timing { within: 5, hold: :until_release }
+}
+
+test "a rule covers the signals and terms of all three conditions" {
+  :rule(rule) =
+    parsed("rule a: when b > 1 then lamp == on until c > 1 or b < 1") else panic("no rule")
+  expect rule.signal_ids() == [1, 0, 2]
+  expect rule.term_count() == 4
+}
+
+test "the commands of a stream" {
+  expect parsed("  # a comment") == :blank
+  expect parsed("at 5ns other=3 lamp=on") == :at(5, [Change { signal: 0, value: :word("on") }])
+  expect parsed("at 5ns") == :at(5, [])
+  expect parsed("sync 5ns") == :sync(5)
+  expect parsed("end # of the test") == :end(none)
+  expect parsed("end 5ns") == :end(5)
+}
+
+test error_in {
+  "ending"                                 => "1: expected `rule`, `at`, `sync` or `end`"
+  "at 5ms lamp=1"                          => "13: expected a word for lamp"
+  "at 5ms lamp"                            => "12: expected `=`"
+  "at 5ms lamp="                           => "13: expected a number or a word"
+  "at 5ms lamp= other=1"                   => "19: expected a name"
+  "sync 5ms lamp=on"                       => "10: expected the end of the line"
+  "rule a when b > 1"                      => "8: expected `:`"
+  "rule a: when b > 1"                     => "19: expected `then`"
+  "rule a: when b > 1 then c > 1 for 1s until b < 1" => "38: expected the end of the line"
+  "rule a: when b > 1 then c > 1 withn 1s" => "31: expected the end of the line"
+}
+
+expect error_in("at 5 lamp=on").starts_with("4: expected a time such as 50ms")
+
+test "any line is parsed or refused" (line: Text) { expect not error_in(line).is_empty() }
