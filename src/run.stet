@@ -1,0 +1,154 @@
+// One run of a bench: its rules, and then its stream. It gathers each timestamp's changes, and
+// judges them together once no more can come.
+//
+// Replies go to `send` one line at a time, since one timestamp can settle very many obligations.
+import ./command { Change, Rule }
+import ./monitor { Monitor }
+import ./nanos { Nanos, format }
+import ./report { Ending }
+import ./signals { Id, Signals, Value }
+import ./verdict { Verdict }
+
+// These limit the memory of one run, and the work for one timestamp.
+const max_terms = 10_000
+const max_open_obligations = 100_000
+
+// Why a well-formed line can't be accepted.
+pub data Refusal { message: Text }
+
+type Requirement { rule: Rule, shown: List<Id>, monitor: Monitor }
+
+// How far the stream has come.
+type Position =
+  | not_started
+  | gathering(Nanos)  // More changes may come with this timestamp.
+  | judged(Nanos)
+
+pub type Run {
+  signals: Signals = Signals(),  // as they were at the last timestamp that was judged
+  gathered: Map<Id, Value> = Map(),
+  position: Position = :not_started,
+  requirements: List<Requirement> = [],
+  names: Set<Text> = Set(),
+  term_count: Int = 0,
+}
+
+pub fn Run.new() -> Run { Run {} }
+
+// Returns false if the line ended the run. After a failure, the run can only be aborted.
+pub fn Run.accept<E>(edit self, line: Str, send: fn(Str) fails E) -> Bool {
+  match take command.parse(line, edit @signals) {
+    :blank => {}
+    :rule(rule) => {
+      reply = "ok {rule.name}"
+      @add_rule(rule)
+      send(reply)
+    }
+    :at(time, changes) => @gather(time, changes, send)
+    :sync(time) => {
+      @move_to(time, send)
+      @judge(send)
+      send("synced {format(time)}")
+    }
+    :end(last) => {
+      if last is some(time) { @move_to(time, send) }
+      @judge(send)
+      @finish(:done, send)
+      return false
+    }
+  }
+
+  true
+}
+
+// Ends a run that broke off. What was gathered may be only part of a timestamp, so it isn't judged.
+pub fn Run.abort<E>(edit self, send: fn(Str) fails E) { @finish(:aborted, send) }
+
+fn Run.add_rule(edit self, take rule: Rule) {
+  if @position is not :not_started {
+    fail Refusal { message: "rules have to come before the stream" }
+  }
+
+  if not @names.add(rule.name) {
+    fail Refusal { message: "there's already a rule named {rule.name}" }
+  }
+
+  @term_count += rule.term_count()
+  if @term_count > max_terms {
+    fail Refusal { message: "a run's rules can have at most {max_terms} terms" }
+  }
+
+  shown = rule.signal_ids()
+  monitor = Monitor(rule.timing)
+  @requirements.push(Requirement { rule, shown, monitor })
+}
+
+fn Run.gather<E>(edit self, time: Nanos, take changes: List<Change>, send: fn(Str) fails E) {
+  if @position == :judged(time) {
+    fail Refusal { message: "{format(time)} was already synced" }
+  }
+
+  @move_to(time, send)
+  for change in take changes { @gathered[change.signal] = take change.value }
+}
+
+// A later timestamp completes the current one, and shows that nothing changed in between.
+fn Run.move_to<E>(edit self, time: Nanos, send: fn(Str) fails E) {
+  if @position is :gathering(now) | :judged(now) {
+    if time < now {
+      fail Refusal { message: "time went back from {format(now)} to {format(time)}" }
+    }
+
+    if time == now { return }
+  }
+
+  @judge(send)
+  @position = :gathering(time)
+  @update_monitors((edit monitor, _, _) => monitor.advance(time), send)
+}
+
+// Judges the current timestamp, unless that's been done.
+fn Run.judge<E>(edit self, send: fn(Str) fails E) {
+  :gathering(now) = @position else return
+  for id, value in @gathered { @signals.set(id, value) }
+  @gathered.clear()
+  if @signals.first_without_value() is some(name) {
+    fail Refusal { message: "the first timestamp gave no value for {name}" }
+  }
+
+  @position = :judged(now)
+  @update_monitors((edit monitor, rule, signals) => monitor.observe(rule.facts(signals)), send)
+  if @requirements.sum(requirement => requirement.monitor.open_count()) > max_open_obligations {
+    fail Refusal { message: "more than {max_open_obligations} obligations are open" }
+  }
+}
+
+fn Run.finish<E>(edit self, ending: Ending, send: fn(Str) fails E) {
+  @update_monitors((edit monitor, _, _) => monitor.finish(), send)
+
+  // The requirements that were never exercised are listed last.
+  var tallies = @requirements.map(each => (copy each.rule.name, each.monitor.tally()))
+  tallies.sort_by(((_, tally)) => tally.status() == :unexercised)
+  for (name, tally) in tallies { send(report.requirement_line(name, tally)) }
+  send(report.last_line(ending, tallies.map(((_, tally)) => tally.status())))
+}
+
+// Takes one step in every monitor, and sends the verdicts in order of time, and then of rule.
+fn Run.update_monitors<E>(
+  edit self,
+  step: fn(edit Monitor, Rule, Signals) -> List<Verdict>,
+  send: fn(Str) fails E,
+) {
+  var verdicts = List<(Size, Verdict)>()
+  for index, edit requirement in @requirements {
+    for verdict in step(edit requirement.monitor, requirement.rule, @signals) {
+      verdicts.push((index, verdict))
+    }
+  }
+
+  verdicts.sort_by(((_, verdict)) => verdict.at)
+  for (index, verdict) in verdicts {
+    requirement = @requirements[index]
+    send(report.verdict_line(requirement.rule.name, verdict, requirement.shown, @signals))
+  }
+}

@@ -1,0 +1,107 @@
+// Returns the replies to some lines. A refusal is the last one.
+fn Run.replies(edit self, lines: Str) -> List<Text> {
+  var sent = List<Text>()
+  for line in lines.lines() {
+    _ = @accept(line, reply => sent.push(reply)) catch Refusal(e) { return sent + [e.message] }
+  }
+
+  sent
+}
+
+// Returns a run with the spec's requirement, whose switch is pressed at 100 ms.
+fn pressed() -> Run {
+  var run = Run()
+  _ = run.replies("""
+    rule lit: when switch == 1 then lamp == on within 50ms until switch == 0
+    at 0ms switch=0 lamp=off
+    at 100ms switch=1
+    """)
+  run
+}
+
+fn after_press(lines: Str) -> List<Text> {
+  var run = pressed()
+  run.replies(lines)
+}
+
+test "the lamp lights exactly at its deadline, and goes out with the release" {
+  release = each("switch=0 lamp=off", "lamp=off switch=0", "lamp=off\nat 0.4s switch=0")
+  expect after_press("at 150ms lamp=on\nat 400ms {release}\nend") == [
+    "pass lit 1 released at=400ms trigger=100ms deadline=150ms response=150ms spare=0ms | switch=0 lamp=off",
+    "requirement lit passed pass=1 fail=0 undecided=0 least_spare=0ms",
+    "done passed=1 failed=0 undecided=0 unexercised=0",
+  ]
+}
+
+test "a late lamp fails at once, with the values from the deadline" {
+  expect after_press("at 150000001ns lamp=on")
+    == ["fail lit 1 missed at=150ms trigger=100ms deadline=150ms | switch=1 lamp=off"]
+}
+
+test "a timestamp isn't judged until it's complete" {
+  var run = pressed()
+  expect run.replies("at 150ms").is_empty()
+  expect run.replies("sync 150ms") == [
+    "fail lit 1 missed at=150ms trigger=100ms deadline=150ms | switch=1 lamp=off",
+    "synced 150ms",
+  ]
+  expect run.replies("sync 150ms") == ["synced 150ms"]
+  expect run.replies("at 150ms lamp=on") == ["150ms was already synced"]
+}
+
+test "a value that's replaced within its timestamp is never seen" {
+  expect after_press("at 100ms switch=0\nend 1s")[0] == "requirement lit unexercised"
+}
+
+test "what's open at the end is undecided" {
+  expect after_press("end 149ms") == [
+    "undecided lit 1 waiting at=149ms trigger=100ms deadline=150ms | switch=1 lamp=off",
+    "requirement lit undecided pass=0 fail=0 undecided=1",
+    "done passed=0 failed=0 undecided=1 unexercised=0",
+  ]
+}
+
+test "an aborted run doesn't judge half of a timestamp" {
+  var run = pressed(), sent = List<Text>()
+  expect run.replies("at 120ms lamp=on\nat 400ms lamp=off").is_empty()
+  run.abort(reply => sent.push(reply))
+  expect sent == [
+    "undecided lit 1 holding at=400ms trigger=100ms deadline=150ms response=120ms spare=30ms | switch=1 lamp=on",
+    "requirement lit undecided pass=0 fail=0 undecided=1 least_spare=30ms",
+    "aborted passed=0 failed=0 undecided=1 unexercised=0",
+  ]
+}
+
+test "verdicts come in order of time, and unexercised requirements come last" {
+  var run = Run()
+  replies = run.replies("""
+    rule idle: when a > 5 then a > 5
+    rule slow: when a == 1 then b == 1 within 20ms
+    rule fast: when a == 1 then b == 1 within 10ms
+    at 0ms a=0 b=0
+    at 1ms a=1
+    end 1s
+    """)
+  expect replies[3..] == [
+    "fail fast 1 missed at=11ms trigger=1ms deadline=11ms | a=1 b=0",
+    "fail slow 1 missed at=21ms trigger=1ms deadline=21ms | a=1 b=0",
+    "requirement slow failed pass=0 fail=1 undecided=0",
+    "requirement fast failed pass=0 fail=1 undecided=0",
+    "requirement idle unexercised",
+    "done passed=0 failed=2 undecided=0 unexercised=1",
+  ]
+}
+
+fn last_reply(lines: Str) -> Text {
+  var run = Run()
+  run.replies("rule r: when a == 1 then b == 1\n{lines}").pop() else panic("a rule gets a reply")
+}
+
+test last_reply {
+  "end"                                    => "done passed=0 failed=0 undecided=0 unexercised=1"
+  "rule r: when a == 2 then b == 2"        => "there's already a rule named r"
+  "at 0s\nrule s: when a == 2 then b == 2" => "rules have to come before the stream"
+  "at 0s a=1\nat 1s b=1"                   => "the first timestamp gave no value for b"
+  "at 2ms a=1 b=1\nat 1ms"                 => "time went back from 2ms to 1ms"
+  "at 2ms a=1 b=1\nsync 3ms\nend 2ms"      => "time went back from 3ms to 2ms"
+}
