@@ -1,6 +1,9 @@
 // Handles one connection, which is one run of a bench. Connections share nothing.
 import net
-import server/listener
+import scan
+import tasks
+import server/listener { Connection, EndReason }
+import ./run { Refusal, Run }
 
 const max_line_size = 16_384
 
@@ -9,15 +12,64 @@ pub const options: listener.Options = listener.Options {
   read_timeout: 60s,
   shutdown_timeout: 4s,
   files_per_connection: 0,
+  memory_per_connection: 40 << 20,  // for a run at all of its limits
 }
 
-pub fn handle_connection(edit connection: listener.Connection) {
-  connection.mark_idle()
-  line = connection.read_line(max_line_size)
-  connection.send(if line == "end" { "done\n" } else { "error expected a command\n" })
+pub fn handle_connection(edit connection: Connection) {
+  var run = Run()
+  problem = feed(edit run, edit connection) else return
+
+  // To carry on past a bad line would be to judge a stream with some of its evidence missing.
+  // A shutdown cancels a connection that's between lines, but its bench is still owed the report.
+  as_cleanup(() => {
+    send_line(edit connection, "error {problem}")
+    run.abort(reply => send_line(edit connection, reply))
+    connection.flush()
+    connection.mark_idle()  // or the listener takes the report to be unfinished, and resets
+  })
 }
+
+// Gives the run each line until the bench ends it, or else returns what went wrong.
+fn feed(edit run: Run, edit connection: Connection) -> Text? {
+  var number = 0
+  loop {
+    number += 1
+    connection.mark_idle()
+    bytes = connection.read_line(max_line_size) catch reason {
+      return "line {number}: {explain(reason) else fail reason}"
+    }
+
+    line = bytes.utf8() else return "line {number}: expected UTF-8"
+    goes_on = run.accept(line, reply => send_line(edit connection, reply)) catch e {
+      match e {
+        scan.ParseError(error) => return "line {number} column {error.column}: {error.message}"
+        Refusal(refusal) => return "line {number}: {refusal.message}"
+        EndReason(reason) => fail reason
+      }
+    }
+
+    if not goes_on { return none }
+
+    // A bench that always has another line ready mustn't delay its own verdicts, or other benches.
+    connection.flush()
+    if not tasks.yield_now() { fail EndReason.aborted }
+  }
+}
+
+// Says why no line came, or returns none if the bench can't be sent a report.
+fn explain(reason: EndReason) -> Text? {
+  match reason {
+    :closed => "the stream stopped without an `end` line"
+    :too_long => "a line can have at most {max_line_size} bytes"
+    :idle => "the bench was silent for too long"
+    :draining => "the server is shutting down"
+    :full | :aborted | :stopped(_) => none
+  }
+}
+
+fn send_line(edit connection: Connection, line: Str) { connection.send("{line}\n") }
 
 // The listener calls this whenever a connection ends, unless handle_connection returned normally.
-pub fn send_goodbye(socket: net.Conn, reason: listener.EndReason) {
+pub fn send_goodbye(socket: net.Conn, reason: EndReason) {
   if reason is :full { _ = Net.write(socket, "error the server is full\n") }
 }
