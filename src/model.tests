@@ -1,0 +1,172 @@
+// Compares a run with a slow model that's written from the spec's words. The model writes out every
+// millisecond of the stream, and looks forward from each trigger. After every line, the run has to
+// have sent exactly the verdicts that the model can settle by then.
+import random { Rng }
+import ./run { Run }
+
+const names: List<Text> = ["a", "b", "c"]
+
+// The condition `signal == bit`.
+data Test { signal: Int, bit: Int }
+
+type Hold = nothing | lasting(Int) | until(Test)
+
+data Rule { name: Text, trigger: Test, response: Test, within: Int, hold: Hold }
+
+// The signals at each millisecond that's known in full, and the latest timestamp.
+data Trace { ticks: List<[Int; 3]>, now: Int }
+
+fn Trace.shows(self, test: Test, tick: Int) -> Bool { @ticks[tick][test.signal] == test.bit }
+
+// `tick` is the millisecond whose values decided it.
+data Fate { grade: Text, outcome: Text, at: Int, tick: Int }
+
+fn response_time(rule: Rule, trace: Trace, triggered: Int) -> Int? {
+  for tick in triggered..min(triggered + rule.within + 1, trace.ticks.size) {
+    if trace.shows(rule.response, tick) { return tick }
+  }
+
+  none
+}
+
+fn fate_of(rule: Rule, trace: Trace, triggered: Int) -> Fate {
+  last = trace.ticks.size - 1
+  responded = response_time(rule, trace, triggered) else {
+    deadline = triggered + rule.within
+    if deadline <= last {
+      return Fate { grade: "fail", outcome: "missed", at: deadline, tick: deadline }
+    }
+
+    return Fate { grade: "undecided", outcome: "waiting", at: trace.now, tick: last }
+  }
+
+  for tick in responded..=trace.now {
+    if rule.hold is :nothing {
+      return Fate { grade: "pass", outcome: "responded", at: tick, tick }
+    }
+
+    if rule.hold is :lasting(length) and tick == responded + length {
+      return Fate { grade: "pass", outcome: "held", at: tick, tick: max(tick - 1, responded) }
+    }
+
+    if tick > last { break }
+    if rule.hold is :until(release) {
+      for earlier in triggered..=tick {
+        if trace.shows(release, earlier) {
+          return Fate { grade: "pass", outcome: "released", at: tick, tick }
+        }
+      }
+    }
+
+    if not trace.shows(rule.response, tick) {
+      return Fate { grade: "fail", outcome: "dropped", at: tick, tick }
+    }
+  }
+
+  Fate { grade: "undecided", outcome: "holding", at: trace.now, tick: last }
+}
+
+// Returns a line for each of the rule's triggers so far.
+fn verdicts_of(rule: Rule, trace: Trace) -> List<Text> {
+  var shown = Set.of([rule.trigger.signal, rule.response.signal]), lines = List<Text>()
+  if rule.hold is :until(release) { shown.add(release.signal) }
+
+  for tick in 1..trace.ticks.size {
+    if trace.shows(rule.trigger, tick - 1) or not trace.shows(rule.trigger, tick) { continue }
+    fate = fate_of(rule, trace, tick)
+    var line = "{fate.grade} {rule.name} {lines.size + 1} {fate.outcome} at={fate.at}ms"
+    line.add(" trigger={tick}ms deadline={tick + rule.within}ms")
+    if response_time(rule, trace, tick) is some(responded) {
+      line.add(" response={responded}ms spare={tick + rule.within - responded}ms")
+    }
+
+    line.add(" |")
+    for signal in shown {
+      line.add(" {names[signal]}={trace.ticks[fate.tick][signal]}")
+    }
+
+    lines.push(line)
+  }
+
+  lines
+}
+
+fn status_of(verdicts: [Text]) -> Text {
+  if verdicts.is_empty() { return "unexercised" }
+  if verdicts.all(line => line.starts_with("pass")) { return "passed" }
+  if verdicts.any(line => line.starts_with("fail")) { "failed" } else { "undecided" }
+}
+
+fn Test.text(self) -> Text { "{names[@signal]} == {@bit}" }
+
+fn Rule.text(self) -> Text {
+  hold: Text = match @hold {
+    :nothing => ""
+    :lasting(length) => "for {length}ms"
+    :until(release) => "until {release.text()}"
+  }
+
+  "rule {@name}: when {@trigger.text()} then {@response.text()} within {@within}ms {hold}"
+}
+
+fn random_test(edit rng: Rng) -> Test { Test { signal: rng.below(3), bit: rng.below(2) } }
+
+fn random_rule(edit rng: Rng, name: Str) -> Rule {
+  hold: Hold = match rng.below(3) {
+    0 => :nothing
+    1 => :lasting(rng.below(9))
+    else => :until(random_test(edit rng))
+  }
+
+  trigger = random_test(edit rng)
+  Rule { name, trigger, response: random_test(edit rng), within: rng.below(9), hold }
+}
+
+fn is_verdict(line: Str) -> Bool { line.contains(" | ") }
+
+test "a run sends the model's verdicts, each at the line that settles it" (seed: u64) {
+  var rng = random.new(seed), run = Run(), sent = List<Text>()
+  rules = List.filled_by(5, i => random_rule(edit rng, "r{i}"))
+  for rule in rules {
+    expect run.accept(rule.text(), _ => {})
+  }
+
+  var values = [rng.below(2), rng.below(2), rng.below(2)], trace = Trace { ticks: [], now: 0 }
+  expect run.accept("at 0ms a={values[0]} b={values[1]} c={values[2]}", reply => sent.push(reply))
+
+  for _ in 0..rng.below(60) {
+    // Half of the lines keep the timestamp, unless it's been synced.
+    trace.now = max(trace.now + rng.below(2) * (1 + rng.below(3)), trace.ticks.size)
+    trace.ticks.grow_to(trace.now, values)
+
+    var line = "sync {trace.now}ms"
+    if rng.below(6) == 0 {
+      trace.ticks.push(values)
+    } else {
+      signal = rng.below(3)
+      values[signal] = rng.below(2)
+      line = "at {trace.now}ms {names[signal]}={values[signal]}"
+    }
+
+    expect run.accept(line, reply => sent.push(reply))
+    settled = rules
+      .flat_map(rule => verdicts_of(rule, trace))
+      .filter(verdict => not verdict.starts_with("undecided"))
+    expect sent.filter(reply => is_verdict(reply)).sorted() == settled.sorted()
+  }
+
+  if rng.below(3) == 0 {
+    run.abort(reply => sent.push(reply))
+  } else {
+    trace.now += rng.below(4)
+    trace.ticks.grow_to(trace.now + 1, values)
+    expect not run.accept("end {trace.now}ms", reply => sent.push(reply))
+  }
+
+  verdicts = rules.flat_map(rule => verdicts_of(rule, trace))
+  expect sent.filter(reply => is_verdict(reply)).sorted() == verdicts.sorted()
+  for rule in rules {
+    summary = "requirement {rule.name} {status_of(verdicts_of(rule, trace))}"
+    expect sent.count(reply => reply.starts_with(summary)) == 1
+  }
+}
