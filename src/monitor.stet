@@ -70,6 +70,9 @@ fn Obligations.close(
     @tally.add(verdict)
     verdicts.push(verdict)
     @open.pop_front()
+
+    // Otherwise every requirement would keep the memory from its busiest moment.
+    if @open.is_empty() { @open.shrink_to_fit() }
   }
 }
 

@@ -7,12 +7,16 @@ import ./run { Refusal, Run }
 
 const max_line_size = 16_384
 
+// A run at the limits on both terms and open obligations takes about half of this.
+const max_run_memory = 64 << 20
+
 pub const options: listener.Options = listener.Options {
   idle_timeout: 1h,  // A soak test can go a long time without a change.
   read_timeout: 60s,
   shutdown_timeout: 4s,
   files_per_connection: 0,
-  memory_per_connection: 40 << 20,  // for a run at all of its limits
+  memory_per_connection: max_run_memory,
+  limits: tasks.Limits { cpu: :per_slice(10s), memory: max_run_memory },
 }
 
 pub fn handle_connection(edit connection: Connection) {

@@ -1,8 +1,9 @@
-// Checks the built server over real sockets. It gets the program's path in PROGRAM, and a free port
-// in PORT.
+// Checks the built server over real sockets, at its limits and with many benches. It gets the
+// program's path in PROGRAM, and a free port in PORT.
 import exec
 import net
 import settings
+import tasks
 
 fn main() {
   program = Env.get("PROGRAM") else panic("PROGRAM isn't set")
@@ -12,9 +13,96 @@ fn main() {
     else panic("the server didn't start")
   if Exec.stream(server, :output)?.next() is none { panic("the server didn't start") }
 
-  bench = net.connect("127.0.0.1", port)
-  bench.add("end\n".bytes)
-  if not (bench.next() else []).starts_with("done") { panic("the run didn't end") }
+  check_missing_end(port)
+  check_many_benches(port)
+  check_long_stream(port)
+  check_limits(port)
 
   if exec.stop(server, :term, 10s) is not :exited(0) { panic("the server didn't stop cleanly") }
+}
+
+// Sends all of a run while it reads the replies, and returns those.
+fn replies_to(port: net.Port, lines: Str) -> Text {
+  bench = net.connect("127.0.0.1", port)
+  (_, replies) = tasks.all(
+    () => {
+      bench.add(lines.bytes)
+      _ = Net.shutdown(bench)
+    },
+    () => {
+      var received = List<u8>()
+      while bench.next() is some(bytes) { received.extend(bytes) }
+      received.utf8_lossy()
+    },
+  )
+  replies
+}
+
+fn expect_line(replies: Str, line: Str) {
+  if not replies.lines().has(line) { panic("no `{line}` in ...{replies.last_bytes(500)}") }
+}
+
+const lamp_rule = """
+  rule lit: when switch == 1 then lamp == on within 50ms until switch == 0
+  at 0s switch=0 lamp=off
+
+  """
+
+// One press of the switch each second, with the lamp `delay` milliseconds behind it.
+fn presses(count: Int, delay: Int) -> Text {
+  var lines: Text = lamp_rule
+  for second in 1..=count {
+    lines.add("at {second}s switch=1\nat {second * 1000 + delay}ms lamp=on\n")
+    lines.add("at {second}.5s switch=0 lamp=off\n")
+  }
+
+  lines + "end\n"
+}
+
+fn check_missing_end(port: net.Port) {
+  replies = replies_to(port, lamp_rule + "at 1ms switch=1\nat 2ms lamp=o")
+  expect_line(replies, "error line 4: the stream stopped without an `end` line")
+  expect_line(replies, "aborted passed=0 failed=0 undecided=0 unexercised=1")
+}
+
+fn check_many_benches(port: net.Port) {
+  for delay, replies in tasks.map_index(60, delay => replies_to(port, presses(1000, delay))) {
+    summary: Text = if delay <= 50 {
+      "passed pass=1000 fail=0 undecided=0 least_spare={50 - delay}ms"
+    } else {
+      "failed pass=0 fail=1000 undecided=0"
+    }
+
+    expect_line(replies, "requirement lit {summary}")
+  }
+}
+
+fn check_long_stream(port: net.Port) {
+  replies = replies_to(port, presses(333_333, 50))
+  expect_line(replies, "requirement lit passed pass=333333 fail=0 undecided=0 least_spare=0ms")
+}
+
+// 5,000 rules have 10,000 terms, and 20 triggers of each leave 100,000 obligations open.
+fn check_limits(port: net.Port) {
+  long = "n".repeat(120)
+  var rules = "", stream = "at 0s go=0\n"
+  for i in 0..5000 {
+    rules.add("rule {long}{i}: when go == 1 then {long}{i} == {long} within 1s\n")
+    stream.add("at 0s {long}{i}={long}_\n")
+  }
+
+  for i in 1..=20 { stream.add("at {i}ms go=1\nat {i}.5ms go=0\n") }
+
+  replies = replies_to(port, "{rules}{stream}end 2s\n")
+  expect_line(replies, "done passed=0 failed=5000 undecided=0 unexercised=0")
+  if replies.count(" missed ") != 100_000 { panic("some obligations got no verdict") }
+
+  expect_line(
+    replies_to(port, "{rules}{stream}at 21ms go=1\nend 2s\n"),
+    "error line 10043: more than 100000 obligations are open",
+  )
+  expect_line(
+    replies_to(port, "{rules}rule extra: when go == 1 then go == 1\n"),
+    "error line 5001: a run's rules can have at most 10000 terms",
+  )
 }
