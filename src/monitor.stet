@@ -14,17 +14,47 @@ pub data Timing { within: Nanos, hold: Hold }
 // Which of a requirement's conditions are true.
 pub data Facts { trigger: Bool, response: Bool, release: Bool }
 
+// When the response last became true, if that still matters to an open obligation.
+type Response =
+  | absent
+  | since(Nanos)
+  | just_ended(since: Nanos)  // It turned false at the current timestamp.
+
 // All that the open obligations need to know about the stream so far.
 type Evidence {
   timing: Timing,
   now: Nanos = 0,
   is_now_observed: Bool = false,
-  responding_since: Nanos? = none,  // none while the response is false
+  response: Response = :absent,
   last_release: Nanos? = none,
+  is_armed: Bool = false,  // The trigger was seen to be false at the last timestamp.
+}
+
+fn Evidence.advance(edit self, now: Nanos) {
+  @now = now
+  @is_now_observed = false
+  if @response is :just_ended(_) { @response = :absent }
+}
+
+fn Evidence.observe(edit self, facts: Facts) {
+  @is_now_observed = true
+  @is_armed = not facts.trigger
+  if facts.release { @last_release = @now }
+  if @response is :since(start) {
+    if not facts.response { @response = :just_ended(start) }
+  } else if facts.response {
+    @response = :since(@now)
+  }
 }
 
 // A response that was already true at the trigger counts from the trigger.
-fn Evidence.response_to(self, triggered: Nanos) -> Nanos? { max(triggered, try @responding_since) }
+fn Evidence.response_to(self, triggered: Nanos) -> Nanos? {
+  match @response {
+    :since(start) => max(triggered, start)
+    :just_ended(start) if triggered < @now => max(triggered, start)
+    :just_ended(_) | :absent => none
+  }
+}
 
 // How the obligation that opened at `triggered` stands, and the moment that decided it.
 fn Evidence.standing(self, triggered: Nanos) -> (Outcome, Int) {
@@ -34,12 +64,19 @@ fn Evidence.standing(self, triggered: Nanos) -> (Outcome, Int) {
     return if is_too_late { (:missed, deadline) } else { (:waiting, @now) }
   }
 
+  // A hold that's over wins against a response that ends at the same moment.
   match @timing.hold {
     :nothing => (:responded, responded)
     :lasting(length) if responded + length <= @now => (:held, responded + length)
     :until_release if @last_release is some(release) and release >= triggered => (:released, @now)
-    :lasting(_) | :until_release => (:holding, @now)
+    :lasting(_) | :until_release => (if @response is :since(_) { :holding } else { :dropped }, @now)
   }
+}
+
+fn Evidence.verdict(self, number: Int, triggered: Nanos) -> Verdict {
+  (outcome, at) = @standing(triggered)
+  deadline = triggered + @timing.within
+  Verdict { number, outcome, at, triggered, deadline, responded: @response_to(triggered) }
 }
 
 // The obligations of one requirement. They all have the same timing, so an earlier one is never
@@ -49,24 +86,12 @@ type Obligations {
   tally: Tally = Tally {},
 }
 
-// Closes the oldest obligations, for as long as `decide` gives an outcome for how they stand.
-fn Obligations.close(
-  edit self,
-  evidence: Evidence,
-  edit verdicts: List<Verdict>,
-  decide: fn(Outcome) -> Outcome?,
-) {
+// Closes the obligations that the evidence settles, or all of them at the end of the stream.
+fn Obligations.close(edit self, evidence: Evidence, is_end: Bool) -> List<Verdict> {
+  var verdicts = List<Verdict>()
   while @open.first() is some(triggered) {
-    (standing, at) = evidence.standing(triggered)
-    verdict = Verdict {
-      number: @tally.total() + 1,
-      outcome: decide(standing) else return,
-      at,
-      triggered,
-      deadline: triggered + evidence.timing.within,
-      responded: evidence.response_to(triggered),
-    }
-
+    verdict = evidence.verdict(@tally.total() + 1, triggered)
+    if verdict.outcome.grade is :undecided and not is_end { break }
     @tally.add(verdict)
     verdicts.push(verdict)
     @open.pop_front()
@@ -74,17 +99,11 @@ fn Obligations.close(
     // Otherwise every requirement would keep the memory from its busiest moment.
     if @open.is_empty() { @open.shrink_to_fit() }
   }
+
+  verdicts
 }
 
-fn if_settled(standing: Outcome) -> Outcome? {
-  if standing.grade is :undecided { none } else { standing }
-}
-
-pub type Monitor {
-  evidence: Evidence,
-  obligations: Obligations = Obligations {},
-  is_armed: Bool = false,  // The trigger was seen to be false at the last timestamp.
-}
+pub type Monitor { evidence: Evidence, obligations: Obligations = Obligations {} }
 
 pub fn Monitor.new(timing: Timing) -> Monitor { Monitor { evidence: Evidence { timing } } }
 
@@ -95,40 +114,20 @@ pub fn Monitor.open_count(self) -> Int { @obligations.open.size }
 // Moves on to a later timestamp. The last facts held right up to it, which settles the deadlines
 // before it, and the holds that end by then.
 pub fn Monitor.advance(edit self, now: Nanos) -> List<Verdict> {
-  @evidence.now = now
-  @evidence.is_now_observed = false
+  require now > @evidence.now or (now == @evidence.now and not @evidence.is_now_observed)
 
-  var verdicts = List<Verdict>()
-  @obligations.close(@evidence, edit verdicts, if_settled)
-  verdicts
+  @evidence.advance(now)
+  @obligations.close(@evidence, is_end: false)
 }
 
 // Judges the current timestamp, whose changes together gave these facts.
 pub fn Monitor.observe(edit self, facts: Facts) -> List<Verdict> {
-  var verdicts = List<Verdict>()
-  now = @evidence.now
-  @evidence.is_now_observed = true
+  require not @evidence.is_now_observed
 
-  // The release comes first, since a response may end at the very moment of its release.
-  if facts.release { @evidence.last_release = now }
-
-  if facts.response {
-    if @evidence.responding_since is none { @evidence.responding_since = now }
-  } else if @evidence.responding_since is not none {
-    @obligations.close(@evidence, edit verdicts, standing => if_settled(standing) else :dropped)
-    @evidence.responding_since = none
-  }
-
-  if facts.trigger and @is_armed { @obligations.open.push_back(now) }
-  @is_armed = not facts.trigger
-
-  @obligations.close(@evidence, edit verdicts, if_settled)
-  verdicts
+  if facts.trigger and @evidence.is_armed { @obligations.open.push_back(@evidence.now) }
+  @evidence.observe(facts)
+  @obligations.close(@evidence, is_end: false)
 }
 
 // Ends the stream, and reports how the open obligations stand.
-pub fn Monitor.finish(edit self) -> List<Verdict> {
-  var verdicts = List<Verdict>()
-  @obligations.close(@evidence, edit verdicts, standing => standing)
-  verdicts
-}
+pub fn Monitor.finish(edit self) -> List<Verdict> { @obligations.close(@evidence, is_end: true) }
