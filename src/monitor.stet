@@ -3,6 +3,7 @@
 //
 // A timestamp reaches it in two steps. `advance` says that nothing changed before that time, and
 // `observe` gives the conditions once all of the timestamp's changes are in.
+import ./meaning { Sample, trigger_times }
 import ./nanos { Nanos }
 import ./verdict { Outcome, Tally, Verdict }
 
@@ -28,7 +29,9 @@ type Evidence {
   response: Response = :absent,
   last_release: Nanos? = none,
   is_armed: Bool = false,  // The trigger was seen to be false at the last timestamp.
+  seen: ProofOnly<List<Sample>> = proof_only([]),
 }
+  claim @is_armed == (@seen.last() is some(last) and not last.facts.trigger)
 
 fn Evidence.advance(edit self, now: Nanos) {
   @now = now
@@ -38,6 +41,7 @@ fn Evidence.advance(edit self, now: Nanos) {
 
 fn Evidence.observe(edit self, facts: Facts) {
   @is_now_observed = true
+  @seen = proof_only(@seen + [Sample { time: @now, facts }])
   @is_armed = not facts.trigger
   if facts.release { @last_release = @now }
   if @response is :since(start) {
@@ -86,10 +90,43 @@ type Obligations {
   tally: Tally = Tally {},
 }
 
+spec fn Obligations.closed(self) -> Int { @tally.passes + @tally.failures + @tally.undecided }
+
+// The open obligations are all the triggers that have no verdict yet.
+spec fn Obligations.account_for(self, triggers: [Int]) -> Bool {
+  @closed() + @open.size == triggers.size
+    and every i, triggered in @open.items() { triggered == triggers[@closed() + i] }
+}
+
+// These are the verdicts of the triggers that were closed since `before`, one each and in order.
+spec fn Obligations.have_reported(
+  self,
+  before: Obligations,
+  verdicts: [Verdict],
+  triggers: [Int],
+) -> Bool {
+  @closed() == before.closed() + verdicts.size
+    and @tally.passes == before.tally.passes + verdicts.count(each => each.outcome.grade == :pass)
+    and @tally.failures
+      == before.tally.failures + verdicts.count(each => each.outcome.grade == :failure)
+    and every i, verdict in verdicts {
+      verdict.number == before.closed() + i + 1
+        and triggers.get(verdict.number - 1) == verdict.triggered
+    }
+}
+
 // Closes the obligations that the evidence settles, or all of them at the end of the stream.
 fn Obligations.close(edit self, evidence: Evidence, is_end: Bool) -> List<Verdict> {
+  proved require @account_for(trigger_times(evidence.seen))
+  claim @account_for(trigger_times(evidence.seen))
+  claim @have_reported(old self, result, trigger_times(evidence.seen))
+  claim if is_end { @open.is_empty() }
+
   var verdicts = List<Verdict>()
   while @open.first() is some(triggered) {
+    invariant @account_for(trigger_times(evidence.seen))
+    invariant @have_reported(old self, verdicts, trigger_times(evidence.seen))
+
     verdict = evidence.verdict(@tally.total() + 1, triggered)
     if verdict.outcome.grade is :undecided and not is_end { break }
     @tally.add(verdict)
@@ -104,10 +141,21 @@ fn Obligations.close(edit self, evidence: Evidence, is_end: Bool) -> List<Verdic
 }
 
 pub type Monitor { evidence: Evidence, obligations: Obligations = Obligations {} }
+  claim @obligations.account_for(trigger_times(@evidence.seen))
+
+// Every trigger gets exactly one verdict, which is counted in the tally.
+spec fn Monitor.has_reported(self, before: Monitor, verdicts: [Verdict]) -> Bool {
+  @obligations.have_reported(before.obligations, verdicts, trigger_times(@evidence.seen))
+}
 
 pub fn Monitor.new(timing: Timing) -> Monitor { Monitor { evidence: Evidence { timing } } }
 
-pub fn Monitor.tally(self) -> Tally { @obligations.tally }
+pub fn Monitor.tally(self) -> Tally {
+  // A requirement that was never triggered has nothing that could make it pass.
+  claim if trigger_times(@evidence.seen).is_empty() { result.status() == :unexercised }
+
+  @obligations.tally
+}
 
 pub fn Monitor.open_count(self) -> Int { @obligations.open.size }
 
@@ -115,6 +163,8 @@ pub fn Monitor.open_count(self) -> Int { @obligations.open.size }
 // before it, and the holds that end by then.
 pub fn Monitor.advance(edit self, now: Nanos) -> List<Verdict> {
   require now > @evidence.now or (now == @evidence.now and not @evidence.is_now_observed)
+  claim @evidence.seen == old @evidence.seen
+  claim @has_reported(old self, result)
 
   @evidence.advance(now)
   @obligations.close(@evidence, is_end: false)
@@ -123,6 +173,8 @@ pub fn Monitor.advance(edit self, now: Nanos) -> List<Verdict> {
 // Judges the current timestamp, whose changes together gave these facts.
 pub fn Monitor.observe(edit self, facts: Facts) -> List<Verdict> {
   require not @evidence.is_now_observed
+  claim @evidence.seen == old @evidence.seen + [Sample { time: @evidence.now, facts }]
+  claim @has_reported(old self, result)
 
   if facts.trigger and @evidence.is_armed { @obligations.open.push_back(@evidence.now) }
   @evidence.observe(facts)
@@ -130,4 +182,9 @@ pub fn Monitor.observe(edit self, facts: Facts) -> List<Verdict> {
 }
 
 // Ends the stream, and reports how the open obligations stand.
-pub fn Monitor.finish(edit self) -> List<Verdict> { @obligations.close(@evidence, is_end: true) }
+pub fn Monitor.finish(edit self) -> List<Verdict> {
+  claim @has_reported(old self, result)
+  claim @obligations.closed() == trigger_times(@evidence.seen).size
+
+  @obligations.close(@evidence, is_end: true)
+}

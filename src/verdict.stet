@@ -27,7 +27,14 @@ pub fn Verdict.spare(self) -> Int? { @deadline - try @responded }
 
 pub type Status = passed | failed | undecided | unexercised
 
-pub data Tally { passes: Int = 0, failures: Int = 0, undecided: Int = 0, least_spare: Int? = none }
+pub type Count = Int where it >= 0
+
+pub data Tally {
+  passes: Count = 0,
+  failures: Count = 0,
+  undecided: Count = 0,
+  least_spare: Int? = none,
+}
 
 pub fn Tally.total(self) -> Int { @passes + @failures + @undecided }
 
@@ -43,6 +50,10 @@ pub fn Tally.add(edit self, verdict: Verdict) {
 
 // A requirement is only as good as its worst verdict.
 pub fn Tally.status(self) -> Status {
+  claim (result == :passed) == (@passes > 0 and @failures == 0 and @undecided == 0)
+  claim (result == :failed) == (@failures > 0)
+  claim (result == :unexercised) == (@passes + @failures + @undecided == 0)
+
   if @failures > 0 { return :failed }
   if @undecided > 0 { return :undecided }
   if @passes > 0 { :passed } else { :unexercised }
