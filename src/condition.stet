@@ -65,6 +65,7 @@ const max_nesting = 32
 
 // Reads a condition, and adds the signals that it names. `not` binds most tightly, and then `and`.
 pub fn parse(edit input: Scanner, edit signals: Signals, depth: Int = 0) -> Condition {
+  // allow(may-not-terminate): each level adds to `depth`, which parse_term limits.
   var parts: List<Condition> = [parse_conjunction(edit input, edit signals, depth)]
   while syntax.eat_keyword(edit input, "or") {
     parts.push(parse_conjunction(edit input, edit signals, depth))

@@ -1,7 +1,8 @@
 // What a requirement means, stated over the whole of a stream. The monitor keeps only a few
 // numbers, and is proved to agree with this. Nothing here runs.
-import ./monitor { Facts }
+import ./monitor { Facts, Timing }
 import ./nanos { Nanos }
+import ./verdict { Verdict }
 
 // The facts from one timestamp, which stay true until the next.
 pub data Sample { time: Nanos, facts: Facts }
@@ -13,4 +14,86 @@ pub spec fn trigger_times(samples: [Sample]) -> [Int] {
   last = samples[samples.size - 1]
   has_risen = last.facts.trigger and not before[before.size - 1].facts.trigger
   if has_risen { trigger_times(before) + [Int(last.time)] } else { trigger_times(before) }
+}
+
+// A stream so far. Nothing changed between the last sample and `now`.
+pub spec data Stream { samples: List<Sample>, now: Int, is_now_observed: Bool }
+
+// No change that's still to come can be at or before `time`.
+pub spec fn Stream.is_complete_through(self, time: Int) -> Bool {
+  time < @now or (time == @now and @is_now_observed)
+}
+
+pub spec fn Stream.has_response_at(self, time: Int, is_true: Bool) -> Bool {
+  any sample in @samples { sample.time == time and sample.facts.response == is_true }
+}
+
+// Covers the samples from `from` up to, but not including, `to`.
+pub spec fn Stream.has_response_over(self, from: Int, to: Int, is_true: Bool) -> Bool {
+  every sample in @samples {
+    if from <= sample.time < to { sample.facts.response == is_true }
+  }
+}
+
+pub spec fn Stream.has_release_within(self, from: Int, through: Int) -> Bool {
+  any sample in @samples { from <= sample.time <= through and sample.facts.release }
+}
+
+// Whether a verdict is what the stream shows. The cases rule each other out, so an undecided
+// verdict is only right if the evidence settles nothing yet.
+pub spec fn Stream.bears_out(self, verdict: Verdict, timing: Timing) -> Bool {
+  Verdict { outcome, at, triggered, deadline, .. } = verdict
+  if deadline != triggered + timing.within or not triggered <= at <= @now { return false }
+
+  responded = verdict.responded else {
+    return @has_response_over(triggered, deadline + 1, false)
+      and if @is_complete_through(deadline) {
+        outcome == :missed and at == deadline
+      } else {
+        outcome == :waiting and at == @now
+      }
+  }
+
+  is_first_in_time = triggered <= responded <= deadline
+    and @has_response_at(responded, true)
+    and @has_response_over(triggered, responded, false)
+  is_hold_over = match timing.hold {
+    :nothing => true
+    :lasting(length) => responded + length <= at
+    :until_release => @has_release_within(triggered, at)
+  }
+
+  is_first_in_time
+    and responded <= at
+    and @has_response_over(responded, at, true)
+    and match outcome {
+      :responded => timing.hold is :nothing and at == responded
+      :held => timing.hold is :lasting(length) and at == responded + length
+      :released => timing.hold is :until_release and is_hold_over
+      :dropped => not is_hold_over and @has_response_at(at, false)
+      :holding => not is_hold_over and at == @now and @has_response_over(at, at + 1, true)
+      :missed | :waiting => false
+    }
+}
+
+// The harms that a verdict must never do, as checks on the definition above.
+pub proof fn verdicts_are_fair(stream: Stream, verdict: Verdict, timing: Timing) {
+  require stream.bears_out(verdict, timing)
+
+  spec has_responded = any sample in stream.samples {
+    sample.facts.response and 0 <= sample.time - verdict.triggered <= timing.within
+  }
+
+  // Nothing passes unless the response really came in time.
+  claim if verdict.outcome.grade == :pass { has_responded }
+
+  // A response that came in time, even at the last instant, is never called late.
+  claim if has_responded { verdict.outcome is not :missed | :waiting }
+}
+
+// A stream never bears out two different outcomes for the same trigger.
+pub proof fn outcome_is_unique(stream: Stream, one: Verdict, other: Verdict, timing: Timing) {
+  require stream.bears_out(one, timing) and stream.bears_out(other, timing)
+  require one.triggered == other.triggered
+  claim one.outcome == other.outcome and one.responded == other.responded
 }

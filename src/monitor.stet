@@ -3,7 +3,9 @@
 //
 // A timestamp reaches it in two steps. `advance` says that nothing changed before that time, and
 // `observe` gives the conditions once all of the timestamp's changes are in.
-import ./meaning { Sample, trigger_times }
+part monitor_terms
+
+import ./meaning { Sample, Stream, trigger_times }
 import ./nanos { Nanos }
 import ./verdict { Outcome, Tally, Verdict }
 
@@ -31,15 +33,42 @@ type Evidence {
   is_armed: Bool = false,  // The trigger was seen to be false at the last timestamp.
   seen: ProofOnly<List<Sample>> = proof_only([]),
 }
+  // Each field is a true summary of the samples that were seen.
   claim @is_armed == (@seen.last() is some(last) and not last.facts.trigger)
+  claim every sample in @seen {
+    sample.time < @now or (sample.time == @now and @is_now_observed)
+  }
+  claim every sample in @seen {
+    if sample.facts.release { @last_release is some(release) and sample.time <= release }
+  }
+  claim if @last_release is some(release) {
+    any sample in @seen { sample.time == release and sample.facts.release }
+  }
+  claim if @response is :since(start) {
+    (any sample in @seen { sample.time == start }) and every sample in @seen {
+      if start <= sample.time { sample.facts.response }
+    }
+  }
+  claim if @response is :just_ended(start) {
+    start < @now
+      and (any sample in @seen { sample.time == start })
+      and (any sample in @seen { sample.time == @now })
+      and every sample in @seen {
+        if start <= sample.time { sample.facts.response == (sample.time < @now) }
+      }
+  }
 
 fn Evidence.advance(edit self, now: Nanos) {
+  proved require now > @now or (now == @now and not @is_now_observed)
+
   @now = now
   @is_now_observed = false
   if @response is :just_ended(_) { @response = :absent }
 }
 
 fn Evidence.observe(edit self, facts: Facts) {
+  proved require not @is_now_observed
+
   @is_now_observed = true
   @seen = proof_only(@seen + [Sample { time: @now, facts }])
   @is_armed = not facts.trigger
@@ -78,6 +107,8 @@ fn Evidence.standing(self, triggered: Nanos) -> (Outcome, Int) {
 }
 
 fn Evidence.verdict(self, number: Int, triggered: Nanos) -> Verdict {
+  claim if @covers(triggered) { @stream().bears_out(result, @timing) }
+
   (outcome, at) = @standing(triggered)
   deadline = triggered + @timing.within
   Verdict { number, outcome, at, triggered, deadline, responded: @response_to(triggered) }
@@ -90,42 +121,37 @@ type Obligations {
   tally: Tally = Tally {},
 }
 
-spec fn Obligations.closed(self) -> Int { @tally.passes + @tally.failures + @tally.undecided }
-
-// The open obligations are all the triggers that have no verdict yet.
-spec fn Obligations.account_for(self, triggers: [Int]) -> Bool {
-  @closed() + @open.size == triggers.size
-    and every i, triggered in @open.items() { triggered == triggers[@closed() + i] }
-}
-
-// These are the verdicts of the triggers that were closed since `before`, one each and in order.
-spec fn Obligations.have_reported(
-  self,
-  before: Obligations,
-  verdicts: [Verdict],
-  triggers: [Int],
-) -> Bool {
-  @closed() == before.closed() + verdicts.size
-    and @tally.passes == before.tally.passes + verdicts.count(each => each.outcome.grade == :pass)
-    and @tally.failures
-      == before.tally.failures + verdicts.count(each => each.outcome.grade == :failure)
-    and every i, verdict in verdicts {
-      verdict.number == before.closed() + i + 1
-        and triggers.get(verdict.number - 1) == verdict.triggered
-    }
-}
-
 // Closes the obligations that the evidence settles, or all of them at the end of the stream.
 fn Obligations.close(edit self, evidence: Evidence, is_end: Bool) -> List<Verdict> {
-  proved require @account_for(trigger_times(evidence.seen))
+  proved require @account_for(trigger_times(evidence.seen)) and @are_covered_by(evidence)
   claim @account_for(trigger_times(evidence.seen))
   claim @have_reported(old self, result, trigger_times(evidence.seen))
   claim if is_end { @open.is_empty() }
+  claim @are_covered_by(evidence)
+  claim every triggered in @open.items() { evidence.leaves_open(triggered) }
+  claim every verdict in result { evidence.stream().bears_out(verdict, evidence.timing) }
+  claim if not is_end {
+    every verdict in result { verdict.outcome.grade != :undecided }
+  }
+
+  claim if every triggered in (old @open).items() { evidence.leaves_open(triggered) } {
+    every verdict in result { verdict.outcome.grade == :undecided }
+  }
 
   var verdicts = List<Verdict>()
   while @open.first() is some(triggered) {
     invariant @account_for(trigger_times(evidence.seen))
     invariant @have_reported(old self, verdicts, trigger_times(evidence.seen))
+    invariant @are_covered_by(evidence)
+    invariant every each in verdicts { evidence.stream().bears_out(each, evidence.timing) }
+    invariant if not is_end {
+      every each in verdicts { each.outcome.grade != :undecided }
+    }
+
+    invariant if every each in (old @open).items() { evidence.leaves_open(each) } {
+      (every each in @open.items() { evidence.leaves_open(each) })
+        and every each in verdicts { each.outcome.grade == :undecided }
+    }
 
     verdict = evidence.verdict(@tally.total() + 1, triggered)
     if verdict.outcome.grade is :undecided and not is_end { break }
@@ -142,15 +168,26 @@ fn Obligations.close(edit self, evidence: Evidence, is_end: Bool) -> List<Verdic
 
 pub type Monitor { evidence: Evidence, obligations: Obligations = Obligations {} }
   claim @obligations.account_for(trigger_times(@evidence.seen))
+  claim @obligations.are_covered_by(@evidence)
+  // No verdict is held back once the evidence settles it.
+  claim every triggered in @obligations.open.items() { @evidence.leaves_open(triggered) }
 
-// Every trigger gets exactly one verdict, which is counted in the tally.
+// Each trigger that was closed got one verdict, which the stream bears out and the tally counts.
 spec fn Monitor.has_reported(self, before: Monitor, verdicts: [Verdict]) -> Bool {
   @obligations.have_reported(before.obligations, verdicts, trigger_times(@evidence.seen))
+    and @evidence.timing == before.evidence.timing
+    and every verdict in verdicts { @evidence.stream().bears_out(verdict, @evidence.timing) }
 }
 
-pub fn Monitor.new(timing: Timing) -> Monitor { Monitor { evidence: Evidence { timing } } }
+pub fn Monitor.new(timing: Timing) -> Monitor {
+  claim result.evidence.timing == timing and result.evidence.seen.is_empty()
+
+  Monitor { evidence: Evidence { timing } }
+}
 
 pub fn Monitor.tally(self) -> Tally {
+  claim result == @obligations.tally
+
   // A requirement that was never triggered has nothing that could make it pass.
   claim if trigger_times(@evidence.seen).is_empty() { result.status() == :unexercised }
 
@@ -163,8 +200,10 @@ pub fn Monitor.open_count(self) -> Int { @obligations.open.size }
 // before it, and the holds that end by then.
 pub fn Monitor.advance(edit self, now: Nanos) -> List<Verdict> {
   require now > @evidence.now or (now == @evidence.now and not @evidence.is_now_observed)
+  claim @evidence.now == now and not @evidence.is_now_observed
   claim @evidence.seen == old @evidence.seen
   claim @has_reported(old self, result)
+  claim every verdict in result { verdict.outcome.grade != :undecided }
 
   @evidence.advance(now)
   @obligations.close(@evidence, is_end: false)
@@ -173,8 +212,10 @@ pub fn Monitor.advance(edit self, now: Nanos) -> List<Verdict> {
 // Judges the current timestamp, whose changes together gave these facts.
 pub fn Monitor.observe(edit self, facts: Facts) -> List<Verdict> {
   require not @evidence.is_now_observed
+  claim @evidence.now == old @evidence.now and @evidence.is_now_observed
   claim @evidence.seen == old @evidence.seen + [Sample { time: @evidence.now, facts }]
   claim @has_reported(old self, result)
+  claim every verdict in result { verdict.outcome.grade != :undecided }
 
   if facts.trigger and @evidence.is_armed { @obligations.open.push_back(@evidence.now) }
   @evidence.observe(facts)
@@ -183,7 +224,9 @@ pub fn Monitor.observe(edit self, facts: Facts) -> List<Verdict> {
 
 // Ends the stream, and reports how the open obligations stand.
 pub fn Monitor.finish(edit self) -> List<Verdict> {
+  claim @evidence.stream() == (old @evidence).stream()
   claim @has_reported(old self, result)
+  claim every verdict in result { verdict.outcome.grade == :undecided }
   claim @obligations.closed() == trigger_times(@evidence.seen).size
 
   @obligations.close(@evidence, is_end: true)

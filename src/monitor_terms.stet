@@ -1,0 +1,53 @@
+// The terms that the monitor's claims use for its own state. Nothing here runs.
+part of monitor
+
+spec fn Evidence.stream(self) -> Stream {
+  Stream { samples: @seen, now: @now, is_now_observed: @is_now_observed }
+}
+
+// The evidence hasn't forgotten anything that the obligation from `triggered` depends on.
+spec fn Evidence.covers(self, triggered: Nanos) -> Bool {
+  (any sample in @seen { sample.time == triggered })
+    and if @response_to(triggered) is some(responded) {
+      responded <= triggered + @timing.within
+        and @stream().has_response_over(triggered, responded, false)
+    } else {
+      @stream().has_response_over(triggered, @now + 1, false)
+    }
+}
+
+spec fn Evidence.leaves_open(self, triggered: Nanos) -> Bool {
+  @standing(triggered).0.grade == :undecided
+}
+
+spec fn Obligations.are_covered_by(self, evidence: Evidence) -> Bool {
+  (every triggered in @open.items() { evidence.covers(triggered) })
+    and every i, later in @open.items() {
+      every j in 0..i { @open.items()[j] <= later }
+    }
+}
+
+spec fn Obligations.closed(self) -> Int { @tally.passes + @tally.failures + @tally.undecided }
+
+// The open obligations are all the triggers that have no verdict yet.
+spec fn Obligations.account_for(self, triggers: [Int]) -> Bool {
+  @closed() + @open.size == triggers.size
+    and every i, triggered in @open.items() { triggered == triggers[@closed() + i] }
+}
+
+// These are the verdicts of the triggers that were closed since `before`, one each and in order.
+spec fn Obligations.have_reported(
+  self,
+  before: Obligations,
+  verdicts: [Verdict],
+  triggers: [Int],
+) -> Bool {
+  @closed() == before.closed() + verdicts.size
+    and @tally.passes == before.tally.passes + verdicts.count(each => each.outcome.grade == :pass)
+    and @tally.failures
+      == before.tally.failures + verdicts.count(each => each.outcome.grade == :failure)
+    and every i, verdict in verdicts {
+      verdict.number == before.closed() + i + 1
+        and triggers.get(verdict.number - 1) == verdict.triggered
+    }
+}
