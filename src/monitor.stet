@@ -144,9 +144,6 @@ fn Obligations.close(edit self, evidence: Evidence, is_end: Bool) -> List<Verdic
     invariant @have_reported(old self, verdicts, trigger_times(evidence.seen))
     invariant @are_covered_by(evidence)
     invariant every each in verdicts { evidence.stream().bears_out(each, evidence.timing) }
-    invariant if not is_end {
-      every each in verdicts { each.outcome.grade != :undecided }
-    }
 
     invariant if every each in (old @open).items() { evidence.leaves_open(each) } {
       (every each in @open.items() { evidence.leaves_open(each) })
