@@ -27,3 +27,17 @@ SPEC.md leaves these open. Each says what the program does today.
 7. Another bench on the same server can't change my verdicts.
 
 ## Other rules
+- A response that's already true at the trigger counts from the trigger, and so does its hold.
+- A release counts from the trigger's own timestamp on, and one from before that doesn't.
+- One response answers every obligation of its rule that's waiting.
+- Verdicts come in order of their `at`, and those that one step settles for the same moment come in
+  the order of their rules.
+- A `held` verdict shows the values from the hold's last instant, without any change that came
+  exactly at its end.
+- `least_spare` covers every response that came in time, even one that was then dropped.
+- Numbers are compared as 64-bit floats, so whole numbers beyond 2^53 are rounded. Names and words
+  are case-sensitive.
+- A last line with no line ending may have been cut short, so it isn't read.
+- Two rules in a run can't have the same name.
+- A bench that stalls for a minute in the middle of a line gets an aborted report. One that reads
+  nothing for a minute while replies wait, or whose run outgrows its memory, is cut off without one.

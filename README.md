@@ -1,6 +1,113 @@
 # Timing rules over signals
 
-A TCP server that checks the signals that a test bench streams against timed requirements.
+A TCP server that checks a test bench's signals against timed requirements. A bench connects, states
+its rules and streams timestamped changes. It gets each pass or failure as soon as the evidence
+settles it, and at the end a summary that lists the requirements that were never exercised.
 
     stet build
     tmp/main --listen 127.0.0.1:9000
+
+Each connection is a run of its own, and nothing is saved. There's no sign-in or encryption, so
+listen only where your benches are.
+
+## An example
+In another bash shell, send examples/lamp.txt:
+
+    exec 3<>/dev/tcp/127.0.0.1/9000; cat examples/lamp.txt >&3; cat <&3
+
+It has these lines:
+
+    rule lamp_lights: when switch == pressed then lamp == on within 50ms until switch == released
+    rule chime_sounds: when door == open and speed > 5 then chime == on within 100ms for 2s
+    rule low_battery: when volts < 9 then warning == on within 1s
+
+    at 0ms switch=released lamp=off door=shut speed=0 chime=off volts=12.6 warning=off
+    at 100ms switch=pressed
+    at 130ms lamp=on
+    at 400ms switch=released lamp=off
+    at 1s switch=pressed
+    at 1051ms lamp=on
+    at 2s speed=7.5 door=open
+    at 2.1s chime=on
+    end 3s
+
+The server replies:
+
+    ok lamp_lights
+    ok chime_sounds
+    ok low_battery
+    pass lamp_lights 1 released at=400ms trigger=100ms deadline=150ms response=130ms spare=20ms | switch=released lamp=off
+    fail lamp_lights 2 missed at=1050ms trigger=1000ms deadline=1050ms | switch=pressed lamp=off
+    undecided chime_sounds 1 holding at=3000ms trigger=2000ms deadline=2100ms response=2100ms spare=0ms | door=open speed=7.5 chime=on
+    requirement lamp_lights failed pass=1 fail=1 undecided=0 least_spare=20ms
+    requirement chime_sounds undecided pass=0 fail=0 undecided=1 least_spare=0ms
+    requirement low_battery unexercised
+    done passed=0 failed=1 undecided=1 unexercised=1
+
+## What a bench sends
+One command on each line, with all the rules first. `#` starts a comment. Read the replies while you
+send a long stream, since the server stops reading from a bench that doesn't.
+
+| Command | Meaning |
+|-|-|
+| `rule NAME: when TRIGGER then RESPONSE [within TIME] [for TIME \| until RELEASE]` | States a requirement. The reply is `ok NAME`. |
+| `at TIME SIGNAL=VALUE …` | These signals changed. Several lines may have the same time, and are judged together. |
+| `sync TIME` | Every change up to and including this time has been sent. The verdicts that this settles come next, and then `synced TIME`. |
+| `end [TIME]` | The stream is over, at this time or else at its last timestamp. |
+
+Each time that the trigger goes from false to true, an obligation opens. The response has to be true
+by the deadline that `within` sets, or at once if there's none. From then it has to stay true `for`
+that long, or `until` the release has been true.
+
+- **A condition** compares a signal with a constant, by `==`, `!=`, `<`, `<=`, `>` or `>=`.
+  Conditions combine with `not`, `and`, `or` and parentheses.
+- **A value** is a number, such as `-12.5`, or a word, such as `on`. Words only have `==` and `!=`,
+  and a signal is always of the kind that the rules compare it with.
+- **A name or a word** has letters, digits, `_`, `.` and `-`, and starts with a letter or `_`.
+- **A time** is a number with `ns`, `us`, `ms` or `s`, and is exact to the nanosecond. Only the
+  bench's timestamps count, so a recording can be replayed at any speed. They may never go back.
+- **The first timestamp** has to give a value to every signal that a rule names. It sets the
+  starting state, and triggers nothing. Signals that no rule names are ignored.
+- **A timestamp is judged once it's complete,** which a later time, a `sync` or an `end` shows. So a
+  live bench should send `sync` whenever it has nothing more to report.
+
+## What the server sends
+A verdict has its grade, the rule, the trigger's number and the outcome. Then come its times, always
+in milliseconds: `at` is the moment that decided it, and `spare` is how long before the deadline the
+response came. After the `|` are the deciding values of the rule's signals.
+
+| Grade | Outcome | Meaning |
+|-|-|-|
+| `pass` | `responded`, `held`, `released` | The response came in time, and needed no hold, held for long enough, or held until the release. |
+| `fail` | `missed`, `dropped` | It didn't come in time, or it came and didn't hold. |
+| `undecided` | `waiting`, `holding` | The stream ended before the deadline, or during the hold. |
+
+At the end each requirement is `failed` if any verdict failed, or else `undecided` if any was, or
+else `passed`. Those that were never triggered come last, as `unexercised`. The last line starts
+with `done` and counts the requirements, and the server closes the connection.
+
+A bad line, a missing `end`, an hour of silence or a shutdown gets `error` and the reason. The same
+report follows, but its last line starts with `aborted`. Only trust a run that's `done`.
+
+A line can have 16,384 bytes, and a name 128. A condition can nest 32 deep. A run can have 10,000
+terms (comparisons and `not`s) in its rules, 100,000 obligations open at once, and 64 MiB of memory.
+
+## What's proved and what's tested
+src/meaning.stet defines what a requirement means over a whole stream. Given which of a rule's
+conditions are true at each timestamp, these are **proved** for every stream:
+
+- Each verdict's outcome and times are what the stream shows. Nothing passes unless its response came
+  in time, and a response exactly at its deadline is never called late.
+- Each trigger gets exactly one verdict, however many overlap.
+- A pass or a failure is produced by the first step that settles it. What's left at the end is
+  undecided.
+- A requirement's status is `passed` only if it has a verdict and all of them passed. One that was
+  never triggered is `unexercised`.
+
+The rest is **only tested**: parsing, evaluating conditions, gathering a timestamp's changes, the
+deciding values, the time to spare, writing and sending the replies, and keeping benches apart.
+src/model.tests compares random runs with a slow model after every line, src/main.tests covers
+connections and shutdown, and test/run.stet runs the built server at its limits on terms and
+obligations, with a million lines, and with 60 benches at once.
+
+That a rule sees each timestamp once, and in order, is **checked at run time**.

@@ -93,6 +93,15 @@ test "the server's own clock fails no deadline, but an hour of silence aborts th
   })
 }
 
+test "a bench that stalls in the middle of a line is only given a minute" with scenarios {
+  with_server(() => {
+    press_switch("bench")
+    expect send("bench", "at 120ms lamp=o") == ""
+    wait(2m)
+    expect send("bench", "") == "error line 5: the bench was silent for too long\n{aborted_report}"
+  })
+}
+
 test "a shutdown reports what's undecided, and doesn't wait for the bench" with scenarios {
   with_server(() => {
     press_switch("bench")
@@ -101,5 +110,14 @@ test "a shutdown reports what's undecided, and doesn't wait for the bench" with 
     expect since.exit_codes() == [0]
     expect checkpoint().at - since.at < 3000
     expect send("bench", "") == "error line 5: the server is shutting down\n{aborted_report}"
+  })
+}
+
+const example: [u8] = embed "../examples/lamp.txt"
+const example_replies: [u8] = embed "../examples/lamp.replies.txt"
+
+test "the example in README.md" with scenarios {
+  with_server(() => {
+    expect write_bytes("bench", example, 1s).bytes() == example_replies
   })
 }
