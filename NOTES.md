@@ -30,8 +30,10 @@ SPEC.md leaves these open. Each says what the program does today.
 - A response that's already true at the trigger counts from the trigger, and so does its hold.
 - A release counts from the trigger's own timestamp on, and one from before that doesn't.
 - One response answers every obligation of its rule that's waiting.
-- Verdicts come in order of their `at`, and those that one step settles for the same moment come in
-  the order of their rules.
+- Verdicts come in order of their `at`. For the same `at`, the `held` ones come first (except with
+  `for 0ms`), since no change at that moment can affect them. Then come the other passes and
+  failures, and last the undecided. Each group is in the order of its rules, and then of their
+  triggers. So an extra `sync`, or a timestamp that changes nothing, never changes the order.
 - A `held` verdict shows the values from the hold's last instant, without any change that came
   exactly at its end.
 - `least_spare` covers every response that came in time, even one that was then dropped.

@@ -133,7 +133,7 @@ fn Run.finish<E>(edit self, ending: Ending, send: fn(Str) fails E) {
   send(report.last_line(ending, tallies.map(((_, tally)) => tally.status())))
 }
 
-// Takes one step in every monitor, and sends the verdicts in order of time, and then of rule.
+// Takes one step in every monitor, and sends the verdicts in order of time, stage and rule.
 fn Run.update_monitors<E>(
   edit self,
   step: fn(edit Monitor, Rule, Signals) -> List<Verdict>,
@@ -146,7 +146,7 @@ fn Run.update_monitors<E>(
     }
   }
 
-  verdicts.sort_by(((_, verdict)) => verdict.at)
+  verdicts.sort_by(((_, verdict)) => (verdict.at, Int(verdict.stage())))
   for (index, verdict) in verdicts {
     requirement = @requirements[index]
     send(report.verdict_line(requirement.rule.name, verdict, requirement.shown, @signals))

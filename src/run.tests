@@ -92,6 +92,32 @@ test "verdicts come in order of time, and unexercised requirements come last" {
   ]
 }
 
+// Returns the start of each verdict that follows a trigger at 1 ms. All of them are at 11 ms.
+fn ties_after(lines: Str) -> List<Text> {
+  var run = Run()
+  _ = run.replies("""
+    rule open: when s == 1 then l == 1 for 1s
+    rule a: when s == 1 then l == 0 within 10ms
+    rule instant: when s == 1 then m == 1 within 10ms for 0ms
+    rule b: when s == 1 then l == 1 for 10ms
+    rule c: when s == 1 then l == 1 for 10ms
+    at 0ms s=0 l=1 m=0
+    at 1ms s=1
+    """)
+  run.replies(lines)
+    .filter(reply => reply.contains(" at=11ms "))
+    .map(reply => copy reply.cut_text(" 1 ").0)
+}
+
+test ties_after {
+  "end 12ms"                      => ["pass b", "pass c", "fail a", "fail instant"]
+  "sync 11ms\nend 12ms"           => ["pass b", "pass c", "fail a", "fail instant"]
+  "at 11ms unrelated=1\nend 12ms" => ["pass b", "pass c", "fail a", "fail instant"]
+  "at 11ms m=1\nend 12ms"         => ["pass b", "pass c", "fail a", "pass instant"]
+  "at 11ms"                       => ["pass b", "pass c"]
+  "end 11ms"                      => ["pass b", "pass c", "fail a", "fail instant", "undecided open"]
+}
+
 fn last_reply(lines: Str) -> Text {
   var run = Run()
   run.replies("rule r: when a == 1 then b == 1\n{lines}").pop() else panic("a rule gets a reply")

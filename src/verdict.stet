@@ -25,6 +25,16 @@ pub data Verdict {
 // How long before its deadline the response came.
 pub fn Verdict.spare(self) -> Int? { @deadline - try @responded }
 
+// How much has to be known about a verdict's moment before the verdict can be given. Verdicts for
+// the same moment are sent in this order, which is the only one that never holds any of them back.
+pub type Stage = before_changes | after_changes | stream_end
+
+pub fn Verdict.stage(self) -> Stage {
+  if @outcome.grade is :undecided { return :stream_end }
+  has_run_out = @outcome is :held and @responded != @at
+  if has_run_out { :before_changes } else { :after_changes }
+}
+
 pub type Status = passed | failed | undecided | unexercised
 
 pub type Count = Int where it >= 0
