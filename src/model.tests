@@ -1,6 +1,6 @@
 // Compares a run with a slow model that's written from the spec's words. The model writes out every
 // millisecond of the stream, and looks forward from each trigger. After every line, the run has to
-// have sent exactly the verdicts that the model can settle by then.
+// have sent exactly the verdicts that the model can settle by then, in order, and nothing else.
 import random { Rng }
 import ./run { Run }
 
@@ -66,18 +66,24 @@ fn fate_of(rule: Rule, trace: Trace, triggered: Int) -> Fate {
   Fate { grade: "undecided", outcome: "holding", at: trace.now, tick: last }
 }
 
-// Returns a line for each of the rule's triggers so far.
-fn verdicts_of(rule: Rule, trace: Trace) -> List<Text> {
-  var shown = Set.of([rule.trigger.signal, rule.response.signal]), lines = List<Text>()
+data Verdict { fate: Fate, spare: Int?, line: Text }
+
+// Returns a verdict for each of the rule's triggers so far.
+fn verdicts_of(rule: Rule, trace: Trace) -> List<Verdict> {
+  var shown = Set.of([rule.trigger.signal, rule.response.signal]), verdicts = List<Verdict>()
   if rule.hold is :until(release) { shown.add(release.signal) }
 
   for tick in 1..trace.ticks.size {
     if trace.shows(rule.trigger, tick - 1) or not trace.shows(rule.trigger, tick) { continue }
     fate = fate_of(rule, trace, tick)
-    var line = "{fate.grade} {rule.name} {lines.size + 1} {fate.outcome} at={fate.at}ms"
+    var line = "{fate.grade} {rule.name} {verdicts.size + 1} {fate.outcome} at={fate.at}ms"
     line.add(" trigger={tick}ms deadline={tick + rule.within}ms")
+
+    var spare: Int? = none
     if response_time(rule, trace, tick) is some(responded) {
-      line.add(" response={responded}ms spare={tick + rule.within - responded}ms")
+      left = rule.within - (responded - tick)
+      line.add(" response={responded}ms spare={left}ms")
+      spare = left
     }
 
     line.add(" |")
@@ -85,16 +91,52 @@ fn verdicts_of(rule: Rule, trace: Trace) -> List<Text> {
       line.add(" {names[signal]}={trace.ticks[fate.tick][signal]}")
     }
 
-    lines.push(line)
+    verdicts.push(Verdict { fate, spare, line })
   }
 
-  lines
+  verdicts
 }
 
-fn status_of(verdicts: [Text]) -> Text {
+// Returns the verdicts of all the rules, in the order that NOTES.md gives.
+fn verdict_lines(rules: [Rule], trace: Trace) -> List<Text> {
+  rules
+    .flat_map(rule => verdicts_of(rule, trace))
+    .sorted_by(each => (each.fate.at, each.fate.grade == "undecided", each.fate.tick))
+    .map(verdict => copy verdict.line)
+}
+
+fn summary_lines(rules: [Rule], trace: Trace, ending: Str) -> List<Text> {
+  var exercised = List<Text>(), unexercised = List<Text>(), totals = Map<Text, Int>()
+  for rule in rules {
+    verdicts = verdicts_of(rule, trace)
+    status = status_of(verdicts)
+    totals.increment(status)
+
+    var line = "requirement {rule.name} {status}"
+    if verdicts.is_empty() {
+      unexercised.push(line)
+      continue
+    }
+
+    for grade in ["pass", "fail", "undecided"] {
+      line.add(" {grade}={verdicts.count(verdict => verdict.fate.grade == grade)}")
+    }
+
+    spares = verdicts.filter_map(verdict => verdict.spare)
+    if spares.min() is some(least) { line.add(" least_spare={least}ms") }
+    exercised.push(line)
+  }
+
+  counts = ["passed", "failed", "undecided", "unexercised"].map(
+    status => "{status}={totals.get(status) else 0}"
+  )
+  exercised + unexercised + ["{ending} {counts.join(" ")}"]
+}
+
+fn status_of(verdicts: [Verdict]) -> Text {
   if verdicts.is_empty() { return "unexercised" }
-  if verdicts.all(line => line.starts_with("pass")) { return "passed" }
-  if verdicts.any(line => line.starts_with("fail")) { "failed" } else { "undecided" }
+  if verdicts.all(verdict => verdict.fate.grade == "pass") { return "passed" }
+  if verdicts.any(verdict => verdict.fate.grade == "fail") { "failed" } else { "undecided" }
 }
 
 fn Test.text(self) -> Text { "{names[@signal]} == {@bit}" }
@@ -122,17 +164,24 @@ fn random_rule(edit rng: Rng, name: Str) -> Rule {
   Rule { name, trigger, response: random_test(edit rng), within: rng.below(9), hold }
 }
 
-fn is_verdict(line: Str) -> Bool { line.contains(" | ") }
+// Returns the replies to a line that doesn't end the run.
+fn replies_to(edit run: Run, line: Str) -> List<Text> {
+  var replies = List<Text>()
+  expect run.accept(line, reply => replies.push(reply))
+  replies
+}
 
-test "a run sends the model's verdicts, each at the line that settles it" (seed: u64) {
+test "a run sends just what the model does, and each verdict at the line that settles it" (
+  seed: u64,
+) {
   var rng = random.new(seed), run = Run(), sent = List<Text>()
   rules = List.filled_by(5, i => random_rule(edit rng, "r{i}"))
   for rule in rules {
-    expect run.accept(rule.text(), _ => {})
+    expect replies_to(edit run, rule.text()) == ["ok {rule.name}"]
   }
 
   var values = [rng.below(2), rng.below(2), rng.below(2)], trace = Trace { ticks: [], now: 0 }
-  expect run.accept("at 0ms a={values[0]} b={values[1]} c={values[2]}", reply => sent.push(reply))
+  expect replies_to(edit run, "at 0ms a={values[0]} b={values[1]} c={values[2]}").is_empty()
 
   for _ in 0..rng.below(60) {
     // Half of the lines keep the timestamp, unless it's been synced.
@@ -148,25 +197,21 @@ test "a run sends the model's verdicts, each at the line that settles it" (seed:
       line = "at {trace.now}ms {names[signal]}={values[signal]}"
     }
 
-    expect run.accept(line, reply => sent.push(reply))
-    settled = rules
-      .flat_map(rule => verdicts_of(rule, trace))
-      .filter(verdict => not verdict.starts_with("undecided"))
-    expect sent.filter(reply => is_verdict(reply)).sorted() == settled.sorted()
+    sent += replies_to(edit run, line)
+    if line.starts_with("sync") { expect sent.pop() == "synced {trace.now}ms" }
+    expect sent == verdict_lines(rules, trace).filter(each => not each.starts_with("undecided"))
   }
 
-  if rng.below(3) == 0 {
-    run.abort(reply => sent.push(reply))
+  var report = List<Text>()
+  is_aborted = rng.below(3) == 0
+  if is_aborted {
+    run.abort(reply => report.push(reply))
   } else {
     trace.now += rng.below(4)
     trace.ticks.grow_to(trace.now + 1, values)
-    expect not run.accept("end {trace.now}ms", reply => sent.push(reply))
+    expect not run.accept("end {trace.now}ms", reply => report.push(reply))
   }
 
-  verdicts = rules.flat_map(rule => verdicts_of(rule, trace))
-  expect sent.filter(reply => is_verdict(reply)).sorted() == verdicts.sorted()
-  for rule in rules {
-    summary = "requirement {rule.name} {status_of(verdicts_of(rule, trace))}"
-    expect sent.count(reply => reply.starts_with(summary)) == 1
-  }
+  summary = summary_lines(rules, trace, if is_aborted { "aborted" } else { "done" })
+  expect sent + report == verdict_lines(rules, trace) + summary
 }
