@@ -2,21 +2,17 @@
 // millisecond of the stream, and looks forward from each trigger. After every line, the run has to
 // have sent exactly the verdicts that the model can settle by then, in order, and nothing else.
 import random { Rng }
+import ./model_conditions { Test, Values, random_changes, random_test, reading }
 import ./run { Run }
-
-const names: List<Text> = ["a", "b", "c"]
-
-// The condition `signal == bit`.
-data Test { signal: Int, bit: Int }
 
 type Hold = nothing | lasting(Int) | until(Test)
 
 data Rule { name: Text, trigger: Test, response: Test, within: Int, hold: Hold }
 
 // The signals at each millisecond that's known in full, and the latest timestamp.
-data Trace { ticks: List<[Int; 3]>, now: Int }
+data Trace { ticks: List<Values>, now: Int }
 
-fn Trace.shows(self, test: Test, tick: Int) -> Bool { @ticks[tick][test.signal] == test.bit }
+fn Trace.shows(self, test: Test, tick: Int) -> Bool { test.holds(@ticks[tick]) }
 
 // `tick` is the millisecond whose values decided it.
 data Fate { grade: Text, outcome: Text, at: Int, tick: Int }
@@ -70,9 +66,10 @@ data Verdict { fate: Fate, spare: Int?, line: Text }
 
 // Returns a verdict for each of the rule's triggers so far.
 fn verdicts_of(rule: Rule, trace: Trace) -> List<Verdict> {
-  var shown = Set.of([rule.trigger.signal, rule.response.signal]), verdicts = List<Verdict>()
-  if rule.hold is :until(release) { shown.add(release.signal) }
+  var shown = Set.of(rule.trigger.named_signals() + rule.response.named_signals())
+  if rule.hold is :until(release) { shown.extend(release.named_signals()) }
 
+  var verdicts = List<Verdict>()
   for tick in 1..trace.ticks.size {
     if trace.shows(rule.trigger, tick - 1) or not trace.shows(rule.trigger, tick) { continue }
     fate = fate_of(rule, trace, tick)
@@ -87,9 +84,7 @@ fn verdicts_of(rule: Rule, trace: Trace) -> List<Verdict> {
     }
 
     line.add(" |")
-    for signal in shown {
-      line.add(" {names[signal]}={trace.ticks[fate.tick][signal]}")
-    }
+    for signal in shown { line.add(" {reading(signal, trace.ticks[fate.tick])}") }
 
     verdicts.push(Verdict { fate, spare, line })
   }
@@ -139,8 +134,6 @@ fn status_of(verdicts: [Verdict]) -> Text {
   if verdicts.any(verdict => verdict.fate.grade == "fail") { "failed" } else { "undecided" }
 }
 
-fn Test.text(self) -> Text { "{names[@signal]} == {@bit}" }
-
 fn Rule.text(self) -> Text {
   hold: Text = match @hold {
     :nothing => ""
@@ -150,8 +143,6 @@ fn Rule.text(self) -> Text {
 
   "rule {@name}: when {@trigger.text()} then {@response.text()} within {@within}ms {hold}"
 }
-
-fn random_test(edit rng: Rng) -> Test { Test { signal: rng.below(3), bit: rng.below(2) } }
 
 fn random_rule(edit rng: Rng, name: Str) -> Rule {
   hold: Hold = match rng.below(3) {
@@ -180,8 +171,10 @@ test "a run sends just what the model does, and each verdict at the line that se
     expect replies_to(edit run, rule.text()) == ["ok {rule.name}"]
   }
 
-  var values = [rng.below(2), rng.below(2), rng.below(2)], trace = Trace { ticks: [], now: 0 }
-  expect replies_to(edit run, "at 0ms a={values[0]} b={values[1]} c={values[2]}").is_empty()
+  var values: Values = [0; 4], trace = Trace { ticks: [], now: 0 }
+  for changed in [[2, 0], [3, 1]] {
+    expect replies_to(edit run, "at 0ms {random_changes(edit rng, changed, edit values)}") == []
+  }
 
   for _ in 0..rng.below(60) {
     // Half of the lines keep the timestamp, unless it's been synced.
@@ -192,9 +185,9 @@ test "a run sends just what the model does, and each verdict at the line that se
     if rng.below(6) == 0 {
       trace.ticks.push(values)
     } else {
-      signal = rng.below(3)
-      values[signal] = rng.below(2)
-      line = "at {trace.now}ms {names[signal]}={values[signal]}"
+      // A line may have no changes, or several for one signal.
+      changed = List.filled_by(rng.below(5), _ => rng.below(4))
+      line = "at {trace.now}ms {random_changes(edit rng, changed, edit values)}"
     }
 
     sent += replies_to(edit run, line)
