@@ -1,20 +1,21 @@
 // Compares a run with a slow model that's written from the spec's words. The model writes out every
-// millisecond of the stream, and looks forward from each trigger. After every line, the run has to
+// tick of the stream, and looks forward from each trigger. After every line, the run has to
 // have sent exactly the verdicts that the model can settle by then, in order, and nothing else.
 import random { Rng }
 import ./model_conditions { Test, Values, random_changes, random_test, reading }
+import ./model_times { Scale, random_scale }
 import ./run { Run }
 
 type Hold = nothing | lasting(Int) | until(Test)
 
 data Rule { name: Text, trigger: Test, response: Test, within: Int, hold: Hold }
 
-// The signals at each millisecond that's known in full, and the latest timestamp.
-data Trace { ticks: List<Values>, now: Int }
+// The signals at each tick that's known in full, and the latest timestamp.
+data Trace { scale: Scale, ticks: List<Values>, now: Int }
 
 fn Trace.shows(self, test: Test, tick: Int) -> Bool { test.holds(@ticks[tick]) }
 
-// `tick` is the millisecond whose values decided it.
+// `tick` is the one whose values decided it.
 data Fate { grade: Text, outcome: Text, at: Int, tick: Int }
 
 fn response_time(rule: Rule, trace: Trace, triggered: Int) -> Int? {
@@ -69,17 +70,19 @@ fn verdicts_of(rule: Rule, trace: Trace) -> List<Verdict> {
   var shown = Set.of(rule.trigger.named_signals() + rule.response.named_signals())
   if rule.hold is :until(release) { shown.extend(release.named_signals()) }
 
+  scale = trace.scale
   var verdicts = List<Verdict>()
   for tick in 1..trace.ticks.size {
     if trace.shows(rule.trigger, tick - 1) or not trace.shows(rule.trigger, tick) { continue }
     fate = fate_of(rule, trace, tick)
-    var line = "{fate.grade} {rule.name} {verdicts.size + 1} {fate.outcome} at={fate.at}ms"
-    line.add(" trigger={tick}ms deadline={tick + rule.within}ms")
+    var line = "{fate.grade} {rule.name} {verdicts.size + 1} {fate.outcome}"
+    line.add(" at={scale.moment(fate.at)} trigger={scale.moment(tick)}")
+    line.add(" deadline={scale.moment(tick + rule.within)}")
 
     var spare: Int? = none
     if response_time(rule, trace, tick) is some(responded) {
       left = rule.within - (responded - tick)
-      line.add(" response={responded}ms spare={left}ms")
+      line.add(" response={scale.moment(responded)} spare={scale.span(left)}")
       spare = left
     }
 
@@ -118,7 +121,7 @@ fn summary_lines(rules: [Rule], trace: Trace, ending: Str) -> List<Text> {
     }
 
     spares = verdicts.filter_map(verdict => verdict.spare)
-    if spares.min() is some(least) { line.add(" least_spare={least}ms") }
+    if spares.min() is some(least) { line.add(" least_spare={trace.scale.span(least)}") }
     exercised.push(line)
   }
 
@@ -134,14 +137,15 @@ fn status_of(verdicts: [Verdict]) -> Text {
   if verdicts.any(verdict => verdict.fate.grade == "fail") { "failed" } else { "undecided" }
 }
 
-fn Rule.text(self) -> Text {
+fn Rule.text(self, edit rng: Rng, scale: Scale) -> Text {
   hold: Text = match @hold {
     :nothing => ""
-    :lasting(length) => "for {length}ms"
+    :lasting(length) => "for {scale.random_span(edit rng, length)}"
     :until(release) => "until {release.text()}"
   }
 
-  "rule {@name}: when {@trigger.text()} then {@response.text()} within {@within}ms {hold}"
+  within = scale.random_span(edit rng, @within)
+  "rule {@name}: when {@trigger.text()} then {@response.text()} within {within} {hold}"
 }
 
 fn random_rule(edit rng: Rng, name: Str) -> Rule {
@@ -162,49 +166,76 @@ fn replies_to(edit run: Run, line: Str) -> List<Text> {
   replies
 }
 
+// Each of these would move time on or change a signal, if any part of it counted.
+fn random_bad_line(edit rng: Rng, trace: Trace) -> Text {
+  var ignored: Values = [0; 4]
+  changes = random_changes(edit rng, [0, 1, 2, 3], edit ignored)
+  var lines: List<Text> = [
+    "at {trace.scale.moment(trace.now + 1)} {changes} a",
+    "sync {trace.scale.moment(trace.now)} now",
+    "end {trace.scale.moment(trace.now + 1)} now",
+  ]
+  if trace.now > 0 {
+    earlier = trace.scale.moment(trace.now - 1)
+    lines += ["at {earlier} {changes}", "sync {earlier}", "end {earlier}"]
+  }
+
+  is_synced = trace.now < trace.ticks.size
+  if is_synced { lines.push("at {trace.scale.moment(trace.now)} {changes}") }
+  lines[rng.below(lines.size)]
+}
+
 test "a run sends just what the model does, and each verdict at the line that settles it" (
   seed: u64,
 ) {
   var rng = random.new(seed), run = Run(), sent = List<Text>()
+  line_count = rng.below(60)
+  scale = random_scale(edit rng, last_tick: 3 * (line_count + 1))
   rules = List.filled_by(5, i => random_rule(edit rng, "r{i}"))
   for rule in rules {
-    expect replies_to(edit run, rule.text()) == ["ok {rule.name}"]
+    expect replies_to(edit run, rule.text(edit rng, scale)) == ["ok {rule.name}"]
   }
 
-  var values: Values = [0; 4], trace = Trace { ticks: [], now: 0 }
+  var values: Values = [0; 4], trace = Trace { scale, ticks: [], now: 0 }
   for changed in [[2, 0], [3, 1]] {
-    expect replies_to(edit run, "at 0ms {random_changes(edit rng, changed, edit values)}") == []
+    changes = random_changes(edit rng, changed, edit values)
+    expect replies_to(edit run, "at {scale.random_moment(edit rng, 0)} {changes}").is_empty()
   }
 
-  for _ in 0..rng.below(60) {
+  for _ in 0..line_count {
     // Half of the lines keep the timestamp, unless it's been synced.
     trace.now = max(trace.now + rng.below(2) * (1 + rng.below(3)), trace.ticks.size)
     trace.ticks.grow_to(trace.now, values)
 
-    var line = "sync {trace.now}ms"
+    time = scale.random_moment(edit rng, trace.now)
     if rng.below(6) == 0 {
       trace.ticks.push(values)
+      sent += replies_to(edit run, "sync {time}")
+      expect sent.pop() == "synced {scale.moment(trace.now)}"
     } else {
       // A line may have no changes, or several for one signal.
       changed = List.filled_by(rng.below(5), _ => rng.below(4))
-      line = "at {trace.now}ms {random_changes(edit rng, changed, edit values)}"
+      sent += replies_to(edit run, "at {time} {random_changes(edit rng, changed, edit values)}")
     }
 
-    sent += replies_to(edit run, line)
-    if line.starts_with("sync") { expect sent.pop() == "synced {trace.now}ms" }
     expect sent == verdict_lines(rules, trace).filter(each => not each.starts_with("undecided"))
   }
 
-  var report = List<Text>()
   is_aborted = rng.below(3) == 0
   if is_aborted {
-    run.abort(reply => report.push(reply))
+    if rng.chance(0.7) {
+      expect run.accept(random_bad_line(edit rng, trace), reply => sent.push(reply)) fails _
+    }
+
+    run.abort(reply => sent.push(reply))
   } else {
-    trace.now += rng.below(4)
+    delay = rng.below(4)
+    trace.now += delay
     trace.ticks.grow_to(trace.now + 1, values)
-    expect not run.accept("end {trace.now}ms", reply => report.push(reply))
+    time: Text = if delay == 0 and rng.chance(0.5) { "" } else { scale.moment(trace.now) }
+    expect not run.accept("end {time}", reply => sent.push(reply))
   }
 
   summary = summary_lines(rules, trace, if is_aborted { "aborted" } else { "done" })
-  expect sent + report == verdict_lines(rules, trace) + summary
+  expect sent == verdict_lines(rules, trace) + summary
 }
