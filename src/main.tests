@@ -1,4 +1,5 @@
 // These tests run the real main on a simulated network and clock.
+import net
 import tasks
 import server/scenarios { checkpoint, close, send_sigterm, wait, write_bytes }
 
@@ -99,6 +100,73 @@ test "a bench that stalls in the middle of a line is only given a minute" with s
     expect send("bench", "at 120ms lamp=o") == ""
     wait(2m)
     expect send("bench", "") == "error line 5: the bench was silent for too long\n{aborted_report}"
+  })
+}
+
+// Opens `count` obligations, one each millisecond, which all have an hour to go.
+fn pulses(count: Int) -> Text {
+  var lines: Text = "rule r: when a == 1 then b == 1 within 3600s\nat 0ms a=0 b=0\n"
+  for i in 1..=count { lines.add("at {i}ms a=1\nat {i}.5ms a=0\n") }
+  lines
+}
+
+// Sends a whole run, and reads nothing. The replies are more than the network will hold.
+fn stalled_bench() -> net.Conn {
+  bench = net.connect("127.0.0.1", 8090)
+  bench.add("{pulses(2000)}end 7200s\n")
+  bench
+}
+
+// Reads until the connection is closed. If it's reset, which discards whatever hadn't been read,
+// the text ends with `[reset]`.
+fn read_to_end(bench: net.Conn) -> Text {
+  var received = List<u8>()
+  loop {
+    match tasks.limit_waits(1s, () => Net.read(bench, edit received, 65_536)) {
+      :ok(_) => {}
+      :closed => return received.utf8_lossy()
+      :malformed => return received.utf8_lossy() + "[reset]"
+      else => panic("the connection was left open")
+    }
+  }
+}
+
+// Finishes the run that press_switch began.
+fn expect_lamp_passes(connection: Str) {
+  expect send(connection, "at 130ms lamp=on\nend\n") == """
+    pass lit 1 responded at=130ms trigger=100ms deadline=150ms response=130ms spare=20ms | switch=1 lamp=on
+    requirement lit passed pass=1 fail=0 undecided=0 least_spare=20ms
+    done passed=1 failed=0 undecided=0 unexercised=0
+
+    """
+}
+
+test "a bench that stops reading for under a minute loses nothing, and holds nobody up"
+    with scenarios {
+  with_server(() => {
+    stalled = stalled_bench()
+    wait(55s)
+    press_switch("other")
+    expect_lamp_passes("other")
+
+    lines = read_to_end(stalled).lines().map(line => copy line)
+    expect lines[0] == "ok r"
+    for i in 1..=2000 { expect lines[i].starts_with("fail r {i} missed ") }
+    expect lines[2001..] == [
+      "requirement r failed pass=0 fail=2000 undecided=0",
+      "done passed=0 failed=1 undecided=0 unexercised=0",
+    ]
+  })
+}
+
+test "a bench that stops reading for over a minute is cut off, and others carry on" with scenarios {
+  with_server(() => {
+    stalled = stalled_bench()
+    press_switch("other")
+    wait(65s)
+
+    expect read_to_end(stalled) == "[reset]"
+    expect_lamp_passes("other")
   })
 }
 
