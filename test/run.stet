@@ -17,6 +17,7 @@ fn main() {
   check_many_benches(port)
   check_long_stream(port)
   check_limits(port)
+  check_outgrown_memory(port)
 
   if exec.stop(server, :term, 10s) is not :exited(0) { panic("the server didn't stop cleanly") }
 }
@@ -29,13 +30,15 @@ fn replies_to(port: net.Port, lines: Str) -> Text {
       bench.add(lines.bytes)
       _ = Net.shutdown(bench)
     },
-    () => {
-      var received = List<u8>()
-      while bench.next() is some(bytes) { received.extend(bytes) }
-      received.utf8_lossy()
-    },
+    () => read_to_end(bench),
   )
   replies
+}
+
+fn read_to_end(bench: net.Conn) -> Text {
+  var received = List<u8>()
+  while bench.next() is some(bytes) { received.extend(bytes) }
+  received.utf8_lossy()
 }
 
 fn expect_line(replies: Str, line: Str) {
@@ -105,4 +108,55 @@ fn check_limits(port: net.Port) {
     replies_to(port, "{rules}rule extra: when go == 1 then go == 1\n"),
     "error line 5001: a run's rules can have at most 10000 terms",
   )
+}
+
+// A run that outgrows its memory is cut off with no report. A bench that was in the middle of its
+// own run carries on, and so does a new one.
+fn check_outgrown_memory(port: net.Port) {
+  bystander = net.connect("127.0.0.1", port)
+  bystander.add(lamp_rule + "at 100ms switch=1\nsync 100ms\n")
+
+  greedy = net.connect("127.0.0.1", port)
+  (_, last_replies) = tasks.all(() => Net.write(greedy, bursts()), () => read_until_reset(greedy))
+  last_line = last_replies.cut_last('\n').0.cut_last('\n').1 else ""
+  if not last_line.starts_with("pass burst") { panic("it was cut off after ...{last_replies}") }
+
+  bystander.add("at 130ms lamp=on\nat 400ms switch=0\nend\n")
+  summary = "requirement lit passed pass=1 fail=0 undecided=0 least_spare=20ms"
+  expect_line(read_to_end(bystander), summary)
+  expect_line(replies_to(port, presses(1, 30)), summary)
+}
+
+// Stays within the limits on terms and obligations, but not the one on memory. Six rules at a time
+// open a burst of obligations, and settle all but the last, so each keeps room for the whole burst.
+fn bursts() -> Text {
+  var rules = "", start: Text = "at 0s go=0", stream = "", time = 0
+  for group in 1..=60 {
+    for i in 0..6 {
+      rules.add("rule burst{group}.{i}: when go == {group} then on{group} == 1")
+      rules.add(" within 99s until go == -{group}\n")
+    }
+
+    start.add(" on{group}=0")
+    for _ in 0..16_385 {
+      time += 2
+      stream.add("at {time - 1}ms go=-{group}\nat {time}ms go={group}\n")
+    }
+
+    stream.add("at {time}ms on{group}=1\n")
+  }
+
+  "{rules}{start}\n{stream}end\n"
+}
+
+// Returns only the last of the replies, since there are millions.
+fn read_until_reset(bench: net.Conn) -> Text {
+  var received = List<u8>()
+  loop {
+    match Net.read(bench, edit received, 65_536) {
+      :ok(_) => received = copy received.last_items(500)
+      :malformed => return received.utf8_lossy()
+      else => panic("it wasn't cut off: ...{received.utf8_lossy()}")
+    }
+  }
 }
