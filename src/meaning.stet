@@ -69,7 +69,10 @@ pub spec fn Stream.bears_out(self, verdict: Verdict, timing: Timing) -> Bool {
     and match outcome {
       :responded => timing.hold is :nothing and at == responded
       :held => timing.hold is :lasting(length) and at == responded + length
-      :released => timing.hold is :until_release and is_hold_over
+      // It's at the first moment by which both the response and the release have come.
+      :released => timing.hold is :until_release
+        and is_hold_over
+        and (at == responded or not @has_release_within(triggered, at - 1))
       :dropped => not is_hold_over and @has_response_at(at, false)
       :holding => not is_hold_over and at == @now and @has_response_over(at, at + 1, true)
       :missed | :waiting => false
@@ -91,9 +94,9 @@ pub proof fn verdicts_are_fair(stream: Stream, verdict: Verdict, timing: Timing)
   claim if has_responded { verdict.outcome is not :missed | :waiting }
 }
 
-// A stream never bears out two different outcomes for the same trigger.
-pub proof fn outcome_is_unique(stream: Stream, one: Verdict, other: Verdict, timing: Timing) {
+// A stream never bears out two different verdicts for the same trigger.
+pub proof fn verdict_is_unique(stream: Stream, one: Verdict, other: Verdict, timing: Timing) {
   require stream.bears_out(one, timing) and stream.bears_out(other, timing)
-  require one.triggered == other.triggered
-  claim one.outcome == other.outcome and one.responded == other.responded
+  require one.triggered == other.triggered and one.number == other.number
+  claim one == other
 }

@@ -11,6 +11,9 @@ spec fn Evidence.covers(self, triggered: Nanos) -> Bool {
     and if @response_to(triggered) is some(responded) {
       responded <= triggered + @timing.within
         and @stream().has_response_over(triggered, responded, false)
+        and if @timing.hold is :until_release and responded < @now {
+          not @stream().has_release_within(triggered, @now - 1)
+        }
     } else {
       @stream().has_response_over(triggered, @now + 1, false)
     }
