@@ -94,6 +94,21 @@ pub proof fn verdicts_are_fair(stream: Stream, verdict: Verdict, timing: Timing)
   claim if has_responded { verdict.outcome is not :missed | :waiting }
 }
 
+// The time to spare runs from the first response to the deadline, and only a verdict whose response
+// came in time has any.
+pub proof fn spare_is_what_was_left(stream: Stream, verdict: Verdict, timing: Timing) {
+  require stream.bears_out(verdict, timing)
+
+  spec deadline = verdict.triggered + timing.within
+  claim if verdict.spare() is some(spare) {
+    0 <= spare <= timing.within
+      and stream.has_response_at(deadline - spare, true)
+      and stream.has_response_over(verdict.triggered, deadline - spare, false)
+  } else {
+    stream.has_response_over(verdict.triggered, deadline + 1, false)
+  }
+}
+
 // A stream never bears out two different verdicts for the same trigger.
 pub proof fn verdict_is_unique(stream: Stream, one: Verdict, other: Verdict, timing: Timing) {
   require stream.bears_out(one, timing) and stream.bears_out(other, timing)

@@ -119,7 +119,9 @@ fn Evidence.verdict(self, number: Int, triggered: Nanos) -> Verdict {
 type Obligations {
   open: Deque<Nanos> = Deque(),  // when each was triggered, oldest first
   tally: Tally = Tally {},
+  given: ProofOnly<List<Verdict>> = proof_only([]),
 }
+  claim @tally.sums_up(@given)
 
 // Closes the obligations that the evidence settles, or all of them at the end of the stream.
 fn Obligations.close(edit self, evidence: Evidence, is_end: Bool) -> List<Verdict> {
@@ -143,6 +145,7 @@ fn Obligations.close(edit self, evidence: Evidence, is_end: Bool) -> List<Verdic
     invariant @account_for(trigger_times(evidence.seen))
     invariant @have_reported(old self, verdicts, trigger_times(evidence.seen))
     invariant @are_covered_by(evidence)
+    invariant @tally.sums_up(@given)
     invariant every each in verdicts { evidence.stream().bears_out(each, evidence.timing) }
 
     invariant if every each in (old @open).items() { evidence.leaves_open(each) } {
@@ -153,6 +156,7 @@ fn Obligations.close(edit self, evidence: Evidence, is_end: Bool) -> List<Verdic
     verdict = evidence.verdict(@tally.total() + 1, triggered)
     if verdict.outcome.grade is :undecided and not is_end { break }
     @tally.add(verdict)
+    @given = proof_only(@given + [verdict])
     verdicts.push(verdict)
     @open.pop_front()
 
@@ -178,12 +182,13 @@ spec fn Monitor.has_reported(self, before: Monitor, verdicts: [Verdict]) -> Bool
 
 pub fn Monitor.new(timing: Timing) -> Monitor {
   claim result.evidence.timing == timing and result.evidence.seen.is_empty()
+  claim result.verdicts().is_empty()
 
   Monitor { evidence: Evidence { timing } }
 }
 
 pub fn Monitor.tally(self) -> Tally {
-  claim result == @obligations.tally
+  claim result.sums_up(@verdicts())
 
   // A requirement that was never triggered has nothing that could make it pass.
   claim if trigger_times(@evidence.seen).is_empty() { result.status() == :unexercised }

@@ -1,6 +1,9 @@
 // The terms that the monitor's claims use for its own state. Nothing here runs.
 part of monitor
 
+// All the verdicts that it has returned.
+pub spec fn Monitor.verdicts(self) -> [Verdict] { @obligations.given }
+
 spec fn Evidence.stream(self) -> Stream {
   Stream { samples: @seen, now: @now, is_now_observed: @is_now_observed }
 }
@@ -46,9 +49,7 @@ spec fn Obligations.have_reported(
   triggers: [Int],
 ) -> Bool {
   @closed() == before.closed() + verdicts.size
-    and @tally.passes == before.tally.passes + verdicts.count(each => each.outcome.grade == :pass)
-    and @tally.failures
-      == before.tally.failures + verdicts.count(each => each.outcome.grade == :failure)
+    and @given == before.given + verdicts
     and every i, verdict in verdicts {
       verdict.number == before.closed() + i + 1
         and triggers.get(verdict.number - 1) == verdict.triggered

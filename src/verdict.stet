@@ -48,6 +48,24 @@ pub data Tally {
 
 pub fn Tally.total(self) -> Int { @passes + @failures + @undecided }
 
+// It counts just these verdicts, and has the least of their times to spare.
+pub spec fn Tally.sums_up(self, verdicts: [Verdict]) -> Bool {
+  opaque
+  @passes == verdicts.count(each => each.outcome.grade == :pass)
+    and @failures == verdicts.count(each => each.outcome.grade == :failure)
+    and @undecided == verdicts.count(each => each.outcome.grade == :undecided)
+    and if @least_spare is some(least) {
+      (any each in verdicts {
+        each.responded is some(time) and least == each.deadline - time
+      })
+        and every each in verdicts {
+          if each.responded is some(time) { least <= each.deadline - time }
+        }
+    } else {
+      every each in verdicts { each.responded is none }
+    }
+}
+
 pub fn Tally.add(edit self, verdict: Verdict) {
   match verdict.outcome.grade {
     :pass => @passes += 1
