@@ -79,6 +79,32 @@ pub spec fn Stream.bears_out(self, verdict: Verdict, timing: Timing) -> Bool {
     }
 }
 
+// The verdict is numbered for one of the stream's triggers, and is what became of that trigger.
+pub spec fn Stream.calls_for(self, verdict: Verdict, timing: Timing) -> Bool {
+  opaque
+  trigger_times(@samples).get(verdict.number - 1) == verdict.triggered
+    and @bears_out(verdict, timing)
+}
+
+// The stream has come far enough for this pass or failure to be known.
+pub spec fn Stream.has_reached(self, verdict: Verdict) -> Bool {
+  match verdict.stage() {
+    :before_changes => verdict.at <= @now
+    :after_changes => @is_complete_through(verdict.at)
+    :stream_end => false
+  }
+}
+
+// This is the `earlier` stream, with more after it.
+pub spec fn Stream.continues(self, earlier: Stream) -> Bool {
+  earlier.samples.is_prefix_of(@samples)
+    and earlier.now <= @now
+    and (@is_complete_through(earlier.now) or not earlier.is_now_observed)
+    and every i, sample in @samples {
+      earlier.is_complete_through(sample.time) == (i < earlier.samples.size)
+    }
+}
+
 // The harms that a verdict must never do, as checks on the definition above.
 pub proof fn verdicts_are_fair(stream: Stream, verdict: Verdict, timing: Timing) {
   require stream.bears_out(verdict, timing)
@@ -114,4 +140,20 @@ pub proof fn verdict_is_unique(stream: Stream, one: Verdict, other: Verdict, tim
   require stream.bears_out(one, timing) and stream.bears_out(other, timing)
   require one.triggered == other.triggered and one.number == other.number
   claim one == other
+}
+
+// A pass or a failure is never given too soon: nothing that comes later can overturn it.
+pub proof fn verdict_is_final(stream: Stream, later: Stream, verdict: Verdict, timing: Timing) {
+  require stream.calls_for(verdict, timing) and verdict.outcome.grade != :undecided
+  require later.continues(stream)
+  claim later.calls_for(verdict, timing)
+
+  triggers_are_kept(stream.samples, later.samples)
+}
+
+proof fn triggers_are_kept(samples: [Sample], more: [Sample]) {
+  require samples.is_prefix_of(more)
+  claim trigger_times(samples).is_prefix_of(trigger_times(more))
+
+  if samples.size < more.size { triggers_are_kept(samples, more[..more.size - 1]) }
 }

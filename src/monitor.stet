@@ -170,6 +170,7 @@ fn Obligations.close(edit self, evidence: Evidence, is_end: Bool) -> List<Verdic
 pub type Monitor { evidence: Evidence, obligations: Obligations = Obligations {} }
   claim @obligations.account_for(trigger_times(@evidence.seen))
   claim @obligations.are_covered_by(@evidence)
+  claim @evidence.calls_for_all(@obligations.given)
   // No verdict is held back once the evidence settles it.
   claim every triggered in @obligations.open.items() { @evidence.leaves_open(triggered) }
 
@@ -202,25 +203,35 @@ pub fn Monitor.open_count(self) -> Int { @obligations.open.size }
 // before it, and the holds that end by then.
 pub fn Monitor.advance(edit self, now: Nanos) -> List<Verdict> {
   require now > @evidence.now or (now == @evidence.now and not @evidence.is_now_observed)
+  require @obligations.tally.undecided == 0
   claim @evidence.now == now and not @evidence.is_now_observed
   claim @evidence.seen == old @evidence.seen
   claim @has_reported(old self, result)
   claim every verdict in result { verdict.outcome.grade != :undecided }
+  claim every verdict in result {
+    @stream().has_reached(verdict) and not (old self).stream().has_reached(verdict)
+  }
 
   @evidence.advance(now)
+  proof verdicts_are_final(old self, @evidence)
   @obligations.close(@evidence, is_end: false)
 }
 
 // Judges the current timestamp, whose changes together gave these facts.
 pub fn Monitor.observe(edit self, facts: Facts) -> List<Verdict> {
   require not @evidence.is_now_observed
+  require @obligations.tally.undecided == 0
   claim @evidence.now == old @evidence.now and @evidence.is_now_observed
   claim @evidence.seen == old @evidence.seen + [Sample { time: @evidence.now, facts }]
   claim @has_reported(old self, result)
   claim every verdict in result { verdict.outcome.grade != :undecided }
+  claim every verdict in result {
+    @stream().has_reached(verdict) and not (old self).stream().has_reached(verdict)
+  }
 
   if facts.trigger and @evidence.is_armed { @obligations.open.push_back(@evidence.now) }
   @evidence.observe(facts)
+  proof verdicts_are_final(old self, @evidence)
   @obligations.close(@evidence, is_end: false)
 }
 

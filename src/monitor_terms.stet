@@ -4,6 +4,52 @@ part of monitor
 // All the verdicts that it has returned.
 pub spec fn Monitor.verdicts(self) -> [Verdict] { @obligations.given }
 
+pub spec fn Monitor.stream(self) -> Stream { @evidence.stream() }
+pub spec fn Monitor.timing(self) -> Timing { @evidence.timing }
+
+// It has called nothing undecided, so its stream can go on.
+pub spec fn Monitor.is_live(self) -> Bool {
+  every verdict in @verdicts() { verdict.outcome.grade != :undecided }
+}
+
+// A monitor has returned just the passes and failures that its stream calls for.
+pub proof fn gives_what_is_settled(monitor: Monitor, verdict: Verdict) {
+  spec is_due = monitor.stream().calls_for(verdict, monitor.timing())
+  claim if monitor.verdicts().has(verdict) { is_due }
+  claim if is_due and (verdict.outcome.grade != :undecided or monitor.open_count() == 0) {
+    monitor.verdicts().has(verdict)
+  }
+
+  if not is_due { return }
+  if monitor.verdicts().get(verdict.number - 1) is some(given) {
+    meaning.verdict_is_unique(monitor.stream(), verdict, given, monitor.timing())
+  } else {
+    prove monitor.obligations.open.items()[verdict.number - 1 - monitor.verdicts().size]
+      == verdict.triggered
+    standing = monitor.evidence.verdict(verdict.number, verdict.triggered)
+    meaning.verdict_is_unique(monitor.stream(), verdict, standing, monitor.timing())
+  }
+}
+
+// The stream calls for these verdicts, which are those of its first triggers.
+spec fn Evidence.calls_for_all(self, verdicts: [Verdict]) -> Bool {
+  every i, verdict in verdicts {
+    verdict.number == i + 1 and @stream().calls_for(verdict, @timing)
+  }
+}
+
+proof fn verdicts_are_final(before: Monitor, evidence: Evidence) {
+  require before.is_live() and evidence.timing == before.timing()
+  require evidence.stream().continues(before.stream())
+  claim evidence.calls_for_all(before.verdicts())
+
+  prove every verdict in before.verdicts() {
+    evidence.stream().calls_for(verdict, evidence.timing)
+  } by {
+    meaning.verdict_is_final(before.stream(), evidence.stream(), verdict, evidence.timing)
+  }
+}
+
 spec fn Evidence.stream(self) -> Stream {
   Stream { samples: @seen, now: @now, is_now_observed: @is_now_observed }
 }
@@ -37,7 +83,8 @@ spec fn Obligations.closed(self) -> Int { @tally.passes + @tally.failures + @tal
 
 // The open obligations are all the triggers that have no verdict yet.
 spec fn Obligations.account_for(self, triggers: [Int]) -> Bool {
-  @closed() + @open.size == triggers.size
+  @closed() == @given.size
+    and @closed() + @open.size == triggers.size
     and every i, triggered in @open.items() { triggered == triggers[@closed() + i] }
 }
 
