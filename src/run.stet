@@ -3,11 +3,10 @@
 //
 // Replies go to `send` one line at a time, since one timestamp can settle very many obligations.
 import ./command { Change, Rule }
-import ./monitor { Monitor }
 import ./nanos { Nanos, format }
 import ./report { Ending }
+import ./requirements { Requirements, Step }
 import ./signals { Id, Signals, Value }
-import ./verdict { Verdict }
 
 // These limit the memory of one run, and the work for one timestamp.
 const max_terms = 10_000
@@ -15,8 +14,6 @@ const max_open_obligations = 100_000
 
 // Why a well-formed line can't be accepted.
 pub data Refusal { message: Text }
-
-type Requirement { rule: Rule, shown: List<Id>, monitor: Monitor }
 
 // How far the stream has come.
 type Position =
@@ -28,7 +25,7 @@ pub type Run {
   signals: Signals = Signals(),  // as they were at the last timestamp that was judged
   gathered: Map<Id, Value> = Map(),
   position: Position = :not_started,
-  requirements: List<Requirement> = [],
+  requirements: Requirements = Requirements(),
   names: Set<Text> = Set(),
   term_count: Int = 0,
 }
@@ -78,9 +75,7 @@ fn Run.add_rule(edit self, take rule: Rule) {
     fail Refusal { message: "a run's rules can have at most {max_terms} terms" }
   }
 
-  shown = rule.signal_ids()
-  monitor = Monitor(rule.timing)
-  @requirements.push(Requirement { rule, shown, monitor })
+  @requirements.add(rule)
 }
 
 fn Run.gather<E>(edit self, time: Nanos, take changes: List<Change>, send: fn(Str) fails E) {
@@ -104,7 +99,7 @@ fn Run.move_to<E>(edit self, time: Nanos, send: fn(Str) fails E) {
 
   @judge(send)
   @position = :gathering(time)
-  @update_monitors((edit monitor, _, _) => monitor.advance(time), send)
+  @take_step(:advance(time), send)
 }
 
 // Judges the current timestamp, unless that's been done.
@@ -117,38 +112,21 @@ fn Run.judge<E>(edit self, send: fn(Str) fails E) {
   }
 
   @position = :judged(now)
-  @update_monitors((edit monitor, rule, signals) => monitor.observe(rule.facts(signals)), send)
-  if @requirements.sum(requirement => requirement.monitor.open_count()) > max_open_obligations {
+  @take_step(:observe, send)
+  if @requirements.open_count() > max_open_obligations {
     fail Refusal { message: "more than {max_open_obligations} obligations are open" }
   }
 }
 
 fn Run.finish<E>(edit self, ending: Ending, send: fn(Str) fails E) {
-  @update_monitors((edit monitor, _, _) => monitor.finish(), send)
-
-  // The requirements that were never exercised are listed last.
-  var tallies = @requirements.map(each => (copy each.rule.name, each.monitor.tally()))
-  tallies.sort_by(((_, tally)) => tally.status() == :unexercised)
-  for (name, tally) in tallies { send(report.requirement_line(name, tally)) }
-  send(report.last_line(ending, tallies.map(((_, tally)) => tally.status())))
+  @take_step(:finish, send)
+  rows = @requirements.summary()
+  for row in rows { send(report.requirement_line(row.name, row.tally)) }
+  send(report.last_line(ending, rows.map(row => row.tally.status())))
 }
 
-// Takes one step in every monitor, and sends the verdicts in order of time, stage and rule.
-fn Run.update_monitors<E>(
-  edit self,
-  step: fn(edit Monitor, Rule, Signals) -> List<Verdict>,
-  send: fn(Str) fails E,
-) {
-  var verdicts = List<(Size, Verdict)>()
-  for index, edit requirement in @requirements {
-    for verdict in step(edit requirement.monitor, requirement.rule, @signals) {
-      verdicts.push((index, verdict))
-    }
-  }
-
-  verdicts.sort_by(((_, verdict)) => (verdict.at, Int(verdict.stage())))
-  for (index, verdict) in verdicts {
-    requirement = @requirements[index]
-    send(report.verdict_line(requirement.rule.name, verdict, requirement.shown, @signals))
-  }
+// Takes one step in every requirement, and sends the verdicts that it settles.
+fn Run.take_step<E>(edit self, step: Step, send: fn(Str) fails E) {
+  findings = @requirements.take_step(step, @signals)
+  for finding in findings { send(@requirements.line_for(finding, @signals)) }
 }
