@@ -1,6 +1,10 @@
 // All of a run's requirements, which take each step together. Nothing here is sent, so no step can
 // fail halfway.
+part requirements_terms
+
 import ./command { Rule }
+import ./history { History, is_in_order, is_listed_before }
+import ./meaning { Stream }
 import ./monitor { Monitor }
 import ./nanos { Nanos }
 import ./report
@@ -14,7 +18,20 @@ pub type Step =
 
 type Requirement { rule: Rule, shown: List<Id>, monitor: Monitor }
 
-fn Requirement.take_step(edit self, step: Step, signals: Signals) -> List<Verdict> {
+fn Requirement.take_step(
+  edit self,
+  step: Step,
+  signals: Signals,
+  past: ProofOnly<History>,
+) -> List<Verdict> {
+  proved require @follows(past) and past.allows(step)
+  claim @follows(past.after(step, signals)) and identical(@rule, old @rule)
+  claim @monitor.verdicts() == (old @monitor).verdicts() + result
+  claim every i, verdict in result {
+    verdict.number == (old @monitor).verdicts().size + i + 1
+      and falls_between(verdict, past, past.after(step, signals))
+  }
+
   match step {
     :advance(time) => @monitor.advance(time)
     :observe => @monitor.observe(@rule.facts(signals))
@@ -28,11 +45,30 @@ pub data Finding { index: Size, verdict: Verdict }
 // What the summary says of one requirement.
 pub data Row { name: Text, tally: Tally }
 
-pub type Requirements { list: List<Requirement> = [] }
+pub type Requirements {
+  list: List<Requirement> = [],
+  pub readonly history: ProofOnly<History> = proof_only(History {}),
+  pub readonly found: ProofOnly<List<Finding>> = proof_only([]),  // all that take_step has returned
+}
+  // Every rule has been shown the same timestamps, each once and in order.
+  claim every requirement in @list { requirement.follows(@history) }
+  // No monitor's verdict is lost, repeated or out of place.
+  claim every finding: Finding { @found.has(finding) == has_given(@list, finding) }
+  claim is_in_order(@found)
+  claim @history.is_over or every finding in @found { has_reached(@history, finding.verdict) }
 
-pub fn Requirements.new() -> Requirements { Requirements {} }
+pub fn Requirements.new() -> Requirements {
+  claim result.rules().is_empty() and result.found.is_empty()
+  claim identical(result.history, History {})
+
+  Requirements {}
+}
 
 pub fn Requirements.add(edit self, take rule: Rule) {
+  proved require identical(@history, History {})
+  claim identical(@rules(), (old self).rules() + [rule])
+  claim identical(@history, old @history) and @found == old @found
+
   shown = rule.signal_ids()
   monitor = Monitor(rule.timing)
   @list.push(Requirement { rule, shown, monitor })
@@ -40,12 +76,72 @@ pub fn Requirements.add(edit self, take rule: Rule) {
 
 // Returns the verdicts that the step settles, in the order that they're to be sent.
 pub fn Requirements.take_step(edit self, step: Step, signals: Signals) -> List<Finding> {
-  var findings = List<Finding>()
-  for index, edit requirement in @list {
-    for verdict in requirement.take_step(step, signals) {
-      findings.push(Finding { index, verdict })
-    }
+  proved require @history.allows(step)
+  claim identical(@history, (old @history).after(step, signals))
+  claim identical(@rules(), (old self).rules())
+  claim @found == old @found + result
+
+  findings = in_order(step_each(edit @list, step, signals, @history))
+  @history = proof_only(@history.after(step, signals))
+  @found = proof_only(@found + findings)
+  findings
+}
+
+fn step_each(
+  edit list: [Requirement],
+  step: Step,
+  signals: Signals,
+  past: ProofOnly<History>,
+) -> List<Finding> {
+  proved require past.allows(step) and every each in list { each.follows(past) }
+  claim every i, each in list {
+    each.follows(past.after(step, signals)) and identical(each.rule, (old list)[i].rule)
   }
+
+  claim every each: Finding {
+    has_given(list, each) == (has_given(old list, each) or result.has(each))
+  }
+
+  claim every each in result { falls_between(each.verdict, past, past.after(step, signals)) }
+  claim is_by_rule(result)
+
+  var findings = List<Finding>()
+  for index in 0..list.size {
+    invariant every i in 0..index {
+      list[i].follows(past.after(step, signals)) and identical(list[i].rule, (old list)[i].rule)
+    }
+
+    invariant every i in index..list.size { identical(list[i], (old list)[i]) }
+    invariant every each: Finding {
+      has_given(list, each) == (has_given(old list, each) or findings.has(each))
+    }
+
+    invariant every each in findings {
+      each.index < index and falls_between(each.verdict, past, past.after(step, signals))
+    }
+
+    invariant is_by_rule(findings)
+
+    verdicts = list[index].take_step(step, signals, past)
+    add_findings(edit findings, index, verdicts)
+  }
+
+  findings
+}
+
+fn add_findings(edit findings: List<Finding>, index: Size, verdicts: [Verdict]) {
+  claim findings == old findings + verdicts.map(verdict => Finding { index, verdict })
+  claim every each: Finding {
+    findings.has(each)
+      == ((old findings).has(each) or (each.index == index and verdicts.has(each.verdict)))
+  }
+
+  for verdict in verdicts { findings.push(Finding { index, verdict }) }
+}
+
+fn in_order(take findings: List<Finding>) -> List<Finding> {
+  proved require is_by_rule(findings)
+  claim is_in_order(result) and is_permutation(result, findings)
 
   findings.sort_by(each => (each.verdict.at, Int(each.verdict.stage())))
   findings

@@ -2,7 +2,11 @@
 // judges them together once no more can come.
 //
 // Replies go to `send` one line at a time, since one timestamp can settle very many obligations.
+part run_terms
+
+import scan
 import ./command { Change, Rule }
+import ./history { History }
 import ./nanos { Nanos, format }
 import ./report { Ending }
 import ./requirements { Requirements, Step }
@@ -30,10 +34,17 @@ pub type Run {
   term_count: Int = 0,
 }
 
-pub fn Run.new() -> Run { Run {} }
+pub fn Run.new() -> Run {
+  claim result.is_open()
+
+  Run {}
+}
 
 // Returns false if the line ended the run. After a failure, the run can only be aborted.
 pub fn Run.accept<E>(edit self, line: Str, send: fn(Str) fails E) -> Bool {
+  proved require @is_open()
+  claim if (succeeds and result) or fails Refusal or fails scan.ParseError { @is_open() }
+
   match take command.parse(line, edit @signals) {
     :blank => {}
     :rule(rule) => {
@@ -59,9 +70,13 @@ pub fn Run.accept<E>(edit self, line: Str, send: fn(Str) fails E) -> Bool {
 }
 
 // Ends a run that broke off. What was gathered may be only part of a timestamp, so it isn't judged.
-pub fn Run.abort<E>(edit self, send: fn(Str) fails E) { @finish(:aborted, send) }
+pub fn Run.abort<E>(edit self, send: fn(Str) fails E) {
+  proved require @is_open()
 
-fn Run.add_rule(edit self, take rule: Rule) {
+  @finish(:aborted, send)
+}
+
+inline fn Run.add_rule(edit self, take rule: Rule) {
   if @position is not :not_started {
     fail Refusal { message: "rules have to come before the stream" }
   }
@@ -78,7 +93,7 @@ fn Run.add_rule(edit self, take rule: Rule) {
   @requirements.add(rule)
 }
 
-fn Run.gather<E>(edit self, time: Nanos, take changes: List<Change>, send: fn(Str) fails E) {
+inline fn Run.gather<E>(edit self, time: Nanos, take changes: List<Change>, send: fn(Str) fails E) {
   if @position == :judged(time) {
     fail Refusal { message: "{format(time)} was already synced" }
   }
@@ -88,7 +103,7 @@ fn Run.gather<E>(edit self, time: Nanos, take changes: List<Change>, send: fn(St
 }
 
 // A later timestamp completes the current one, and shows that nothing changed in between.
-fn Run.move_to<E>(edit self, time: Nanos, send: fn(Str) fails E) {
+inline fn Run.move_to<E>(edit self, time: Nanos, send: fn(Str) fails E) {
   if @position is :gathering(now) | :judged(now) {
     if time < now {
       fail Refusal { message: "time went back from {format(now)} to {format(time)}" }
@@ -103,7 +118,7 @@ fn Run.move_to<E>(edit self, time: Nanos, send: fn(Str) fails E) {
 }
 
 // Judges the current timestamp, unless that's been done.
-fn Run.judge<E>(edit self, send: fn(Str) fails E) {
+inline fn Run.judge<E>(edit self, send: fn(Str) fails E) {
   :gathering(now) = @position else return
   for id, value in @gathered { @signals.set(id, value) }
   @gathered.clear()
@@ -118,7 +133,7 @@ fn Run.judge<E>(edit self, send: fn(Str) fails E) {
   }
 }
 
-fn Run.finish<E>(edit self, ending: Ending, send: fn(Str) fails E) {
+inline fn Run.finish<E>(edit self, ending: Ending, send: fn(Str) fails E) {
   @take_step(:finish, send)
   rows = @requirements.summary()
   for row in rows { send(report.requirement_line(row.name, row.tally)) }
@@ -126,7 +141,7 @@ fn Run.finish<E>(edit self, ending: Ending, send: fn(Str) fails E) {
 }
 
 // Takes one step in every requirement, and sends the verdicts that it settles.
-fn Run.take_step<E>(edit self, step: Step, send: fn(Str) fails E) {
+inline fn Run.take_step<E>(edit self, step: Step, send: fn(Str) fails E) {
   findings = @requirements.take_step(step, @signals)
   for finding in findings { send(@requirements.line_for(finding, @signals)) }
 }

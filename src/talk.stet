@@ -35,8 +35,13 @@ pub fn handle_connection(edit connection: Connection) {
 
 // Gives the run each line until the bench ends it, or else returns what went wrong.
 fn feed(edit run: Run, edit connection: Connection) -> Text? {
+  proved require run.is_open()
+  claim if succeeds and result is not none { run.is_open() }
+
   var number = 0
   loop {
+    invariant run.is_open()
+
     number += 1
     connection.mark_idle()
     bytes = connection.read_line(max_line_size) catch reason {

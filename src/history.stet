@@ -1,0 +1,77 @@
+// What a run's rules have been shown, and the order that their verdicts are owed in. Nothing here
+// runs.
+import ./command { Rule }
+import ./meaning { Sample, Stream }
+import ./nanos { Nanos }
+import ./requirements { Finding, Step }
+import ./signals { Signals }
+
+// The signals at one timestamp, with all of its changes made.
+pub spec data Snapshot { time: Nanos, signals: Signals }
+
+pub spec data History {
+  snapshots: List<Snapshot> = [],
+  now: Nanos = 0,
+  is_now_observed: Bool = false,
+  is_over: Bool = false,
+}
+
+// Each timestamp is shown once, and in order.
+pub spec fn History.allows(self, step: Step) -> Bool {
+  not @is_over and match step {
+    :advance(time) => time > @now or (time == @now and not @is_now_observed)
+    :observe => not @is_now_observed
+    :finish => true
+  }
+}
+
+pub spec fn History.after(self, step: Step, signals: Signals) -> History {
+  match step {
+    :advance(time) => History { ..self, now: time, is_now_observed: false }
+    :observe => History {
+      ..self,
+      snapshots: @snapshots + [Snapshot { time: @now, signals }],
+      is_now_observed: true,
+    }
+    :finish => History { ..self, is_over: true }
+  }
+}
+
+// Every rule's stream has one sample for each snapshot.
+pub spec fn History.stream_for(self, rule: Rule) -> Stream {
+  samples = @snapshots.map(each => Sample { time: each.time, facts: rule.facts(each.signals) })
+  Stream { samples, now: @now, is_now_observed: @is_now_observed }
+}
+
+// A bench is owed each pass and failure that its stream calls for, and the rest once it's over.
+pub spec fn History.owes(self, rules: [Rule], finding: Finding) -> Bool {
+  rules.get(finding.index) is some(rule)
+    and @stream_for(rule).calls_for(finding.verdict, rule.timing)
+    and (@is_over or finding.verdict.outcome.grade != :undecided)
+}
+
+// The order in NOTES.md. No finding comes before itself, so none is listed twice.
+pub spec fn is_in_order(findings: [Finding]) -> Bool {
+  every j in 0..findings.size {
+    every i in 0..j { comes_before(findings[i], findings[j]) }
+  }
+}
+
+pub spec fn comes_before(one: Finding, other: Finding) -> Bool {
+  if one.verdict.at != other.verdict.at { return one.verdict.at < other.verdict.at }
+  if group_of(one) != group_of(other) { return group_of(one) < group_of(other) }
+  is_listed_before(one, other)
+}
+
+spec fn group_of(finding: Finding) -> Int {
+  match finding.verdict.outcome {
+    :held if finding.verdict.responded != finding.verdict.at => 1
+    :held | :responded | :released | :missed | :dropped => 2
+    :waiting | :holding => 3
+  }
+}
+
+pub spec fn is_listed_before(one: Finding, other: Finding) -> Bool {
+  if one.index != other.index { return one.index < other.index }
+  one.verdict.number < other.verdict.number
+}
