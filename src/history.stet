@@ -3,8 +3,9 @@
 import ./command { Rule }
 import ./meaning { Sample, Stream }
 import ./nanos { Nanos }
-import ./requirements { Finding, Step }
+import ./requirements { Finding, Row, Step }
 import ./signals { Signals }
+import ./verdict { Verdict }
 
 // The signals at one timestamp, with all of its changes made.
 pub spec data Snapshot { time: Nanos, signals: Signals }
@@ -74,4 +75,27 @@ spec fn group_of(finding: Finding) -> Int {
 pub spec fn is_listed_before(one: Finding, other: Finding) -> Bool {
   if one.index != other.index { return one.index < other.index }
   one.verdict.number < other.verdict.number
+}
+
+// The verdicts of one rule.
+pub spec fn verdicts_for(index: Int, findings: [Finding]) -> [Verdict] {
+  findings.filter(each => each.index == index).map(each => each.verdict)
+}
+
+// There's a row for each rule, which sums up that rule's verdicts.
+pub spec fn are_rows_for(rows: [Row], rules: [Rule], findings: [Finding]) -> Bool {
+  rows.size == rules.size and every i, row in rows {
+    row.name == rules[i].name and row.tally.sums_up(verdicts_for(i, findings))
+  }
+}
+
+// The summary has those rows, with the unexercised ones last.
+pub spec fn is_summary(summary: [Row], rules: [Rule], findings: [Finding]) -> Bool {
+  opaque
+  any rows: List<Row> {
+    are_rows_for(rows, rules, findings)
+      and summary
+        == rows.filter(row => row.tally.status() != :unexercised)
+          + rows.filter(row => row.tally.status() == :unexercised)
+  }
 }

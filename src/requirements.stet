@@ -3,7 +3,7 @@
 part requirements_terms
 
 import ./command { Rule }
-import ./history { History, is_in_order, is_listed_before }
+import ./history { History, are_rows_for, is_in_order, is_listed_before, is_summary, verdicts_for }
 import ./meaning { Stream }
 import ./monitor { Monitor }
 import ./nanos { Nanos }
@@ -156,7 +156,14 @@ pub fn Requirements.line_for(self, finding: Finding, signals: Signals) -> Text {
 
 // The requirements that were never exercised are listed last.
 pub fn Requirements.summary(self) -> List<Row> {
-  var rows = @list.map(each => Row { name: each.rule.name, tally: each.monitor.tally() })
-  rows.sort_by(row => row.tally.status() == :unexercised)
-  rows
+  claim is_summary(result, @rules(), @found)
+
+  rows = @list.map(each => Row { name: each.rule.name, tally: each.monitor.tally() })
+  prove every i in 0..rows.size { rows[i].tally.sums_up(verdicts_for(i, @found)) } by {
+    sums_up_what_was_found(self, i, rows[i].tally)
+  }
+
+  prove are_rows_for(rows, @rules(), @found)
+  rows.filter(row => row.tally.status() != :unexercised)
+    + rows.filter(row => row.tally.status() == :unexercised)
 }

@@ -45,3 +45,39 @@ spec fn is_by_rule(findings: [Finding]) -> Bool {
     every i in 0..j { is_listed_before(findings[i], findings[j]) }
   }
 }
+
+// A rule's findings are its monitor's verdicts, once each, so they have the same tally.
+proof fn sums_up_what_was_found(all: Requirements, index: Size, tally: Tally) {
+  require index < all.list.size and tally.sums_up(all.list[index].monitor.verdicts())
+  claim tally.sums_up(verdicts_for(index, all.found))
+
+  given = all.list[index].monitor.verdicts()
+  found = verdicts_for(index, all.found)
+  prove every verdict: Verdict { found.count_of(verdict) == given.count_of(verdict) } by {
+    is_found_once(all.found, index, verdict)
+    is_given_once(given, verdict)
+  }
+
+  prove is_permutation(found, given)
+  tally_ignores_order(tally, given, found)
+}
+
+proof fn tally_ignores_order(tally: Tally, verdicts: [Verdict], shuffled: [Verdict]) {
+  require tally.sums_up(verdicts) and is_permutation(shuffled, verdicts)
+  claim tally.sums_up(shuffled)
+}
+
+proof fn is_found_once(findings: [Finding], index: Size, verdict: Verdict) {
+  require is_in_order(findings)
+  claim verdicts_for(index, findings).count_of(verdict)
+    == if findings.has(Finding { index, verdict }) { 1 } else { 0 }
+
+  if findings.size > 0 { is_found_once(findings[..findings.size - 1], index, verdict) }
+}
+
+proof fn is_given_once(verdicts: [Verdict], verdict: Verdict) {
+  require every i, each in verdicts { each.number == i + 1 }
+  claim verdicts.count_of(verdict) == if verdicts.has(verdict) { 1 } else { 0 }
+
+  if verdicts.size > 0 { is_given_once(verdicts[..verdicts.size - 1], verdict) }
+}

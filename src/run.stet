@@ -6,10 +6,11 @@ part run_terms
 
 import scan
 import ./command { Change, Rule }
-import ./history { History }
+import ./history { History, is_in_order }
 import ./nanos { Nanos, format }
+import ./outbox { Outbox }
 import ./report { Ending }
-import ./requirements { Requirements, Step }
+import ./requirements { Finding, Requirements, Step }
 import ./signals { Id, Signals, Value }
 
 // These limit the memory of one run, and the work for one timestamp.
@@ -32,6 +33,7 @@ pub type Run {
   requirements: Requirements = Requirements(),
   names: Set<Text> = Set(),
   term_count: Int = 0,
+  outbox: Outbox = Outbox(),
 }
 
 pub fn Run.new() -> Run {
@@ -44,6 +46,7 @@ pub fn Run.new() -> Run {
 pub fn Run.accept<E>(edit self, line: Str, send: fn(Str) fails E) -> Bool {
   proved require @is_open()
   claim if (succeeds and result) or fails Refusal or fails scan.ParseError { @is_open() }
+  claim if succeeds and not result { @has_ended(:done) }
 
   match take command.parse(line, edit @signals) {
     :blank => {}
@@ -72,6 +75,7 @@ pub fn Run.accept<E>(edit self, line: Str, send: fn(Str) fails E) -> Bool {
 // Ends a run that broke off. What was gathered may be only part of a timestamp, so it isn't judged.
 pub fn Run.abort<E>(edit self, send: fn(Str) fails E) {
   proved require @is_open()
+  claim if succeeds { @has_ended(:aborted) }
 
   @finish(:aborted, send)
 }
@@ -135,13 +139,11 @@ inline fn Run.judge<E>(edit self, send: fn(Str) fails E) {
 
 inline fn Run.finish<E>(edit self, ending: Ending, send: fn(Str) fails E) {
   @take_step(:finish, send)
-  rows = @requirements.summary()
-  for row in rows { send(report.requirement_line(row.name, row.tally)) }
-  send(report.last_line(ending, rows.map(row => row.tally.status())))
+  @outbox.send_summary(@requirements.summary(), ending, send)
 }
 
 // Takes one step in every requirement, and sends the verdicts that it settles.
 inline fn Run.take_step<E>(edit self, step: Step, send: fn(Str) fails E) {
   findings = @requirements.take_step(step, @signals)
-  for finding in findings { send(@requirements.line_for(finding, @signals)) }
+  @outbox.send_verdicts(findings, @requirements, @signals, send)
 }
