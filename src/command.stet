@@ -47,6 +47,8 @@ pub type Command =
 
 // A rule adds the signals that it names, and changes to any other signals are left out.
 pub fn parse(line: Str, edit signals: Signals) -> Command {
+  claim signals.has_values_of(old signals)
+
   var input = syntax.scanner(line)
   if input.skip_to_token() is none { return :blank }
 
@@ -69,6 +71,8 @@ pub fn parse(line: Str, edit signals: Signals) -> Command {
 
 // NAME: when CONDITION then CONDITION [within TIME] [for TIME | until CONDITION]
 fn parse_rule(edit input: Scanner, edit signals: Signals) -> Rule {
+  claim signals.has_values_of(old signals)
+
   name = syntax.read_name(edit input)
   if not input.eat_token(":") { fail input.error("expected `:`") }
   expect_keyword(edit input, "when")

@@ -65,6 +65,8 @@ const max_nesting = 32
 
 // Reads a condition, and adds the signals that it names. `not` binds most tightly, and then `and`.
 pub fn parse(edit input: Scanner, edit signals: Signals, depth: Int = 0) -> Condition {
+  claim signals.has_values_of(old signals)
+
   // allow(may-not-terminate): each level adds to `depth`, which parse_term limits.
   var parts: List<Condition> = [parse_conjunction(edit input, edit signals, depth)]
   while syntax.eat_keyword(edit input, "or") {
@@ -75,6 +77,8 @@ pub fn parse(edit input: Scanner, edit signals: Signals, depth: Int = 0) -> Cond
 }
 
 fn parse_conjunction(edit input: Scanner, edit signals: Signals, depth: Int) -> Condition {
+  claim signals.has_values_of(old signals)
+
   var parts: List<Condition> = [parse_term(edit input, edit signals, depth)]
   while syntax.eat_keyword(edit input, "and") {
     parts.push(parse_term(edit input, edit signals, depth))
@@ -84,6 +88,8 @@ fn parse_conjunction(edit input: Scanner, edit signals: Signals, depth: Int) -> 
 }
 
 fn parse_term(edit input: Scanner, edit signals: Signals, depth: Int) -> Condition {
+  claim signals.has_values_of(old signals)
+
   if depth > max_nesting {
     fail input.error("a condition can nest at most {max_nesting} deep")
   }
@@ -99,6 +105,8 @@ fn parse_term(edit input: Scanner, edit signals: Signals, depth: Int) -> Conditi
 }
 
 fn parse_comparison(edit input: Scanner, edit signals: Signals) -> Condition {
+  claim signals.has_values_of(old signals)
+
   name = syntax.read_name(edit input)
   relation = parse_relation(edit input)
   start = syntax.next_offset(edit input)

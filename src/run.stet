@@ -11,6 +11,7 @@ import ./nanos { Nanos, format }
 import ./outbox { Outbox }
 import ./report { Ending }
 import ./requirements { Finding, Requirements, Step }
+import ./script { Reading, Script, readings_of, value_at, values_last }
 import ./signals { Id, Signals, Value }
 
 // These limit the memory of one run, and the work for one timestamp.
@@ -34,19 +35,29 @@ pub type Run {
   names: Set<Text> = Set(),
   term_count: Int = 0,
   outbox: Outbox = Outbox(),
+  pub readonly heard: ProofOnly<Script> = proof_only(Script {}),  // the lines that it has accepted
 }
 
 pub fn Run.new() -> Run {
-  claim result.is_open()
+  claim identical(result.heard, Script {}) and result.can_go_on()
 
   Run {}
 }
 
 // Returns false if the line ended the run. After a failure, the run can only be aborted.
 pub fn Run.accept<E>(edit self, line: Str, send: fn(Str) fails E) -> Bool {
-  proved require @is_open()
-  claim if (succeeds and result) or fails Refusal or fails scan.ParseError { @is_open() }
-  claim if succeeds and not result { @has_ended(:done) }
+  proved require @can_go_on()
+  claim if succeeds {
+    any command.parse(parsed_line, _) returned parsed {
+      parsed_line == line
+        and identical(@heard, (old @heard).after(parsed))
+        and result == (parsed is not :end(_))
+    }
+  }
+
+  claim if succeeds and result { @can_go_on() }
+  claim if succeeds and not result { @has_judged_all() and @has_ended(:done) }
+  claim if fails Refusal or fails scan.ParseError { @has_stopped_at(old @heard) }
 
   match take command.parse(line, edit @signals) {
     :blank => {}
@@ -76,11 +87,20 @@ pub fn Run.accept<E>(edit self, line: Str, send: fn(Str) fails E) -> Bool {
 pub fn Run.abort<E>(edit self, send: fn(Str) fails E) {
   proved require @is_open()
   claim if succeeds { @has_ended(:aborted) }
+  claim identical(@requirements.history, History { ..old @requirements.history, is_over: true })
+  claim identical(@requirements.rules(), (old @requirements).rules())
 
   @finish(:aborted, send)
 }
 
-inline fn Run.add_rule(edit self, take rule: Rule) {
+fn Run.add_rule(edit self, take rule: Rule) {
+  proved require @can_go_on()
+  claim if succeeds {
+    @can_go_on() and identical(@heard, (old @heard).after(:rule(rule)))
+  }
+
+  claim if fails Refusal { @has_stopped_at(old @heard) }
+
   if @position is not :not_started {
     fail Refusal { message: "rules have to come before the stream" }
   }
@@ -94,20 +114,45 @@ inline fn Run.add_rule(edit self, take rule: Rule) {
     fail Refusal { message: "a run's rules can have at most {max_terms} terms" }
   }
 
+  @heard = proof_only(@heard.after(:rule(rule)))
   @requirements.add(rule)
 }
 
-inline fn Run.gather<E>(edit self, time: Nanos, take changes: List<Change>, send: fn(Str) fails E) {
+fn Run.gather<E>(edit self, time: Nanos, take changes: List<Change>, send: fn(Str) fails E) {
+  proved require @can_go_on()
+  claim if succeeds {
+    @can_go_on() and identical(@heard, (old @heard).after(:at(time, changes)))
+  }
+
+  claim if fails Refusal { @has_stopped_at(old @heard) }
+
   if @position == :judged(time) {
     fail Refusal { message: "{format(time)} was already synced" }
   }
 
   @move_to(time, send)
-  for change in take changes { @gathered[change.signal] = take change.value }
+  spec before: Script = @heard
+  for index, change in take changes {
+    invariant @can_go_on() and @position == :gathering(time)
+    invariant identical(@heard, Script {
+      ..before,
+      readings: before.readings + readings_of(time, (old changes)[..index]),
+    })
+
+    @heard = proof_only(Script { ..@heard, readings: @heard.readings + [Reading { time, change }] })
+    @gathered[change.signal] = take change.value
+  }
 }
 
 // A later timestamp completes the current one, and shows that nothing changed in between.
-inline fn Run.move_to<E>(edit self, time: Nanos, send: fn(Str) fails E) {
+fn Run.move_to<E>(edit self, time: Nanos, send: fn(Str) fails E) {
+  proved require @can_go_on()
+  claim if succeeds {
+    @can_go_on() and identical(@heard, (old @heard).reaching(time))
+  }
+
+  claim if fails Refusal { @has_stopped_at(old @heard) }
+
   if @position is :gathering(now) | :judged(now) {
     if time < now {
       fail Refusal { message: "time went back from {format(now)} to {format(time)}" }
@@ -117,20 +162,27 @@ inline fn Run.move_to<E>(edit self, time: Nanos, send: fn(Str) fails E) {
   }
 
   @judge(send)
+  proof values_last(@heard.readings, @requirements.history.now, time)
   @position = :gathering(time)
+  @heard = proof_only(@heard.reaching(time))
   @take_step(:advance(time), send)
 }
 
 // Judges the current timestamp, unless that's been done.
-inline fn Run.judge<E>(edit self, send: fn(Str) fails E) {
+fn Run.judge<E>(edit self, send: fn(Str) fails E) {
+  proved require @can_go_on()
+  claim if succeeds { @can_go_on() and identical(@heard, (old @heard).completed()) }
+  claim if fails Refusal { @has_stopped_at(old @heard) }
+
   :gathering(now) = @position else return
-  for id, value in @gathered { @signals.set(id, value) }
+  @signals.set_all(@gathered)
   @gathered.clear()
   if @signals.first_without_value() is some(name) {
     fail Refusal { message: "the first timestamp gave no value for {name}" }
   }
 
   @position = :judged(now)
+  @heard = proof_only(@heard.completed())
   @take_step(:observe, send)
   if @requirements.open_count() > max_open_obligations {
     fail Refusal { message: "more than {max_open_obligations} obligations are open" }

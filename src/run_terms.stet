@@ -32,3 +32,33 @@ pub proof fn sends_what_is_owed(run: Run, finding: Finding) {
 
   requirements.finds_what_is_owed(run.requirements, finding)
 }
+
+// Its rules are the ones that it heard, and they've been shown just the complete timestamps.
+pub spec fn Run.has_judged_all(self) -> Bool {
+  identical(@requirements.rules(), @heard.rules) and @heard.is_shown_by(@requirements.history)
+}
+
+// After a line is refused, the run can still be aborted, and no rule or change of that line counts.
+pub spec fn Run.has_stopped_at(self, script: Script) -> Bool {
+  @is_open()
+    and @has_judged_all()
+    and identical(@heard.rules, script.rules)
+    and identical(@heard.readings, script.readings)
+}
+
+// It has also kept every change that's still to be judged, so it can take another line.
+pub spec fn Run.can_go_on(self) -> Bool {
+  now = @requirements.history.now
+  @is_open()
+    and @has_judged_all()
+    and (@position is :gathering(_)) == (@heard.open_time is not none)
+    and (every time in @heard.complete_times { time < now or @position == :judged(time) })
+    and (every reading in @heard.readings { reading.time <= now })
+    and every id: Id {
+      identical(@newest_value(id), value_at(@heard.readings, id, now))
+    }
+}
+
+spec fn Run.newest_value(self, id: Id) -> Value? {
+  if @gathered.get(id) is some(value) { value } else { @signals.latest(id) }
+}

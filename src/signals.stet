@@ -26,6 +26,13 @@ pub type Signals { list: List<Signal> = [], ids: Map<Text, Id> = Map() }
 
 pub fn Signals.new() -> Signals { Signals {} }
 
+pub spec fn Signals.latest(self, id: Id) -> Value? { (try @list.get(id)).value }
+
+// Naming a new signal gives it no value, and changes no other's.
+pub spec fn Signals.has_values_of(self, other: Signals) -> Bool {
+  every id: Id { identical(@latest(id), other.latest(id)) }
+}
+
 // A signal is only ever a number or only ever a word. Otherwise `lamp != off` would quietly be true
 // on a bench that sends `lamp=0`.
 pub data WrongKind { expected: Kind }
@@ -46,6 +53,18 @@ pub fn Signals.find_or_add(edit self, name: Str, kind: Kind) -> Id fails WrongKi
 }
 
 pub fn Signals.set(edit self, id: Id, take value: Value) { @list[id].value = value }
+
+pub fn Signals.set_all(edit self, values: Map<Id, Value>) {
+  claim every id: Id {
+    if values.get(id) is some(value) {
+      identical(@latest(id), some(value))
+    } else {
+      identical(@latest(id), (old self).latest(id))
+    }
+  }
+
+  for id, value in values { @set(id, value) }
+}
 
 pub fn Signals.name(self, id: Id) -> Str { @list[id].name }
 

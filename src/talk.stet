@@ -35,12 +35,12 @@ pub fn handle_connection(edit connection: Connection) {
 
 // Gives the run each line until the bench ends it, or else returns what went wrong.
 fn feed(edit run: Run, edit connection: Connection) -> Text? {
-  proved require run.is_open()
+  proved require run.can_go_on()
   claim if succeeds and result is not none { run.is_open() }
 
   var number = 0
   loop {
-    invariant run.is_open()
+    invariant run.can_go_on()
 
     number += 1
     connection.mark_idle()
