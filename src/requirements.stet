@@ -87,6 +87,7 @@ pub fn Requirements.take_step(edit self, step: Step, signals: Signals) -> List<F
   findings
 }
 
+// Returns what the step settles, one rule after another.
 fn step_each(
   edit list: [Requirement],
   step: Step,
@@ -139,6 +140,7 @@ fn add_findings(edit findings: List<Finding>, index: Size, verdicts: [Verdict]) 
   for verdict in verdicts { findings.push(Finding { index, verdict }) }
 }
 
+// The sort is stable, so ties stay in the order of their rules and triggers.
 fn in_order(take findings: List<Finding>) -> List<Finding> {
   proved require is_by_rule(findings)
   claim is_in_order(result) and is_permutation(result, findings)
@@ -160,7 +162,8 @@ pub fn Requirements.summary(self) -> List<Row> {
 
   rows = @list.map(each => Row { name: each.rule.name, tally: each.monitor.tally() })
   prove every i in 0..rows.size { rows[i].tally.sums_up(verdicts_for(i, @found)) } by {
-    sums_up_what_was_found(self, i, rows[i].tally)
+    finds_each_verdict_once(self, i)
+    tally_ignores_order(rows[i].tally, @list[i].monitor.verdicts(), verdicts_for(i, @found))
   }
 
   prove are_rows_for(rows, @rules(), @found)

@@ -12,6 +12,32 @@ pub proof fn finds_what_is_owed(all: Requirements, finding: Finding) {
   }
 }
 
+// The harms that a summary must never do, as checks on its definition.
+pub proof fn summary_is_fair(all: Requirements, rows: [Row], index: Size) {
+  require all.history.is_over and are_rows_for(rows, all.rules(), all.found) and index < rows.size
+
+  spec tally = rows[index].tally
+  spec triggers = meaning.trigger_times(all.history.stream_for(all.rules()[index]).samples)
+
+  // No trigger is left out or counted twice.
+  claim tally.passes + tally.failures + tally.undecided == triggers.size
+
+  // A requirement that was never triggered is unexercised, and no other one is.
+  claim (tally.status() == :unexercised) == triggers.is_empty()
+
+  // A requirement never passes if the stream calls for anything but passes.
+  claim every verdict: Verdict {
+    if tally.status() == :passed and all.history.owes(all.rules(), Finding { index, verdict }) {
+      verdict.outcome.grade == :pass
+    }
+  } by {
+    finds_what_is_owed(all, Finding { index, verdict })
+  }
+
+  finds_each_verdict_once(all, index)
+  tally_ignores_order(tally, verdicts_for(index, all.found), all.list[index].monitor.verdicts())
+}
+
 // Its monitor has been shown this history, and nothing else.
 spec fn Requirement.follows(self, history: History) -> Bool {
   opaque
@@ -46,10 +72,10 @@ spec fn is_by_rule(findings: [Finding]) -> Bool {
   }
 }
 
-// A rule's findings are its monitor's verdicts, once each, so they have the same tally.
-proof fn sums_up_what_was_found(all: Requirements, index: Size, tally: Tally) {
-  require index < all.list.size and tally.sums_up(all.list[index].monitor.verdicts())
-  claim tally.sums_up(verdicts_for(index, all.found))
+// A rule's findings are its monitor's verdicts, once each.
+proof fn finds_each_verdict_once(all: Requirements, index: Size) {
+  require index < all.list.size
+  claim is_permutation(verdicts_for(index, all.found), all.list[index].monitor.verdicts())
 
   given = all.list[index].monitor.verdicts()
   found = verdicts_for(index, all.found)
@@ -57,9 +83,6 @@ proof fn sums_up_what_was_found(all: Requirements, index: Size, tally: Tally) {
     is_found_once(all.found, index, verdict)
     is_given_once(given, verdict)
   }
-
-  prove is_permutation(found, given)
-  tally_ignores_order(tally, given, found)
 }
 
 proof fn tally_ignores_order(tally: Tally, verdicts: [Verdict], shuffled: [Verdict]) {

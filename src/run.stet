@@ -2,6 +2,7 @@
 // judges them together once no more can come.
 //
 // Replies go to `send` one line at a time, since one timestamp can settle very many obligations.
+// A run uses no port, so neither the server's clock nor another bench can affect them.
 part run_terms
 
 import scan
@@ -45,7 +46,7 @@ pub fn Run.new() -> Run {
 }
 
 // Returns false if the line ended the run. After a failure, the run can only be aborted.
-pub fn Run.accept<E>(edit self, line: Str, send: fn(Str) fails E) -> Bool {
+pub fn Run.accept<E>(edit self, line: Str, send: fn(Str) fails E) -> Bool uses nothing {
   proved require @can_go_on()
   claim if succeeds {
     any command.parse(parsed_line, _) returned parsed {
@@ -84,7 +85,7 @@ pub fn Run.accept<E>(edit self, line: Str, send: fn(Str) fails E) -> Bool {
 }
 
 // Ends a run that broke off. What was gathered may be only part of a timestamp, so it isn't judged.
-pub fn Run.abort<E>(edit self, send: fn(Str) fails E) {
+pub fn Run.abort<E>(edit self, send: fn(Str) fails E) uses nothing {
   proved require @is_open()
   claim if succeeds { @has_ended(:aborted) }
   claim identical(@requirements.history, History { ..old @requirements.history, is_over: true })
