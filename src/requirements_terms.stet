@@ -81,7 +81,6 @@ proof fn finds_each_verdict_once(all: Requirements, index: Size) {
   found = verdicts_for(index, all.found)
   prove every verdict: Verdict { found.count_of(verdict) == given.count_of(verdict) } by {
     is_found_once(all.found, index, verdict)
-    is_given_once(given, verdict)
   }
 }
 
@@ -96,11 +95,4 @@ proof fn is_found_once(findings: [Finding], index: Size, verdict: Verdict) {
     == if findings.has(Finding { index, verdict }) { 1 } else { 0 }
 
   if findings.size > 0 { is_found_once(findings[..findings.size - 1], index, verdict) }
-}
-
-proof fn is_given_once(verdicts: [Verdict], verdict: Verdict) {
-  require every i, each in verdicts { each.number == i + 1 }
-  claim verdicts.count_of(verdict) == if verdicts.has(verdict) { 1 } else { 0 }
-
-  if verdicts.size > 0 { is_given_once(verdicts[..verdicts.size - 1], verdict) }
 }

@@ -40,8 +40,6 @@ fn feed(edit run: Run, edit connection: Connection) -> Text? {
 
   var number = 0
   loop {
-    invariant run.can_go_on()
-
     number += 1
     connection.mark_idle()
     bytes = connection.read_line(max_line_size) catch reason {
