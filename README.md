@@ -93,21 +93,46 @@ A line can have 16,384 bytes, and a name 128. A condition can nest 32 deep. A ru
 terms (comparisons and `not`s) in its rules, 100,000 obligations open at once, and 64 MiB of memory.
 
 ## What's proved and what's tested
-src/meaning.stet defines what a requirement means over a whole stream. Given which of a rule's
-conditions are true at each timestamp, these are **proved** for every stream:
+The proofs start from each line as it was parsed, and from whether each condition is true of the
+signals. They end where a verdict or a tally is written as a line, and handed to the connection.
+Three files say what's right in between: src/script.stet for a bench's commands, src/meaning.stet
+for one rule's verdicts, and src/history.stet for their order and the summary.
 
-- Each verdict's outcome and times are what the stream shows. Nothing passes unless its response came
-  in time, and a response exactly at its deadline is never called late.
-- Each trigger gets exactly one verdict, however many overlap.
-- A pass or a failure is produced by the first step that settles it. What's left at the end is
+These are **proved** for every run:
+
+- Every rule is shown each complete timestamp once, and in order. Each signal then has the last value
+  that it was given at or before that time, whichever lines the changes were on.
+- Each verdict's outcome and times are what the stream shows, and no other verdict would be. Nothing
+  passes unless its response came in time, and a response exactly at its deadline is never called
+  late.
+- After each line, the run has sent just the passes and failures that the stream has settled, and
+  nothing that comes later can overturn one.
+- By the end each trigger has had exactly one verdict, however many overlap. What was still open is
   undecided.
-- A requirement's status is `passed` only if it has a verdict and all of them passed. One that was
-  never triggered is `unexercised`.
+- Verdicts are sent in the order that NOTES.md gives.
+- The time to spare runs from the first response to the deadline, and is never negative.
+- The summary follows the last verdict, and has each requirement once, with the unexercised ones
+  last. A requirement's counts and least time to spare are those of the verdicts sent for it.
+- A requirement is `passed` only if it has a verdict and all of them passed. It's `unexercised` if it
+  was never triggered, and only then.
+- A run is only `done` after an `end`. No rule or change from a refused line counts, and aborting a
+  run judges no more of it.
 
-The rest is **only tested**: parsing, evaluating conditions, gathering a timestamp's changes, the
-deciding values, the time to spare, writing and sending the replies, and keeping benches apart.
-src/model.tests compares random runs with a slow model after every line, src/main.tests covers
-connections and shutdown, and test/run.stet runs the built server at its limits on terms and
-obligations, with a million lines, and with 60 benches at once.
+They say nothing about a run after it's cut off, or after a panic, which would end only that
+connection. That a signal has a value before a rule reads it is **checked at run time**, as are the
+limits on size and memory.
 
-That a rule sees each timestamp once, and in order, is **checked at run time**.
+The rest is **only tested**:
+
+- Parsing, evaluating conditions, and which lines are accepted or refused, including that a refused
+  line doesn't complete a timestamp too soon.
+- The text of the replies: the names and numbers in a line, the deciding values, the totals in the
+  last line, and `ok`, `synced` and `error`.
+- Connections: that each line is read, each reply arrives, a run that breaks off gets its report, and
+  one bench can't hold up another. The compiler does check that a run reads no clock or shared state.
+
+src/model.tests compares every reply of a random run with a slow model, in order and after each line.
+It draws compound conditions, lines with several changes, bad lines, and times from single
+nanoseconds to the latest there is. src/main.tests covers connections, shutdown and a bench that
+stops reading. test/run.stet runs the built server at its limits on terms and obligations, past its
+limit on memory, with a million lines, and with 60 benches at once.
