@@ -181,6 +181,47 @@ test "a shutdown reports what's undecided, and doesn't wait for the bench" with 
   })
 }
 
+// A long recording with no `end`. Rule `slow` has an obligation open throughout, and rule `fast`
+// fails once each millisecond.
+fn recording() -> Text {
+  var lines: Text = """
+    rule slow: when go == 1 then b == 1 within 3600s
+    rule fast: when a == 1 then b == 1
+    at 0ms go=0 a=0 b=0
+    at 1us go=1
+
+    """
+  for i in 1..=5000 { lines.add("at {i}ms a=1\nat {i}.5ms a=0\n") }
+  lines
+}
+
+// Replays the recording as fast as the server takes it, and reads `pace` bytes of replies every
+// 100 ms. Returns all that it read, when the server is shut down after `delay`.
+fn replay_until_shutdown(pace: Size, delay: Duration) -> Text {
+  bench = net.connect("127.0.0.1", 8090)
+  (_, replies, _) = tasks.all(
+    () => Net.write(bench, recording()),
+    () => {
+      var received = List<u8>()
+      while Net.read(bench, edit received, pace) is :ok(_) { _ = tasks.sleep(100ms) }
+      received.utf8_lossy()
+    },
+    () => {
+      _ = tasks.sleep(delay)
+      send_sigterm()
+    },
+  )
+  replies
+}
+
+test "a shutdown reports to a bench that's still streaming" with scenarios {
+  with_server(() => {
+    replies = replay_until_shutdown(5000, 500ms)
+    expect replies.lines().last() == "aborted passed=0 failed=1 undecided=1 unexercised=0"
+    expect replies.contains(": the server is shutting down\nundecided slow 1 waiting ")
+  })
+}
+
 const example: [u8] = embed "../examples/lamp.txt"
 const example_replies: [u8] = embed "../examples/lamp.replies.txt"
 

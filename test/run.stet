@@ -18,8 +18,9 @@ fn main() {
   check_long_stream(port)
   check_limits(port)
   check_outgrown_memory(port)
-
-  if exec.stop(server, :term, 10s) is not :exited(0) { panic("the server didn't stop cleanly") }
+  check_busy_shutdown(port, () => {
+    if exec.stop(server, :term, 10s) is not :exited(0) { panic("the server didn't stop cleanly") }
+  })
 }
 
 // Sends all of a run while it reads the replies, and returns those.
@@ -117,9 +118,9 @@ fn check_outgrown_memory(port: net.Port) {
   bystander.add(lamp_rule + "at 100ms switch=1\nsync 100ms\n")
 
   greedy = net.connect("127.0.0.1", port)
-  (_, last_replies) = tasks.all(() => Net.write(greedy, bursts()), () => read_until_reset(greedy))
-  last_line = last_replies.cut_last('\n').0.cut_last('\n').1 else ""
-  if not last_line.starts_with("pass burst") { panic("it was cut off after ...{last_replies}") }
+  (_, ending) = tasks.all(() => Net.write(greedy, bursts()), () => read_until_reset(greedy))
+  last_line = ending.cut_last('\n').0.cut_last('\n').1 else ""
+  if not last_line.starts_with("pass burst") { panic("it was cut off after ...{ending}") }
 
   bystander.add("at 130ms lamp=on\nat 400ms switch=0\nend\n")
   summary = "requirement lit passed pass=1 fail=0 undecided=0 least_spare=20ms"
@@ -159,4 +160,43 @@ fn read_until_reset(bench: net.Conn) -> Text {
       else => panic("it wasn't cut off: ...{received.utf8_lossy()}")
     }
   }
+}
+
+// Each bench has sent more than the server can judge before it has to stop.
+fn check_busy_shutdown(port: net.Port, stop_server: concurrent fn()) {
+  var rules = "", stream: Text = "at 0s go=0\n"
+  for i in 0..2000 { rules.add("rule r{i}: when go == 1 then go == 1\n") }
+  for i in 1..=100_000 { stream.add("at {i}s\n") }
+
+  benches = List.filled_by(20, _ => net.connect("127.0.0.1", port))
+  for bench in benches {
+    bench.add(rules)
+    var received = List<u8>()
+    while not received.ends_with("ok r1999\n") {
+      received.extend(bench.next() else panic("a rule was refused"))
+    }
+  }
+
+  (endings, _) = tasks.all(
+    () => tasks.map(benches, bench => {
+      tasks.all(() => Net.write(bench, stream), () => last_replies(bench)).1
+    }),
+    () => {
+      _ = tasks.sleep(200ms)
+      stop_server()
+    },
+  )
+  for ending in endings {
+    expect_line(ending, "aborted passed=0 failed=0 undecided=0 unexercised=2000")
+  }
+}
+
+// Reads until the connection is closed or reset.
+fn last_replies(bench: net.Conn) -> Text {
+  var received = List<u8>()
+  while Net.read(bench, edit received, 65_536) is :ok(_) {
+    received = copy received.last_items(500)
+  }
+
+  received.utf8_lossy()
 }
