@@ -2,6 +2,7 @@
 import net
 import tasks
 import server/scenarios { checkpoint, close, send_sigterm, wait, write_bytes }
+import ./run { Run }
 
 fn with_server(scenario: fn()) {
   scenarios.run(main, settings: ["--listen", "127.0.0.1:8090"], scenario)
@@ -219,6 +220,29 @@ test "a shutdown reports to a bench that's still streaming" with scenarios {
     replies = replay_until_shutdown(5000, 500ms)
     expect replies.lines().last() == "aborted passed=0 failed=1 undecided=1 unexercised=0"
     expect replies.contains(": the server is shutting down\nundecided slow 1 waiting ")
+  })
+}
+
+type Pace = Size where 3000 <= it <= 8000
+type Millis = Int where 0 <= it <= 1000
+
+test "whenever a shutdown comes, a bench gets the whole report on the lines that were read" (
+  pace: Pace,
+  delay: Millis,
+) with scenarios {
+  with_server(() => {
+    replies = replay_until_shutdown(pace, Duration.from_ms(delay))
+    rest = replies.cut_text("error line ").1 else panic("no report: ...{replies.last_bytes(40)}")
+    unread = rest.cut(':').0.to_int() else panic("no line number")
+
+    var run = Run(), owed = ""
+    for line in recording().lines()[..unread - 1] {
+      _ = run.accept(line, reply => owed.add("{reply}\n"))
+    }
+
+    owed.add("error line {unread}: the server is shutting down\n")
+    run.abort(reply => owed.add("{reply}\n"))
+    expect replies == owed
   })
 }
 
