@@ -43,5 +43,7 @@ SPEC.md leaves these open. Each says what the program does today.
 - Two rules in a run can't have the same name.
 - A bench that stalls for a minute in the middle of a line gets an aborted report. One that reads
   nothing for a minute while replies wait, or whose run outgrows its memory, is cut off without one.
+- A shutdown aborts a run at its next line, even if more lines or an `end` are waiting to be read. The
+  bench then has about three seconds to read its replies, before it may be cut off.
 - A rule keeps the memory from its busiest moment until it has no obligation open. So a run can
   outgrow its memory within the other limits, if many rules each settle nearly all of a large burst.

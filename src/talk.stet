@@ -41,8 +41,7 @@ fn feed(edit run: Run, edit connection: Connection) -> Text? {
   var number = 0
   loop {
     number += 1
-    connection.mark_idle()
-    bytes = connection.read_line(max_line_size) catch reason {
+    bytes = next_line(edit connection) catch reason {
       return "line {number}: {explain(reason) else fail reason}"
     }
 
@@ -57,10 +56,18 @@ fn feed(edit run: Run, edit connection: Connection) -> Text? {
 
     if not goes_on { return none }
 
-    // A bench that always has another line ready mustn't delay its own verdicts, or other benches.
+    // A bench that always has another line ready mustn't delay its own verdicts.
     connection.flush()
-    if not tasks.yield_now() { fail EndReason.aborted }
   }
+}
+
+// Other benches get their turn here, even if this one's line is ready.
+fn next_line(edit connection: Connection) -> List<u8> {
+  connection.mark_idle()
+
+  // The listener would go on giving us a busy bench's lines until no time was left for its report.
+  if listener.is_draining() { fail EndReason.draining }
+  connection.read_line(max_line_size)
 }
 
 // Says why no line came, or returns none if the bench can't be sent a report.
