@@ -1,11 +1,27 @@
 // These tests run the real main on a simulated network and clock.
 import net
 import tasks
+import server/listener
 import server/scenarios { checkpoint, close, send_sigterm, wait, write_bytes }
 import ./run { Run }
 
 fn with_server(scenario: fn()) {
   scenarios.run(main, settings: ["--listen", "127.0.0.1:8090"], scenario)
+}
+
+// The same server, with limits that are small enough to reach.
+fn with_options(options: listener.Options, scenario: fn()) {
+  scenarios.run(() => {
+    _ = listener.serve(
+      "127.0.0.1",
+      8090,
+      options,
+      _ => {},
+      connection => talk.handle_connection(edit connection),
+      talk.send_goodbye,
+    )
+    0
+  }, scenario)
 }
 
 // Sends text on the named connection, which stays open, and returns what arrives within a second.
@@ -101,6 +117,30 @@ test "a bench that stalls in the middle of a line is only given a minute" with s
     expect send("bench", "at 120ms lamp=o") == ""
     wait(2m)
     expect send("bench", "") == "error line 5: the bench was silent for too long\n{aborted_report}"
+  })
+}
+
+test "a newcomer to a full server doesn't take the place of a bench with a slow line"
+    with scenarios {
+  with_options(listener.Options { ..talk.options, max_connections: 1 }, () => {
+    press_switch("bench")
+    for piece in ["at ", "120ms ", "horn"] {
+      expect send("bench", piece) == ""
+      wait(30s)
+    }
+
+    expect send("newcomer", "sync 0s\n") == "error the server is full\n"
+    expect send("bench", "=on\n") == ""
+    expect_lamp_passes("bench")
+  })
+}
+
+test "a newcomer does take the place of a connection that has sent nothing" with scenarios {
+  with_options(listener.Options { ..talk.options, max_connections: 1 }, () => {
+    expect send("silent", "") == ""
+    wait(10s)
+    press_switch("newcomer")
+    expect send("silent", "") == "error the server is full\n"
   })
 }
 
