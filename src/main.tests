@@ -1,5 +1,6 @@
 // These tests run the real main on a simulated network and clock.
 import net
+import random
 import tasks
 import server/listener
 import server/scenarios { checkpoint, close, send_sigterm, wait, write_bytes }
@@ -292,5 +293,22 @@ const example_replies: [u8] = embed "../examples/lamp.replies.txt"
 test "the example in README.md" with scenarios {
   with_server(() => {
     expect write_bytes("bench", example, 1s).bytes() == example_replies
+  })
+}
+
+test "a run gets the same replies however it's split up, and whoever else connects" (seed: u64)
+    with scenarios {
+  with_options(listener.Options { ..talk.options, max_connections: 1 }, () => {
+    var rng = random.new(seed), replies = List<u8>()
+    for index, piece in example.chunks(5 + rng.below(60)) {
+      replies.extend(write_bytes("bench", piece, 1s).bytes())
+
+      // A run has its place from its first line to its last.
+      if replies.is_empty() or replies == example_replies { continue }
+      wait(Duration.from_seconds(rng.below(55)))
+      expect send("newcomer-{index}", "sync 0s\n") == "error the server is full\n"
+    }
+
+    expect replies == example_replies
   })
 }

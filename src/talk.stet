@@ -20,6 +20,15 @@ pub const options: listener.Options = listener.Options {
 }
 
 pub fn handle_connection(edit connection: Connection) {
+  // A run that the bench didn't end is aborted, and so gets its report, unless the connection
+  // broke.
+  claim Run.accept returned false
+    or Run.abort returned _
+    or Connection.send failed _
+    or Connection.flush failed _
+    or Connection.read_line failed :aborted
+    or Connection.read_line failed :stopped(_)
+
   var run = Run()
   problem = feed(edit run, edit connection) else return
 
