@@ -141,7 +141,11 @@ test "a newcomer does take the place of a connection that has sent nothing" with
     expect send("silent", "") == ""
     wait(10s)
     press_switch("newcomer")
-    expect send("silent", "") == "error the server is full\n"
+    expect send("silent", "") == """
+      error line 1: the server is full
+      aborted passed=0 failed=0 undecided=0 unexercised=0
+
+      """
   })
 }
 

@@ -54,6 +54,9 @@ fn feed(edit run: Run, edit connection: Connection) -> Text? {
       return "line {number}: {explain(reason) else fail reason}"
     }
 
+    // From its first line on, a run keeps its place when the server is full.
+    connection.evict_when_full = :never
+
     line = bytes.utf8() else return "line {number}: expected UTF-8"
     goes_on = run.accept(line, reply => send_line(edit connection, reply)) catch e {
       match e {
@@ -86,7 +89,8 @@ fn explain(reason: EndReason) -> Text? {
     :too_long => "a line can have at most {max_line_size} bytes"
     :idle => "the bench was silent for too long"
     :draining => "the server is shutting down"
-    :full | :aborted | :stopped(_) => none
+    :full => "the server is full"
+    :aborted | :stopped(_) => none
   }
 }
 
