@@ -1,6 +1,7 @@
 // These tests run the real main on a simulated network and clock.
 import net
 import random
+import sim
 import tasks
 import server/listener
 import server/scenarios { checkpoint, close, send_sigterm, wait, write_bytes }
@@ -213,6 +214,21 @@ test "a bench that stops reading for over a minute is cut off, and others carry 
 
     expect read_to_end(stalled) == "[reset]"
     expect_lamp_passes("other")
+  })
+}
+
+test "a run that outgrows its memory is cut off, and others carry on" with scenarios {
+  sim.allow_panics(1)
+  limits = tasks.Limits { ..talk.options.limits, memory: 100_000 }
+  with_options(listener.Options { ..talk.options, limits }, () => {
+    press_switch("other")
+    greedy = stalled_bench()
+    wait(1s)
+
+    expect read_to_end(greedy) == "[reset]"
+    expect_lamp_passes("other")
+    press_switch("newcomer")
+    expect_lamp_passes("newcomer")
   })
 }
 
