@@ -17,7 +17,7 @@ fn main() {
   check_many_benches(port)
   check_long_stream(port)
   check_limits(port)
-  check_outgrown_memory(port)
+  check_bursts(port)
   check_busy_shutdown(port, () => {
     if exec.stop(server, :term, 10s) is not :exited(0) { panic("the server didn't stop cleanly") }
   })
@@ -34,6 +34,22 @@ fn replies_to(port: net.Port, lines: Str) -> Text {
     () => read_to_end(bench),
   )
   replies
+}
+
+// The same, but keeps only the last of the replies, and stops at a reset as well as a close.
+fn last_replies_to(bench: net.Conn, lines: Str) -> Text {
+  (_, ending) = tasks.all(
+    () => Net.write(bench, lines),
+    () => {
+      var received = List<u8>()
+      while Net.read(bench, edit received, 65_536) is :ok(_) {
+        received = copy received.last_items(500)
+      }
+
+      received.utf8_lossy()
+    },
+  )
+  ending
 }
 
 fn read_to_end(bench: net.Conn) -> Text {
@@ -111,28 +127,24 @@ fn check_limits(port: net.Port) {
   )
 }
 
-// A run that outgrows its memory is cut off with no report. A bench that was in the middle of its
-// own run carries on, and so does a new one.
-fn check_outgrown_memory(port: net.Port) {
+// A long run of bursts gets to its end, beside a bench that's in the middle of its own run.
+fn check_bursts(port: net.Port) {
   bystander = net.connect("127.0.0.1", port)
   bystander.add(lamp_rule + "at 100ms switch=1\nsync 100ms\n")
 
-  greedy = net.connect("127.0.0.1", port)
-  (_, ending) = tasks.all(() => Net.write(greedy, bursts()), () => read_until_reset(greedy))
-  last_line = ending.cut_last('\n').0.cut_last('\n').1 else ""
-  if not last_line.starts_with("pass burst") { panic("it was cut off after ...{ending}") }
+  ending = last_replies_to(net.connect("127.0.0.1", port), bursts())
+  expect_line(ending, "done passed=0 failed=0 undecided=240 unexercised=0")
 
   bystander.add("at 130ms lamp=on\nat 400ms switch=0\nend\n")
   summary = "requirement lit passed pass=1 fail=0 undecided=0 least_spare=20ms"
   expect_line(read_to_end(bystander), summary)
-  expect_line(replies_to(port, presses(1, 30)), summary)
 }
 
-// Stays within the limits on terms and obligations, but not the one on memory. Six rules at a time
-// open a burst of obligations, and settle all but the last, so each keeps room for the whole burst.
+// Six rules at a time open a burst of obligations, and settle all but the last. The run's memory
+// has room for a few of those bursts, but not for all of them.
 fn bursts() -> Text {
   var rules = "", start: Text = "at 0s go=0", stream = "", time = 0
-  for group in 1..=60 {
+  for group in 1..=40 {
     for i in 0..6 {
       rules.add("rule burst{group}.{i}: when go == {group} then on{group} == 1")
       rules.add(" within 99s until go == -{group}\n")
@@ -148,18 +160,6 @@ fn bursts() -> Text {
   }
 
   "{rules}{start}\n{stream}end\n"
-}
-
-// Returns only the last of the replies, since there are millions.
-fn read_until_reset(bench: net.Conn) -> Text {
-  var received = List<u8>()
-  loop {
-    match Net.read(bench, edit received, 65_536) {
-      :ok(_) => received = copy received.last_items(500)
-      :malformed => return received.utf8_lossy()
-      else => panic("it wasn't cut off: ...{received.utf8_lossy()}")
-    }
-  }
 }
 
 // Each bench has sent more than the server can judge before it has to stop.
@@ -178,9 +178,7 @@ fn check_busy_shutdown(port: net.Port, stop_server: concurrent fn()) {
   }
 
   (endings, _) = tasks.all(
-    () => tasks.map(benches, bench => {
-      tasks.all(() => Net.write(bench, stream), () => last_replies(bench)).1
-    }),
+    () => tasks.map(benches, bench => last_replies_to(bench, stream)),
     () => {
       _ = tasks.sleep(200ms)
       stop_server()
@@ -189,14 +187,4 @@ fn check_busy_shutdown(port: net.Port, stop_server: concurrent fn()) {
   for ending in endings {
     expect_line(ending, "aborted passed=0 failed=0 undecided=0 unexercised=2000")
   }
-}
-
-// Reads until the connection is closed or reset.
-fn last_replies(bench: net.Conn) -> Text {
-  var received = List<u8>()
-  while Net.read(bench, edit received, 65_536) is :ok(_) {
-    received = copy received.last_items(500)
-  }
-
-  received.utf8_lossy()
 }
