@@ -1,3 +1,5 @@
+import tasks
+
 // Plays a stream, in which each timestamp lists the conditions that are true then: `t` for the
 // trigger, `r` for the response and `x` for the release. It starts at 0 with all three false.
 fn play(timing: Timing, stream: [(Nanos, Str)]) -> Text {
@@ -80,4 +82,40 @@ test "a deadline stays open until its own timestamp has been observed" {
   expect monitor.observe(facts_of("r")) == [
     Verdict { number: 1, outcome: :responded, at: 60, triggered: 10, deadline: 60, responded: 60 },
   ]
+}
+
+type Burst = Int where 500 <= it <= 1000
+type Few = Int where 0 <= it <= 20
+
+// Opens a burst of obligations, and lets time settle all but the `last` few, `stride` at once.
+fn after_burst(burst: Burst, last: Few, stride: Int, is_responding: Bool) -> Monitor {
+  var monitor = Monitor(Timing { within: 10_000, hold: :lasting(10_000) })
+  for time in 0..=2 * burst {
+    _ = monitor.advance(time)
+    _ = monitor.observe(Facts { trigger: time % 2 == 1, response: is_responding, release: false })
+  }
+
+  var settled = 0
+  while settled < burst - last {
+    settled = min(settled + stride, burst - last)
+    _ = monitor.advance(10_000 + 2 * settled)
+  }
+
+  monitor
+}
+
+// Room for every burst would take at least 800 KB.
+test "a monitor's memory follows what's open, and not what it has settled" (
+  burst: Burst,
+  last: Few,
+  is_gradual: Bool,
+  is_responding: Bool,
+) {
+  stride = if is_gradual { 1 } else { burst }
+  open_count = tasks.isolated(limits: tasks.Limits { memory: 500_000 }, () => {
+    monitors = List.filled_by(200, _ => after_burst(burst, last, stride, is_responding))
+    monitors.sum(monitor => monitor.open_count())
+  })
+
+  expect open_count == 200 * last
 }
