@@ -47,5 +47,3 @@ SPEC.md leaves these open. Each says what the program does today.
   bench then has about three seconds to read its replies, before it may be cut off.
 - The server has a place for about one bench for each 128 MiB of its memory. When all are taken, a
   newcomer gets `error the server is full`, or takes the place of a connection that has sent no line.
-- A rule keeps the memory from its busiest moment until it has no obligation open. So a run can
-  outgrow its memory within the other limits, if many rules each settle nearly all of a large burst.

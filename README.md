@@ -133,6 +133,7 @@ The rest is **only tested**:
 
 src/model.tests compares every reply of a random run with a slow model, in order and after each line.
 It draws compound conditions, lines with several changes, bad lines, and times from single
-nanoseconds to the latest there is. src/main.tests covers connections, shutdown and a bench that
-stops reading. test/run.stet runs the built server at its limits on terms and obligations, past its
-limit on memory, with a million lines, and with 60 benches at once.
+nanoseconds to the latest there is. src/main.tests covers connections, a full server, a shutdown at
+any moment, and a bench that stops reading or outgrows its memory. test/run.stet runs the built
+server at its limits on terms and obligations, with a million lines, with millions of triggers in
+bursts, with 60 benches at once, and through a shutdown while 20 are streaming.

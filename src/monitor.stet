@@ -118,6 +118,7 @@ fn Evidence.verdict(self, number: Int, triggered: Nanos) -> Verdict {
 // settled after a later one, and only the oldest needs to be looked at.
 type Obligations {
   open: Deque<Nanos> = Deque(),  // when each was triggered, oldest first
+  peak: Size = 0,                // the most that `open` has held since it was last shrunk
   tally: Tally = Tally {},
   given: ProofOnly<List<Verdict>> = proof_only([]),
 }
@@ -140,6 +141,7 @@ fn Obligations.close(edit self, evidence: Evidence, is_end: Bool) -> List<Verdic
     every verdict in result { verdict.outcome.grade == :undecided }
   }
 
+  @peak = max(@peak, @open.size)
   var verdicts = List<Verdict>()
   while @open.first() is some(triggered) {
     invariant @account_for(trigger_times(evidence.seen))
@@ -159,9 +161,13 @@ fn Obligations.close(edit self, evidence: Evidence, is_end: Bool) -> List<Verdic
     @given = proof_only(@given + [verdict])
     verdicts.push(verdict)
     @open.pop_front()
+  }
 
-    // Otherwise every requirement would keep the memory from its busiest moment.
-    if @open.is_empty() { @open.shrink_to_fit() }
+  // Otherwise every requirement would keep the memory from its busiest moment. Waiting until over
+  // half have gone means that fewer are copied than were closed.
+  if 2 * @open.size < @peak {
+    @open.shrink_to_fit()
+    @peak = @open.size
   }
 
   verdicts
