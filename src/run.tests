@@ -53,6 +53,18 @@ test "a value that's replaced within its timestamp is never seen" {
   expect after_press("at 100ms switch=0\nend 1s")[0] == "requirement lit unexercised"
 }
 
+test "a 64-bit value that's one off doesn't pass, and is shown as it was sent" {
+  var run = Run()
+  replies = run.replies("""
+    rule echo: when go == 1 then frame == 18446744073709551615
+    at 0ms go=0 frame=0
+    at 1ms go=1 frame=18446744073709551614
+    end
+    """)
+  expect replies[1]
+    == "fail echo 1 missed at=1ms trigger=1ms deadline=1ms | go=1 frame=18446744073709551614"
+}
+
 test "what's open at the end is undecided" {
   expect after_press("end 149ms") == [
     "undecided lit 1 waiting at=149ms trigger=100ms deadline=150ms | switch=1 lamp=off",
