@@ -54,3 +54,35 @@ test "a condition knows its size, and names each signal once" {
   expect condition.term_count() == 4
   expect ids.keys().map(id => copy signals.name(id)) == ["a", "b"]
 }
+
+type Shift = Int where 0 <= it <= 70
+type Offset = Int where -3 <= it <= 3
+
+test "whole numbers of any size are compared and shown exactly, however they're written" (
+  shift: Shift,
+  is_negative: Bool,
+  offsets: (Offset, Offset),
+) {
+  base = (i128(1) << shift) * if is_negative { -1 } else { 1 }
+  (actual, wanted) = (base + offsets.0, base + offsets.1)
+
+  var signals = Signals(), sent = "{actual}{each("", ".0", "0e-1")}"
+  var value_input = syntax.scanner(sent)
+  id = signals.find_or_add("n", :number)
+  signals.set(id, syntax.read_value(edit value_input))
+  expect signals.value(id).text() == "{actual}"
+
+  for (symbol, is_true) in [
+    ("==", actual == wanted),
+    ("!=", actual != wanted),
+    ("<", actual < wanted),
+    ("<=", actual <= wanted),
+    (">", actual > wanted),
+    (">=", actual >= wanted),
+  ] {
+    text = "n {symbol} {wanted}"
+    var input = syntax.scanner(text)
+    condition = parse(edit input, edit signals)
+    expect condition.holds(signals) == is_true
+  }
+}
