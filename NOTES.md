@@ -37,8 +37,9 @@ SPEC.md leaves these open. Each says what the program does today.
 - A `held` verdict shows the values from the hold's last instant, without any change that came
   exactly at its end.
 - `least_spare` covers every response that came in time, even one that was then dropped.
-- Numbers are compared as 64-bit floats, so whole numbers beyond 2^53 are rounded. Names and words
-  are case-sensitive.
+- Whole numbers are compared and shown exactly. So is any number beyond ±2^53, which can have up to
+  309 significant digits. The rest are rounded to 64-bit floats, so `0.10000000000000001` is `0.1`.
+- Names and words are case-sensitive.
 - A last line with no line ending may have been cut short, so it isn't read.
 - Two rules in a run can't have the same name.
 - A bench that stalls for a minute in the middle of a line gets an aborted report. One that reads

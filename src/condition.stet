@@ -1,5 +1,6 @@
 // Conditions on the signals' values, such as `gear == park and not speed > 0.5`.
 import scan { Scanner }
+import ./number { Number }
 import ./signals { Id, Signals, Value }
 import ./syntax
 
@@ -17,16 +18,16 @@ fn Relation.holds(self, actual: Value, wanted: Value) -> Bool {
   match self {
     :equal => actual == wanted
     :unequal => actual != wanted
-    :at_most => number_in(actual) <= number_in(wanted)
-    :at_least => number_in(actual) >= number_in(wanted)
-    :below => number_in(actual) < number_in(wanted)
-    :above => number_in(actual) > number_in(wanted)
+    :at_most => not number_in(wanted).is_below(number_in(actual))
+    :at_least => not number_in(actual).is_below(number_in(wanted))
+    :below => number_in(actual).is_below(number_in(wanted))
+    :above => number_in(wanted).is_below(number_in(actual))
   }
 }
 
-fn number_in(value: Value) -> F64 {
-  :number(number) = value else panic("only a signal that's a number is compared by order")
-  number
+fn number_in(value: Value) -> read Number {
+  :number(amount) = value else panic("only a signal that's a number is compared by order")
+  amount
 }
 
 pub type Condition =

@@ -1,7 +1,10 @@
 // Says whether a condition holds when volts is 12 and gear is park, or else what's wrong with it.
 fn answer(text: Str) -> Text {
   var signals = Signals(), input = syntax.scanner(text)
-  signals.set(signals.find_or_add("volts", :number), :number(12.0))
+  signals.set(
+    signals.find_or_add("volts", :number),
+    :number(number.parse("12") else panic("a number")),
+  )
   signals.set(signals.find_or_add("gear", :word), :word("park"))
   condition = parse(edit input, edit signals) catch e { return "{e.column}: {e.message}" }
   input.expect_end()

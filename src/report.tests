@@ -1,6 +1,11 @@
+import ./number
+
 fn line_for(verdict: Verdict) -> Text {
   var signals = Signals()
-  signals.set(signals.find_or_add("volts", :number), :number(12.5))
+  signals.set(
+    signals.find_or_add("volts", :number),
+    :number(number.parse("12.5") else panic("a number")),
+  )
   signals.set(signals.find_or_add("horn", :word), :word("off"))
   signals.set(signals.find_or_add("lamp", :word), :word("on"))
   verdict_line("lit", verdict, [2, 0], signals)

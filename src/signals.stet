@@ -1,6 +1,7 @@
 // The signals that a run's rules name, and their latest values.
+import ./number { Number }
 
-pub type Value = number(F64) | word(Text)
+pub type Value = number(Number) | word(Text)
 pub type Kind = number | word
 
 pub fn Value.kind(self) -> Kind {
@@ -12,7 +13,7 @@ pub fn Value.kind(self) -> Kind {
 
 pub fn Value.text(self) -> Text {
   match self {
-    :number(number) => "{number}"
+    :number(amount) => amount.text()
     :word(word) => word
   }
 }

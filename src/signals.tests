@@ -15,9 +15,3 @@ test "a signal has no value until it's set" {
   expect signals.first_without_value() is none
   expect signals.value(lamp).text() == "on"
 }
-
-test Value.text {
-  :number(12.0)  => "12"
-  :number(-0.25) => "-0.25"
-  :number(1e300) => "1e+300"
-}

@@ -1,6 +1,7 @@
 // The pieces that every command is made of: names, keywords, times and values.
 import scan { Scanner }
 import ./nanos { Nanos }
+import ./number
 import ./signals { Value }
 
 const max_name_size = 128
@@ -55,7 +56,7 @@ pub fn read_value(edit input: Scanner) -> Value {
 
   start = input.offset()
   :number(
-    input.eat_word(token_bytes).to_float()
+    number.parse(input.eat_word(token_bytes))
       else fail input.error_at(start, "expected a number or a word")
   )
 }

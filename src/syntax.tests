@@ -3,9 +3,14 @@ fn value_of(text: Str) -> Value? {
   read_value(edit input) catch _ { return none }
 }
 
-expect value_of("1") == :number(1.0)
-expect value_of(" -12.5") == :number(-12.5)
-expect value_of("1e+3") == :number(1000.0)
+fn number_in(text: Str) -> Text? {
+  :number(amount) = (try value_of(text)) else return none
+  amount.text()
+}
+
+expect number_in("1") == "1"
+expect number_in(" -12.5") == "-12.5"
+expect number_in("1e+3") == "1000"
 
 test value_of {
   "on"          => :word("on")
