@@ -104,7 +104,7 @@ These are **proved** for every run:
   that it was given at or before that time, whichever lines the changes were on.
 - Each verdict's outcome and times are what the stream shows, and no other verdict would be. Nothing
   passes unless its response came in time, and a response exactly at its deadline is never called
-  late.
+  late. A verdict is a failure if its response was late or didn't hold, and only then.
 - After each line, the run has sent just the passes and failures that the stream has settled, and
   nothing that comes later can overturn one.
 - By the end each trigger has had exactly one verdict, however many overlap. What was still open is

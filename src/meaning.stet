@@ -120,6 +120,26 @@ pub proof fn verdicts_are_fair(stream: Stream, verdict: Verdict, timing: Timing)
   claim if has_responded { verdict.outcome is not :missed | :waiting }
 }
 
+// Each outcome has the grade that it deserves. This names no outcome, so it checks their table too.
+pub proof fn grades_are_deserved(stream: Stream, verdict: Verdict, timing: Timing) {
+  require stream.bears_out(verdict, timing)
+  require every sample in stream.samples { sample.time <= stream.now }  // as a monitor claims
+
+  spec deadline = verdict.triggered + timing.within
+  spec is_late = stream.is_complete_through(deadline)
+    and stream.has_response_over(verdict.triggered, deadline + 1, false)
+  spec has_lapsed = verdict.responded is some(start) and any sample in stream.samples {
+    start <= sample.time and not sample.facts.response and match timing.hold {
+      :nothing => false
+      :lasting(length) => sample.time < start + length
+      :until_release => not stream.has_release_within(verdict.triggered, sample.time)
+    }
+  }
+
+  // A response that's late or doesn't hold always fails, and nothing else does.
+  claim (verdict.outcome.grade == :failure) == (is_late or has_lapsed)
+}
+
 // The time to spare runs from the first response to the deadline, and only a verdict whose response
 // came in time has any.
 pub proof fn spare_is_what_was_left(stream: Stream, verdict: Verdict, timing: Timing) {
