@@ -16,6 +16,11 @@ SPEC.md leaves these open. Each says what the program does today.
    never seen by any rule.
 6. **What if the stream breaks off, or has a bad line?** The run is reported as aborted. Its last
    timestamp may be missing some changes, so it isn't judged unless a `sync` completed it.
+7. **Should a word that's also a signal's name be refused?** It isn't. `lamp != switch` compares the
+   lamp with the word `switch`, and not with that signal, so it's always true and its rule passes.
+   Refusing it would also refuse a run with both `gear == park` and a signal named `park`.
+8. **Should one host be able to take every place on the server?** It can, from a private network, and
+   keeps each with one line an hour. A quota would also turn away a host that runs many benches.
 
 ## Rules that must always hold
 1. A pass or a failure is what the signals really showed. A response exactly at its deadline passes.
@@ -40,6 +45,9 @@ SPEC.md leaves these open. Each says what the program does today.
 - Whole numbers are compared and shown exactly. So is any number beyond ±2^53, which can have up to
   309 significant digits. The rest are rounded to 64-bit floats, so `0.10000000000000001` is `0.1`.
 - Names and words are case-sensitive.
+- A signal that no rule names still needs a well-formed name and value, so `vin=1HG` is a bad line.
+- The time of a `sync` or an `end` is a timestamp too, so one that comes before the starting values
+  aborts the run.
 - A last line with no line ending may have been cut short, so it isn't read.
 - Two rules in a run can't have the same name.
 - A bench that stalls for a minute in the middle of a line gets an aborted report. One that reads

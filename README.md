@@ -117,6 +117,8 @@ These are **proved** for every run:
   was never triggered, and only then.
 - A run is only `done` after an `end`. No rule or change from a refused line counts, and aborting a
   run judges no more of it.
+- Every run is either `done` or aborted with its report, unless a write fails or a read finds the
+  connection broken.
 
 They say nothing about a run after it's cut off, or after a panic, which would end only that
 connection. That a signal has a value before a rule reads it is **checked at run time**, as are the
@@ -128,8 +130,9 @@ The rest is **only tested**:
   line doesn't complete a timestamp too soon.
 - The text of the replies: the names and numbers in a line, the deciding values, the totals in the
   last line, and `ok`, `synced` and `error`.
-- Connections: that each line is read, each reply arrives, a run that breaks off gets its report, and
-  one bench can't hold up another. The compiler does check that a run reads no clock or shared state.
+- Connections: that each line is read, each reply arrives, a shutdown leaves time for the report, and
+  one bench can't hold up another or take its place. The compiler does check that a run reads no
+  clock or shared state.
 
 src/model.tests compares every reply of a random run with a slow model, in order and after each line.
 It draws compound conditions, lines with several changes, bad lines, and times from single
