@@ -19,8 +19,8 @@ SPEC.md leaves these open. Each says what the program does today.
 7. **Should a word that's also a signal's name be refused?** It isn't. `lamp != switch` compares the
    lamp with the word `switch`, and not with that signal, so it's always true and its rule passes.
    Refusing it would also refuse a run with both `gear == park` and a signal named `park`.
-8. **Should one host be able to take every place on the server?** It can, from a private network, and
-   keeps each with one line an hour. A quota would also turn away a host that runs many benches.
+8. **Should one host be able to take every place on the server?** It can, from a private network,
+   and keeps each with one line an hour. A quota would also turn away a host that runs many benches.
 
 ## Rules that must always hold
 1. A pass or a failure is what the signals really showed. A response exactly at its deadline passes.
@@ -52,7 +52,7 @@ SPEC.md leaves these open. Each says what the program does today.
 - Two rules in a run can't have the same name.
 - A bench that stalls for a minute in the middle of a line gets an aborted report. One that reads
   nothing for a minute while replies wait, or whose run outgrows its memory, is cut off without one.
-- A shutdown aborts a run at its next line, even if more lines or an `end` are waiting to be read. The
-  bench then has about three seconds to read its replies, before it may be cut off.
+- A shutdown aborts a run at its next line, even if more lines or an `end` are waiting to be read.
+  The bench then has about three seconds to read its replies, before it may be cut off.
 - The server has a place for about one bench for each 128 MiB of its memory. When all are taken, a
-  newcomer gets `error the server is full`, or takes the place of a connection that has sent no line.
+  newcomer gets `error the server is full`, or replaces a connection that has sent no line.
