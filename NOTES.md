@@ -1,26 +1,7 @@
 # Notes
 
 ## Open questions
-SPEC.md leaves these open. Each says what the program does today.
-
-1. **Is a trigger that's already true at the first timestamp a trigger?** No. Nobody saw it happen,
-   so no deadline can be measured from it, and counting it would let "when the ignition is off, the
-   lamp is off" pass on a bench that never ran.
-2. **Does a release cancel a response that's still owed?** No. After a 10 ms tap on the switch, the
-   lamp still has to light within its 50 ms. It just needn't stay on.
-3. **Does a response that flickers get a second try?** No. The hold starts at the first response, so
-   a lamp that lights, goes out and lights again before the deadline fails.
-4. **Is a hold of exactly the stated length enough?** Yes, like a response exactly at its deadline.
-   A lamp that has to stay on for 100 ms may go out 100 ms after it lit.
-5. **What if one timestamp gives a signal two values?** The later one counts, and the earlier one is
-   never seen by any rule.
-6. **What if the stream breaks off, or has a bad line?** The run is reported as aborted. Its last
-   timestamp may be missing some changes, so it isn't judged unless a `sync` completed it.
-7. **Should a word that's also a signal's name be refused?** It isn't. `lamp != switch` compares the
-   lamp with the word `switch`, and not with that signal, so it's always true and its rule passes.
-   Refusing it would also refuse a run with both `gear == park` and a signal named `park`.
-8. **Should one host be able to take every place on the server?** It can, from a private network,
-   and keeps each with one line an hour. A quota would also turn away a host that runs many benches.
+None.
 
 ## Rules that must always hold
 1. A pass or a failure is what the signals really showed. A response exactly at its deadline passes.
@@ -30,8 +11,20 @@ SPEC.md leaves these open. Each says what the program does today.
 5. What's still open when the stream ends is undecided, and never a pass or a failure.
 6. A requirement that was never triggered is never reported as passed.
 7. Another bench on the same server can't change my verdicts.
+8. I never get a verdict from a run where a bare word in a rule is also a signal that a rule or the
+   first timestamp names.
+9. I'm told of every rule whose trigger was true at the start, and of no other.
 
 ## Other rules
+- A trigger that's already true at the first timestamp opens no obligation, since nobody saw it
+  happen. Its rule gets an `unchecked` line and a mark in the summary, and neither is a verdict.
+- A release doesn't cancel a response that's still owed. After a 10 ms tap on the switch, the lamp
+  still has to light within its 50 ms. It just needn't stay on.
+- A response that flickers gets no second try, since the hold starts at the first response.
+- A hold of exactly the stated length is enough.
+- If one timestamp gives a signal two values, the later one counts, and no rule sees the earlier.
+- An aborted run's last timestamp may be missing some changes, so it isn't judged unless a `sync`
+  completed it.
 - A response that's already true at the trigger counts from the trigger, and so does its hold.
 - A release counts from the trigger's own timestamp on, and one from before that doesn't.
 - One response answers every obligation of its rule that's waiting.
@@ -45,10 +38,13 @@ SPEC.md leaves these open. Each says what the program does today.
 - Whole numbers are compared and shown exactly. So is any number beyond ±2^53, which can have up to
   309 significant digits. The rest are rounded to 64-bit floats, so `0.10000000000000001` is `0.1`.
 - Names and words are case-sensitive.
+- The line that first makes a bare word a signal's name too is a bad line. If it has some other
+  fault as well, the error gives that one. A word in quotes never clashes, and nor does a signal
+  that no rule names and that first turns up after the first timestamp.
 - A signal that no rule names still needs a well-formed name and value, so `vin=1HG` is a bad line.
 - The time of a `sync` or an `end` is a timestamp too, so one that comes before the starting values
   aborts the run.
-- A last line with no line ending may have been cut short, so it isn't read.
+- A last line with no line ending may have been cut short, so it isn't read, even if it's `end`.
 - Two rules in a run can't have the same name.
 - A bench that stalls for a minute in the middle of a line gets an aborted report. One that reads
   nothing for a minute while replies wait, or whose run outgrows its memory, is cut off without one.
@@ -56,3 +52,4 @@ SPEC.md leaves these open. Each says what the program does today.
   The bench then has about three seconds to read its replies, before it may be cut off.
 - The server has a place for about one bench for each 128 MiB of its memory. When all are taken, a
   newcomer gets `error the server is full`, or replaces a connection that has sent no line.
+- There's no quota for a host, so one may take every place.
