@@ -62,7 +62,8 @@ that long, or `until` the release has been true.
 - **A condition** compares a signal with a constant, by `==`, `!=`, `<`, `<=`, `>` or `>=`.
   Conditions combine with `not`, `and`, `or` and parentheses.
 - **A value** is a number, such as `-12.5`, or a word, such as `on`. Words only have `==` and `!=`,
-  and a signal is always of the kind that the rules compare it with.
+  and a signal is always of the kind that the rules compare it with. A rule may write a word in
+  double quotes, as in `gear == "park"`, but an `at` line may not.
 - **A name or a word** has letters, digits, `_`, `.` and `-`, and starts with a letter or `_`.
 - **A time** is a number with `ns`, `us`, `ms` or `s`, and is exact to the nanosecond. Only the
   bench's timestamps count, so a recording can be replayed at any speed. They may never go back.

@@ -45,6 +45,9 @@ test error_in {
   "at 5ms lamp"                            => "12: expected `=`"
   "at 5ms lamp="                           => "13: expected a number or a word"
   "at 5ms lamp= other=1"                   => "19: expected a name"
+  `at 5ms lamp="on"`                       => "13: expected a number or a word"
+  `at 5ms other="on"`                      => "14: expected a number or a word"
+  `rule a: when b > 1 then lamp == on"`    => "35: expected the end of the line"
   "sync 5ms lamp=on"                       => "10: expected the end of the line"
   "rule a when b > 1"                      => "8: expected `:`"
   "rule a: when b > 1"                     => "19: expected `then`"

@@ -111,7 +111,8 @@ fn parse_comparison(edit input: Scanner, edit signals: Signals) -> Condition {
   name = syntax.read_name(edit input)
   relation = parse_relation(edit input)
   start = syntax.next_offset(edit input)
-  wanted = syntax.read_value(edit input)
+  quoted = syntax.eat_quoted_word(edit input)
+  wanted: Value = if quoted is some(word) { :word(word) } else { syntax.read_value(edit input) }
   if relation.is_order and wanted is :word(_) {
     fail input.error_at(start, "expected a number after `{relation.symbol}`")
   }

@@ -42,6 +42,27 @@ test answer {
   "volts > 1 and"                                 => "14: expected a name"
 }
 
+test "a word in quotes is just like the bare word" {
+  rest = each("", " and volts > 12", " or volts > 1")
+  symbol = each("==", "!=", "<")
+  word = each("park", "Park", "_half-way.2", "and", "w".repeat(128))
+  expect answer("gear {symbol} \"{word}\"{rest}") == answer("gear {symbol} {word}{rest}")
+}
+
+test "quotes hold one word, and nothing else" {
+  expect answer(`gear == ""`) == "10: expected a word after the quote"
+  expect answer(`gear == "12"`) == "10: expected a word after the quote"
+  expect answer(`volts == "12"`) == "11: expected a word after the quote"
+  expect answer(`gear == " park"`) == "10: expected a word after the quote"
+  expect answer(`gear == "#park"`) == "10: expected a word after the quote"
+  expect answer(`gear == "a b"`) == "11: expected a closing quote"
+  expect answer(`gear == "park "`) == "14: expected a closing quote"
+  expect answer(`gear == "park`) == "14: expected a closing quote"
+  expect answer("gear == \"{"w".repeat(129)}\"") == "10: a name can have at most 128 characters"
+  expect answer(`volts == "park"`) == "10: expected a number for volts"
+  expect answer(`"gear" == park`) == "1: expected a name"
+}
+
 test "a condition nests at most 32 deep" {
   expect answer("{"(".repeat(32)}volts > 1{")".repeat(32)}") == "true"
   expect answer("(".repeat(9999)) == "34: a condition can nest at most 32 deep"

@@ -65,6 +65,23 @@ test "a 64-bit value that's one off doesn't pass, and is shown as it was sent" {
     == "fail echo 1 missed at=1ms trigger=1ms deadline=1ms | go=1 frame=18446744073709551614"
 }
 
+test "a word in quotes may be a signal's name too, and is shown without them" {
+  var run = Run()
+  expect run.replies("""
+    rule a: when gear == "park" then park == 1 within 10ms
+    at 0ms gear=drive park=0
+    at 5ms gear=park
+    at 9ms park=1
+    end
+    """)
+    == [
+      "ok a",
+      "pass a 1 responded at=9ms trigger=5ms deadline=15ms response=9ms spare=6ms | gear=park park=1",
+      "requirement a passed pass=1 fail=0 undecided=0 least_spare=6ms",
+      "done passed=1 failed=0 undecided=0 unexercised=0",
+    ]
+}
+
 test "what's open at the end is undecided" {
   expect after_press("end 149ms") == [
     "undecided lit 1 waiting at=149ms trigger=100ms deadline=150ms | switch=1 lamp=off",

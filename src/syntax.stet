@@ -27,18 +27,27 @@ pub fn next_offset(edit input: Scanner) -> Size {
   input.offset()
 }
 
+fn starts_name(byte: u8?) -> Bool { byte is some(first) and (first.is_letter() or first == '_') }
+
 pub fn read_name(edit input: Scanner) -> Text {
   start = next_offset(edit input)
   name = input.eat_word(name_bytes)
-  if not (name.get(0) is some(first) and (first.is_letter() or first == '_')) {
-    fail input.error_at(start, "expected a name")
-  }
+  if not starts_name(name.get(0)) { fail input.error_at(start, "expected a name") }
 
   if name.size > max_name_size {
     fail input.error_at(start, "a name can have at most {max_name_size} characters")
   }
 
   name
+}
+
+// Reads a word in double quotes, if a quote comes next. Not even a space may come between them.
+pub fn eat_quoted_word(edit input: Scanner) -> Text? {
+  if not input.eat_token(`"`) { return none }
+  if not starts_name(input.peek_byte()) { fail input.error("expected a word after the quote") }
+  word = read_name(edit input)
+  if not input.eat(`"`) { fail input.error("expected a closing quote") }
+  word
 }
 
 pub fn read_time(edit input: Scanner) -> Nanos {
@@ -50,9 +59,7 @@ pub fn read_time(edit input: Scanner) -> Nanos {
 }
 
 pub fn read_value(edit input: Scanner) -> Value {
-  if input.skip_to_token() is some(first) and (first.is_letter() or first == '_') {
-    return :word(read_name(edit input))
-  }
+  if starts_name(input.skip_to_token()) { return :word(read_name(edit input)) }
 
   start = input.offset()
   :number(
