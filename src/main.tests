@@ -332,3 +332,67 @@ test "a run gets the same replies however it's split up, and whoever else connec
     expect replies == example_replies
   })
 }
+
+// Sends a whole run on a new connection, and closes that side. Returns every reply but the `ok`s.
+fn report_on(lines: [Str]) -> List<Text> {
+  bench = net.connect("127.0.0.1", 8090)
+  bench.add("{lines.join("\n")}\n")
+  _ = Net.shutdown(bench)
+  read_to_end(bench).lines().filter(line => not line.starts_with("ok ")).map(line => copy line)
+}
+
+test "a bare word is refused at the line that gives its name a starting value" with scenarios {
+  rule = "rule moves: when go == 1 then actual != wanted within 5ms"
+  problem = `wanted is both a word and a signal; write "wanted" if the word is meant`
+  with_server(() => {
+    for (start, number) in [
+      ("at 0ms go=0 actual=park wanted=park", 2),
+      ("at 0ms go=0 actual=park\nat 0ms wanted=park", 3),
+    ] {
+      expect report_on([rule, start, "at 1ms go=1", "end 1s"]) == [
+        "error line {number}: {problem}",
+        "requirement moves unexercised",
+        "aborted passed=0 failed=0 undecided=0 unexercised=1",
+      ]
+    }
+  })
+}
+
+test "a rule can't use one name as both a bare word and a signal" with scenarios {
+  with_server(() => {
+    expect report_on(["rule follows: when switch == on then lamp == switch within 5ms"]) == [
+      `error line 1: switch is both a word and a signal; write "switch" if the word is meant`,
+      "aborted passed=0 failed=0 undecided=0 unexercised=0",
+    ]
+  })
+}
+
+test "when one rule's bare word is another's signal, the later rule is refused" with scenarios {
+  a = "rule a: when gear == park then lock == 1"
+  b = "rule b: when park == 1 then lock == 1"
+  with_server(() => {
+    for (rules, kept) in [([a, b], "a"), ([b, a], "b")] {
+      expect report_on(rules) == [
+        `error line 2: park is both a word and a signal; write "park" if the word is meant`,
+        "requirement {kept} unexercised",
+        "aborted passed=0 failed=0 undecided=0 unexercised=1",
+      ]
+    }
+  })
+}
+
+test "a signal that differs in case, or only turns up later, doesn't clash" with scenarios {
+  with_server(() => {
+    expect report_on([
+      "rule a: when gear == park then lock == 1",
+      "at 0ms gear=drive lock=1 Park=0",
+      "at 5ms gear=park park=1",
+      "end",
+    ])
+      == [
+        "pass a 1 responded at=5ms trigger=5ms deadline=5ms response=5ms spare=0ms | gear=park lock=1",
+        "requirement a passed pass=1 fail=0 undecided=0 least_spare=0ms",
+        "done passed=1 failed=0 undecided=0 unexercised=0",
+      ]
+  })
+}
