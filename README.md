@@ -64,11 +64,14 @@ that long, or `until` the release has been true.
 - **A value** is a number, such as `-12.5`, or a word, such as `on`. Words only have `==` and `!=`,
   and a signal is always of the kind that the rules compare it with. A rule may write a word in
   double quotes, as in `gear == "park"`, but an `at` line may not.
+- **Two signals can't be compared with each other.** So a bare word can't also be the name of a
+  signal that a rule names or that the first timestamp gives a value. The line that brings the two
+  together is a bad line. A word in quotes always means the word, and never clashes.
 - **A name or a word** has letters, digits, `_`, `.` and `-`, and starts with a letter or `_`.
 - **A time** is a number with `ns`, `us`, `ms` or `s`, and is exact to the nanosecond. Only the
   bench's timestamps count, so a recording can be replayed at any speed. They may never go back.
 - **The first timestamp** has to give a value to every signal that a rule names. It sets the
-  starting state, and triggers nothing. Signals that no rule names are ignored.
+  starting state, and triggers nothing. Signals that no rule names are otherwise ignored.
 - **A timestamp is judged once it's complete,** which a later time, a `sync` or an `end` shows. So a
   live bench should send `sync` whenever it has nothing more to report.
 

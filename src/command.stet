@@ -5,6 +5,7 @@ import ./monitor { Facts, Hold, Timing }
 import ./nanos { Nanos }
 import ./signals { Id, Signals, Value }
 import ./syntax { eat_keyword, expect_keyword, read_time }
+import ./vocabulary { Names }
 
 // A requirement, as its engineer stated it.
 pub data Rule {
@@ -40,12 +41,12 @@ pub data Change { signal: Id, value: Value }
 
 pub type Command =
   | blank
-  | rule(Rule)
-  | at(time: Nanos, changes: List<Change>)
+  | rule(Rule, Names)
+  | at(time: Nanos, changes: List<Change>, others: List<Text>)
   | sync(Nanos)
   | end(Nanos?)
 
-// A rule adds the signals that it names, and changes to any other signals are left out.
+// A rule adds the signals that it names. Of a change to any other signal, only the name is kept.
 pub fn parse(line: Str, edit signals: Signals) -> Command {
   claim signals.has_values_of(old signals)
 
@@ -54,11 +55,14 @@ pub fn parse(line: Str, edit signals: Signals) -> Command {
 
   command: Command = if eat_keyword(edit input, "at") {
     time = read_time(edit input)
-    :at(time, parse_changes(edit input, signals))
+    (changes, others) = parse_changes(edit input, signals)
+    :at(time, changes, others)
   } else if eat_keyword(edit input, "sync") {
     :sync(read_time(edit input))
   } else if eat_keyword(edit input, "rule") {
-    :rule(parse_rule(edit input, edit signals))
+    var names = Names {}
+    rule = parse_rule(edit input, edit signals, edit names)
+    :rule(rule, names)
   } else if eat_keyword(edit input, "end") {
     :end(if input.skip_to_token() is none { none } else { read_time(edit input) })
   } else {
@@ -70,15 +74,15 @@ pub fn parse(line: Str, edit signals: Signals) -> Command {
 }
 
 // NAME: when CONDITION then CONDITION [within TIME] [for TIME | until CONDITION]
-fn parse_rule(edit input: Scanner, edit signals: Signals) -> Rule {
+fn parse_rule(edit input: Scanner, edit signals: Signals, edit names: Names) -> Rule {
   claim signals.has_values_of(old signals)
 
   name = syntax.read_name(edit input)
   if not input.eat_token(":") { fail input.error("expected `:`") }
   expect_keyword(edit input, "when")
-  trigger = condition.parse(edit input, edit signals)
+  trigger = condition.parse(edit input, edit signals, edit names)
   expect_keyword(edit input, "then")
-  response = condition.parse(edit input, edit signals)
+  response = condition.parse(edit input, edit signals, edit names)
   within: Nanos = if eat_keyword(edit input, "within") { read_time(edit input) } else { 0 }
 
   var hold = Hold.nothing, release: Condition? = none
@@ -86,14 +90,14 @@ fn parse_rule(edit input: Scanner, edit signals: Signals) -> Rule {
     hold = :lasting(read_time(edit input))
   } else if eat_keyword(edit input, "until") {
     hold = :until_release
-    release = condition.parse(edit input, edit signals)
+    release = condition.parse(edit input, edit signals, edit names)
   }
 
   Rule { name, trigger, response, release, timing: Timing { within, hold } }
 }
 
-fn parse_changes(edit input: Scanner, signals: Signals) -> List<Change> {
-  var changes = List<Change>()
+fn parse_changes(edit input: Scanner, signals: Signals) -> (List<Change>, List<Text>) {
+  var changes = List<Change>(), others = List<Text>()
   while input.skip_to_token() is not none {
     name = syntax.read_name(edit input)
     if not input.eat_token("=") { fail input.error("expected `=`") }
@@ -103,8 +107,8 @@ fn parse_changes(edit input: Scanner, signals: Signals) -> List<Change> {
       fail input.error_at(start, "expected a {e.expected.name} for {name}")
     }
 
-    if found is some(signal) { changes.push(Change { signal, value }) }
+    if found is some(signal) { changes.push(Change { signal, value }) } else { others.push(name) }
   }
 
-  changes
+  (changes, others)
 }

@@ -6,7 +6,8 @@ fn parsed(line: Str) -> Command {
 }
 
 fn timing_of(ending: Str) -> Timing? {
-  :rule(rule) = parsed("rule REQ-1.2: when switch == 1 then lamp == on {ending}") else return none
+  :rule(rule, _) =
+    parsed("rule REQ-1.2: when switch == 1 then lamp == on {ending}") else return none
   rule.timing
 }
 
@@ -24,7 +25,7 @@ test "a rule's deadline and hold are both optional" {
 }
 
 test "a rule covers the signals and terms of all three conditions" {
-  :rule(rule) =
+  :rule(rule, _) =
     parsed("rule a: when b > 1 then lamp == on until c > 1 or b < 1") else panic("no rule")
   expect rule.signal_ids() == [1, 0, 2]
   expect rule.term_count() == 4
@@ -32,8 +33,9 @@ test "a rule covers the signals and terms of all three conditions" {
 
 test "the commands of a stream" {
   expect parsed("  # a comment") == :blank
-  expect parsed("at 5ns other=3 lamp=on") == :at(5, [Change { signal: 0, value: :word("on") }])
-  expect parsed("at 5ns") == :at(5, [])
+  expect parsed("at 5ns other=3 lamp=on")
+    == :at(5, [Change { signal: 0, value: :word("on") }], ["other"])
+  expect parsed("at 5ns") == :at(5, [], [])
   expect parsed("sync 5ns") == :sync(5)
   expect parsed("end # of the test") == :end(none)
   expect parsed("end 5ns") == :end(5)

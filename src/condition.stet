@@ -3,6 +3,7 @@ import scan { Scanner }
 import ./number { Number }
 import ./signals { Id, Signals, Value }
 import ./syntax
+import ./vocabulary { Names }
 
 // Each symbol comes before any that it starts with.
 table Relation | symbol: Str | is_order: Bool {
@@ -64,31 +65,47 @@ pub fn Condition.add_signals_to(self, edit ids: Set<Id>) {
 
 const max_nesting = 32
 
-// Reads a condition, and adds the signals that it names. `not` binds most tightly, and then `and`.
-pub fn parse(edit input: Scanner, edit signals: Signals, depth: Int = 0) -> Condition {
+// Reads a condition, and adds the signals and names that it uses. `not` binds most tightly, and
+// then `and`.
+pub fn parse(
+  edit input: Scanner,
+  edit signals: Signals,
+  edit names: Names,
+  depth: Int = 0,
+) -> Condition {
   claim signals.has_values_of(old signals)
 
   // allow(may-not-terminate): each level adds to `depth`, which parse_term limits.
-  var parts: List<Condition> = [parse_conjunction(edit input, edit signals, depth)]
+  var parts: List<Condition> = [parse_conjunction(edit input, edit signals, edit names, depth)]
   while syntax.eat_keyword(edit input, "or") {
-    parts.push(parse_conjunction(edit input, edit signals, depth))
+    parts.push(parse_conjunction(edit input, edit signals, edit names, depth))
   }
 
   if parts.size == 1 { parts.remove(0) } else { :any_of(parts) }
 }
 
-fn parse_conjunction(edit input: Scanner, edit signals: Signals, depth: Int) -> Condition {
+fn parse_conjunction(
+  edit input: Scanner,
+  edit signals: Signals,
+  edit names: Names,
+  depth: Int,
+) -> Condition {
   claim signals.has_values_of(old signals)
 
-  var parts: List<Condition> = [parse_term(edit input, edit signals, depth)]
+  var parts: List<Condition> = [parse_term(edit input, edit signals, edit names, depth)]
   while syntax.eat_keyword(edit input, "and") {
-    parts.push(parse_term(edit input, edit signals, depth))
+    parts.push(parse_term(edit input, edit signals, edit names, depth))
   }
 
   if parts.size == 1 { parts.remove(0) } else { :all_of(parts) }
 }
 
-fn parse_term(edit input: Scanner, edit signals: Signals, depth: Int) -> Condition {
+fn parse_term(
+  edit input: Scanner,
+  edit signals: Signals,
+  edit names: Names,
+  depth: Int,
+) -> Condition {
   claim signals.has_values_of(old signals)
 
   if depth > max_nesting {
@@ -96,16 +113,19 @@ fn parse_term(edit input: Scanner, edit signals: Signals, depth: Int) -> Conditi
   }
 
   if syntax.eat_keyword(edit input, "not") {
-    return :opposite(parse_term(edit input, edit signals, depth + 1))
+    return :opposite(parse_term(edit input, edit signals, edit names, depth + 1))
   }
 
-  if not input.eat_token("(") { return parse_comparison(edit input, edit signals) }
-  inner = parse(edit input, edit signals, depth + 1)
+  if not input.eat_token("(") {
+    return parse_comparison(edit input, edit signals, edit names)
+  }
+
+  inner = parse(edit input, edit signals, edit names, depth + 1)
   if not input.eat_token(")") { fail input.error("expected `)`") }
   inner
 }
 
-fn parse_comparison(edit input: Scanner, edit signals: Signals) -> Condition {
+fn parse_comparison(edit input: Scanner, edit signals: Signals, edit names: Names) -> Condition {
   claim signals.has_values_of(old signals)
 
   name = syntax.read_name(edit input)
@@ -121,6 +141,8 @@ fn parse_comparison(edit input: Scanner, edit signals: Signals) -> Condition {
     fail input.error_at(start, "expected a {e.expected.name} for {name}")
   }
 
+  names.signals.push(name)
+  if quoted is none and wanted is :word(word) { names.bare_words.push(word) }
   :compare(signal, relation, wanted)
 }
 

@@ -6,7 +6,11 @@ fn answer(text: Str) -> Text {
     :number(number.parse("12") else panic("a number")),
   )
   signals.set(signals.find_or_add("gear", :word), :word("park"))
-  condition = parse(edit input, edit signals) catch e { return "{e.column}: {e.message}" }
+  var names = Names {}
+  condition = parse(edit input, edit signals, edit names) catch e {
+    return "{e.column}: {e.message}"
+  }
+
   input.expect_end()
   "{condition.holds(signals)}"
 }
@@ -72,8 +76,8 @@ test "a condition nests at most 32 deep" {
 test "a condition knows its size, and names each signal once" {
   var signals = Signals()
   var input = syntax.scanner("a > 1 and not (b == on or a > 5)")
-  var ids = Set<Id>()
-  condition = parse(edit input, edit signals)
+  var ids = Set<Id>(), names = Names {}
+  condition = parse(edit input, edit signals, edit names)
   condition.add_signals_to(edit ids)
   expect condition.term_count() == 4
   expect ids.keys().map(id => copy signals.name(id)) == ["a", "b"]
@@ -105,8 +109,8 @@ test "whole numbers of any size are compared and shown exactly, however they're 
     (">=", actual >= wanted),
   ] {
     text = "n {symbol} {wanted}"
-    var input = syntax.scanner(text)
-    condition = parse(edit input, edit signals)
+    var input = syntax.scanner(text), names = Names {}
+    condition = parse(edit input, edit signals, edit names)
     expect condition.holds(signals) == is_true
   }
 }

@@ -14,6 +14,7 @@ import ./report { Ending }
 import ./requirements { Finding, Requirements, Step }
 import ./script { Reading, Script, readings_of, value_at, values_last }
 import ./signals { Id, Signals, Value }
+import ./vocabulary { Names, Vocabulary }
 
 // These limit the memory of one run, and the work for one timestamp.
 const max_terms = 10_000
@@ -21,6 +22,10 @@ const max_open_obligations = 100_000
 
 // Why a well-formed line can't be accepted.
 pub data Refusal { message: Text }
+
+fn clash_over(word: Str) -> Refusal {
+  Refusal { message: "{word} is both a word and a signal; write \"{word}\" if the word is meant" }
+}
 
 // How far the stream has come.
 type Position =
@@ -32,8 +37,10 @@ pub type Run {
   signals: Signals = Signals(),  // as they were at the last timestamp that was judged
   gathered: Map<Id, Value> = Map(),
   position: Position = :not_started,
+  is_past_start: Bool = false,  // The first timestamp has been judged.
   requirements: Requirements = Requirements(),
   names: Set<Text> = Set(),
+  vocabulary: Vocabulary = Vocabulary(),
   term_count: Int = 0,
   outbox: Outbox = Outbox(),
   pub readonly heard: ProofOnly<Script> = proof_only(Script {}),  // the lines that it has accepted
@@ -62,12 +69,12 @@ pub fn Run.accept<E>(edit self, line: Str, send: fn(Str) fails E) -> Bool uses n
 
   match take command.parse(line, edit @signals) {
     :blank => {}
-    :rule(rule) => {
+    :rule(rule, names) => {
       reply = "ok {rule.name}"
-      @add_rule(rule)
+      @add_rule(rule, names)
       send(reply)
     }
-    :at(time, changes) => @gather(time, changes, send)
+    :at(time, changes, others) => @gather(time, changes, others, send)
     :sync(time) => {
       @move_to(time, send)
       @judge(send)
@@ -94,10 +101,10 @@ pub fn Run.abort<E>(edit self, send: fn(Str) fails E) uses nothing {
   @finish(:aborted, send)
 }
 
-fn Run.add_rule(edit self, take rule: Rule) {
+fn Run.add_rule(edit self, take rule: Rule, names: Names) {
   proved require @can_go_on()
   claim if succeeds {
-    @can_go_on() and identical(@heard, (old @heard).after(:rule(rule)))
+    @can_go_on() and identical(@heard, (old @heard).after(:rule(rule, names)))
   }
 
   claim if fails Refusal { @has_stopped_at(old @heard) }
@@ -115,14 +122,22 @@ fn Run.add_rule(edit self, take rule: Rule) {
     fail Refusal { message: "a run's rules can have at most {max_terms} terms" }
   }
 
-  @heard = proof_only(@heard.after(:rule(rule)))
+  if @vocabulary.add(names) is some(word) { fail clash_over(word) }
+
+  @heard = proof_only(@heard.after(:rule(rule, names)))
   @requirements.add(rule)
 }
 
-fn Run.gather<E>(edit self, time: Nanos, take changes: List<Change>, send: fn(Str) fails E) {
+fn Run.gather<E>(
+  edit self,
+  time: Nanos,
+  take changes: List<Change>,
+  others: [Text],
+  send: fn(Str) fails E,
+) {
   proved require @can_go_on()
   claim if succeeds {
-    @can_go_on() and identical(@heard, (old @heard).after(:at(time, changes)))
+    @can_go_on() and identical(@heard, (old @heard).after(:at(time, changes, others)))
   }
 
   claim if fails Refusal { @has_stopped_at(old @heard) }
@@ -132,6 +147,10 @@ fn Run.gather<E>(edit self, time: Nanos, take changes: List<Change>, send: fn(St
   }
 
   @move_to(time, send)
+  if not @is_past_start and @vocabulary.bare_word_among(others) is some(word) {
+    fail clash_over(word)
+  }
+
   spec before: Script = @heard
   for index, change in take changes {
     invariant @can_go_on() and @position == :gathering(time)
@@ -183,6 +202,7 @@ fn Run.judge<E>(edit self, send: fn(Str) fails E) {
   }
 
   @position = :judged(now)
+  @is_past_start = true
   @heard = proof_only(@heard.completed())
   @take_step(:observe, send)
   if @requirements.open_count() > max_open_obligations {

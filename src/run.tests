@@ -157,6 +157,8 @@ test last_reply {
   "rule r: when a == 2 then b == 2"        => "there's already a rule named r"
   "at 0s\nrule s: when a == 2 then b == 2" => "rules have to come before the stream"
   "at 0s a=1\nat 1s b=1"                   => "the first timestamp gave no value for b"
+  "rule r: when c == a then b == 2"        => "there's already a rule named r"
+  "at 0s\nrule s: when c == a then b == 2" => "rules have to come before the stream"
   "at 2ms a=1 b=1\nat 1ms"                 => "time went back from 2ms to 1ms"
   "at 2ms a=1 b=1\nsync 3ms\nend 2ms"      => "time went back from 3ms to 2ms"
 }

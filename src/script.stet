@@ -17,8 +17,8 @@ pub spec data Script {
 pub spec fn Script.after(self, command: Command) -> Script {
   match command {
     :blank => self
-    :rule(rule) => Script { ..self, rules: @rules + [rule] }
-    :at(time, changes) => Script {
+    :rule(rule, _) => Script { ..self, rules: @rules + [rule] }
+    :at(time, changes, _) => Script {
       ..@reaching(time),
       readings: @readings + readings_of(time, changes),
     }
