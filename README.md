@@ -90,6 +90,14 @@ At the end each requirement is `failed` if any verdict failed, or else `undecide
 else `passed`. Those that were never triggered come last, as `unexercised`. The last line starts
 with `done` and counts the requirements, and the server closes the connection.
 
+A trigger that's already true at the first timestamp opens no obligation, so that stretch goes
+unchecked. When that timestamp is judged, each such rule gets a line, in the order of the rules:
+
+    unchecked low_battery true_at_start at=0ms | volts=8 warning=off
+
+Its `requirement` line then ends with `true_at_start`, whatever its status. Neither is a verdict, so
+they change no count or status.
+
 A bad line, a missing `end`, an hour of silence or a shutdown gets `error` and the reason. The same
 report follows, but its last line starts with `aborted`. Only trust a run that's `done`.
 

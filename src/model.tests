@@ -63,13 +63,20 @@ fn fate_of(rule: Rule, trace: Trace, triggered: Int) -> Fate {
   Fate { grade: "undecided", outcome: "holding", at: trace.now, tick: last }
 }
 
+fn is_true_at_start(rule: Rule, trace: Trace) -> Bool {
+  not trace.ticks.is_empty() and trace.shows(rule.trigger, 0)
+}
+
+fn readings(rule: Rule, values: Values) -> Text {
+  var shown = Set.of(rule.trigger.named_signals() + rule.response.named_signals())
+  if rule.hold is :until(release) { shown.extend(release.named_signals()) }
+  shown.map(signal => reading(signal, values)).join(" ")
+}
+
 data Verdict { fate: Fate, spare: Int?, line: Text }
 
 // Returns a verdict for each of the rule's triggers so far.
 fn verdicts_of(rule: Rule, trace: Trace) -> List<Verdict> {
-  var shown = Set.of(rule.trigger.named_signals() + rule.response.named_signals())
-  if rule.hold is :until(release) { shown.extend(release.named_signals()) }
-
   scale = trace.scale
   var verdicts = List<Verdict>()
   for tick in 1..trace.ticks.size {
@@ -86,9 +93,7 @@ fn verdicts_of(rule: Rule, trace: Trace) -> List<Verdict> {
       spare = left
     }
 
-    line.add(" |")
-    for signal in shown { line.add(" {reading(signal, trace.ticks[fate.tick])}") }
-
+    line.add(" | {readings(rule, trace.ticks[fate.tick])}")
     verdicts.push(Verdict { fate, spare, line })
   }
 
@@ -103,6 +108,15 @@ fn verdict_lines(rules: [Rule], trace: Trace) -> List<Text> {
     .map(verdict => copy verdict.line)
 }
 
+fn unchecked_lines(rules: [Rule], trace: Trace) -> List<Text> {
+  start = trace.scale.moment(0)
+  rules
+    .filter(rule => is_true_at_start(rule, trace))
+    .map(
+      rule => "unchecked {rule.name} true_at_start at={start} | {readings(rule, trace.ticks[0])}"
+    )
+}
+
 fn summary_lines(rules: [Rule], trace: Trace, ending: Str) -> List<Text> {
   var exercised = List<Text>(), unexercised = List<Text>(), totals = Map<Text, Int>()
   for rule in rules {
@@ -110,9 +124,10 @@ fn summary_lines(rules: [Rule], trace: Trace, ending: Str) -> List<Text> {
     status = status_of(verdicts)
     totals.increment(status)
 
+    mark = if is_true_at_start(rule, trace) { " true_at_start" } else { "" }
     var line = "requirement {rule.name} {status}"
     if verdicts.is_empty() {
-      unexercised.push(line)
+      unexercised.push(line + mark)
       continue
     }
 
@@ -122,7 +137,7 @@ fn summary_lines(rules: [Rule], trace: Trace, ending: Str) -> List<Text> {
 
     spares = verdicts.filter_map(verdict => verdict.spare)
     if spares.min() is some(least) { line.add(" least_spare={trace.scale.span(least)}") }
-    exercised.push(line)
+    exercised.push(line + mark)
   }
 
   counts = ["passed", "failed", "undecided", "unexercised"].map(
@@ -218,7 +233,8 @@ test "a run sends just what the model does, and each verdict at the line that se
       sent += replies_to(edit run, "at {time} {random_changes(edit rng, changed, edit values)}")
     }
 
-    expect sent == verdict_lines(rules, trace).filter(each => not each.starts_with("undecided"))
+    settled = verdict_lines(rules, trace).filter(each => not each.starts_with("undecided"))
+    expect sent == unchecked_lines(rules, trace) + settled
   }
 
   is_aborted = rng.below(3) == 0
@@ -237,5 +253,5 @@ test "a run sends just what the model does, and each verdict at the line that se
   }
 
   summary = summary_lines(rules, trace, if is_aborted { "aborted" } else { "done" })
-  expect sent == verdict_lines(rules, trace) + summary
+  expect sent == unchecked_lines(rules, trace) + verdict_lines(rules, trace) + summary
 }

@@ -30,7 +30,8 @@ type Evidence {
   is_now_observed: Bool = false,
   response: Response = :absent,
   last_release: Nanos? = none,
-  is_armed: Bool = false,  // The trigger was seen to be false at the last timestamp.
+  is_armed: Bool = false,       // The trigger was seen to be false at the last timestamp.
+  first_trigger: Bool? = none,  // what the trigger was at the first timestamp
   seen: ProofOnly<List<Sample>> = proof_only([]),
 }
   // Each field is a true summary of the samples that were seen.
@@ -72,6 +73,7 @@ fn Evidence.observe(edit self, facts: Facts) {
   @is_now_observed = true
   @seen = proof_only(@seen + [Sample { time: @now, facts }])
   @is_armed = not facts.trigger
+  if @first_trigger is none { @first_trigger = facts.trigger }
   if facts.release { @last_release = @now }
   if @response is :since(start) {
     if not facts.response { @response = :just_ended(start) }
@@ -202,6 +204,9 @@ pub fn Monitor.tally(self) -> Tally {
 
   @obligations.tally
 }
+
+// A trigger that was already true opened no obligation, so that stretch went unchecked.
+pub fn Monitor.is_true_at_start(self) -> Bool { @evidence.first_trigger == true }
 
 pub fn Monitor.open_count(self) -> Int { @obligations.open.size }
 

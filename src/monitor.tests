@@ -48,6 +48,7 @@ test "a trigger that's true from the start wasn't seen to happen" {
   expect monitor.observe(facts_of("tr")).is_empty()
   expect monitor.finish().is_empty()
   expect monitor.tally().status() == :unexercised
+  expect monitor.is_true_at_start()
 }
 
 test "a timed hold runs from the response, and may end exactly on time" {

@@ -1,5 +1,6 @@
-// Sends a run's verdicts and its summary. It keeps a record of them for the run's claims, and only
-// a line that was really sent can add to that.
+// Sends a run's `unchecked` lines, its verdicts and its summary. It keeps a record of them for the
+// run's claims, and only a line that was really sent can add to that.
+import ./nanos { Nanos }
 import ./report { Ending }
 import ./requirements { Finding, Requirements, Row }
 import ./signals { Signals }
@@ -9,6 +10,19 @@ pub spec data Sent { findings: List<Finding> = [], rows: List<Row> = [], ending:
 pub type Outbox { pub readonly sent: ProofOnly<Sent> = proof_only(Sent {}) }
 
 pub fn Outbox.new() -> Outbox { Outbox {} }
+
+pub fn Outbox.send_unchecked<E>(
+  edit self,
+  indexes: [Size],
+  start: Nanos,
+  requirements: Requirements,
+  signals: Signals,
+  send: fn(Str) fails E,
+) {
+  for index in indexes {
+    deliver(requirements.unchecked_line(index, start, signals), send)
+  }
+}
 
 pub fn Outbox.send_verdicts<E>(
   edit self,
@@ -41,7 +55,7 @@ pub fn Outbox.send_summary<E>(edit self, rows: [Row], ending: Ending, send: fn(S
   // Each row gets its own line, in order, and then the last line counts them.
   claim before deliver(line, _) {
     if rows.get(deliver.calls.size) is some(next) {
-      line == report.requirement_line(next.name, next.tally)
+      line == report.requirement_line(next.name, next.tally, next.is_true_at_start)
     } else {
       line == report.last_line(ending, rows.map(row => row.tally.status()))
     }
@@ -49,7 +63,10 @@ pub fn Outbox.send_summary<E>(edit self, rows: [Row], ending: Ending, send: fn(S
 
   claim if succeeds { deliver.calls.size == rows.size + 1 and deliver never failed }
 
-  for row in rows { deliver(report.requirement_line(row.name, row.tally), send) }
+  for row in rows {
+    deliver(report.requirement_line(row.name, row.tally, row.is_true_at_start), send)
+  }
+
   deliver(report.last_line(ending, rows.map(row => row.tally.status())), send)
   @sent = proof_only(Sent { ..@sent, rows, ending })
 }

@@ -1,5 +1,5 @@
 // The lines that report verdicts, and sum up a run.
-import ./nanos { format }
+import ./nanos { Nanos, format }
 import ./signals { Id, Signals }
 import ./verdict { Grade, Status, Tally, Verdict }
 
@@ -17,19 +17,30 @@ pub fn verdict_line(name: Str, verdict: Verdict, shown: [Id], signals: Signals) 
   if verdict.responded is some(responded) { line.add(" response={format(responded)}") }
   if verdict.spare() is some(spare) { line.add(" spare={format(spare)}") }
 
-  line.add(" |")
-  for id in shown { line.add(" {signals.name(id)}={signals.value(id).text()}") }
+  add_values(edit line, shown, signals)
   line
 }
 
-pub fn requirement_line(name: Str, tally: Tally) -> Text {
+pub fn unchecked_line(name: Str, start: Nanos, shown: [Id], signals: Signals) -> Text {
+  var line = "unchecked {name} true_at_start at={format(start)}"
+  add_values(edit line, shown, signals)
+  line
+}
+
+fn add_values(edit line: Text, shown: [Id], signals: Signals) {
+  line.add(" |")
+  for id in shown { line.add(" {signals.name(id)}={signals.value(id).text()}") }
+}
+
+pub fn requirement_line(name: Str, tally: Tally, is_true_at_start: Bool) -> Text {
   status = tally.status()
-  if status is :unexercised { return "requirement {name} unexercised" }
+  mark = if is_true_at_start { " true_at_start" } else { "" }
+  if status is :unexercised { return "requirement {name} unexercised{mark}" }
 
   var line = "requirement {name} {status.name}"
   line.add(" pass={tally.passes} fail={tally.failures} undecided={tally.undecided}")
   if tally.least_spare is some(spare) { line.add(" least_spare={format(spare)}") }
-  line
+  line + mark
 }
 
 // A run is only `done` if the bench ended it, and every line was accepted.

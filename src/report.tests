@@ -25,10 +25,13 @@ expect line_for(missed) == "fail lit 2 missed at=3ms trigger=1ms deadline=3ms | 
 expect line_for(Verdict { ..missed, outcome: :held, at: 9_000_000, responded: 2_750_000 })
   == "pass lit 2 held at=9ms trigger=1ms deadline=3ms response=2.75ms spare=0.25ms | lamp=on volts=12.5"
 
-expect requirement_line("lit", Tally {}) == "requirement lit unexercised"
+expect requirement_line("lit", Tally {}, false) == "requirement lit unexercised"
 
-expect requirement_line("lit", Tally { passes: 3, failures: 2, undecided: 1, least_spare: 0 })
-  == "requirement lit failed pass=3 fail=2 undecided=1 least_spare=0ms"
+expect requirement_line(
+  "lit",
+  Tally { passes: 3, failures: 2, undecided: 1, least_spare: 0 },
+  false,
+) == "requirement lit failed pass=3 fail=2 undecided=1 least_spare=0ms"
 
 expect last_line(:done, [:passed, :unexercised, :passed])
   == "done passed=2 failed=0 undecided=0 unexercised=1"

@@ -43,7 +43,7 @@ fn Requirement.take_step(
 pub data Finding { index: Size, verdict: Verdict }
 
 // What the summary says of one requirement.
-pub data Row { name: Text, tally: Tally }
+pub data Row { name: Text, tally: Tally, is_true_at_start: Bool }
 
 pub type Requirements {
   list: List<Requirement> = [],
@@ -145,11 +145,31 @@ pub fn Requirements.line_for(self, finding: Finding, signals: Signals) -> Text {
   report.verdict_line(requirement.rule.name, finding.verdict, requirement.shown, signals)
 }
 
+// Returns the positions of the rules whose triggers were true at the first timestamp.
+pub fn Requirements.true_at_start(self) -> List<Size> {
+  var indexes = List<Size>()
+  for index, each in @list {
+    if each.monitor.is_true_at_start() { indexes.push(index) }
+  }
+
+  indexes
+}
+
+pub fn Requirements.unchecked_line(self, index: Size, start: Nanos, signals: Signals) -> Text {
+  requirement = @list[index]
+  report.unchecked_line(requirement.rule.name, start, requirement.shown, signals)
+}
+
 // The requirements that were never exercised are listed last.
 pub fn Requirements.summary(self) -> List<Row> {
   claim is_summary(result, @rules(), @found)
 
-  rows = @list.map(each => Row { name: each.rule.name, tally: each.monitor.tally() })
+  rows = @list.map(each => Row {
+    name: each.rule.name,
+    tally: each.monitor.tally(),
+    is_true_at_start: each.monitor.is_true_at_start(),
+  })
+
   prove every i in 0..rows.size { rows[i].tally.sums_up(verdicts_for(i, @found)) } by {
     finds_each_verdict_once(self, i)
   }

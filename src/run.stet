@@ -202,9 +202,13 @@ fn Run.judge<E>(edit self, send: fn(Str) fails E) {
   }
 
   @position = :judged(now)
-  @is_past_start = true
   @heard = proof_only(@heard.completed())
   @take_step(:observe, send)
+  if not @is_past_start {
+    @is_past_start = true
+    @outbox.send_unchecked(@requirements.true_at_start(), now, @requirements, @signals, send)
+  }
+
   if @requirements.open_count() > max_open_obligations {
     fail Refusal { message: "more than {max_open_obligations} obligations are open" }
   }
