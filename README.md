@@ -112,6 +112,8 @@ for one rule's verdicts, and src/history.stet for their order and the summary.
 
 These are **proved** for every run:
 
+- A line is never accepted if it makes a bare word the name of a signal that a rule or the first
+  timestamp names, so no such run gets a verdict. That error is only given for a name that is both.
 - Every rule is shown each complete timestamp once, and in order. Each signal then has the last value
   that it was given at or before that time, whichever lines the changes were on.
 - Each verdict's outcome and times are what the stream shows, and no other verdict would be. Nothing
@@ -138,8 +140,9 @@ limits on size and memory.
 
 The rest is **only tested**:
 
-- Parsing, evaluating conditions, and which lines are accepted or refused, including that a refused
-  line doesn't complete a timestamp too soon.
+- Parsing, which includes finding a line's bare words and signals, and evaluating conditions.
+- Which other lines are accepted or refused, and that a refused line doesn't complete a timestamp
+  too soon.
 - The text of the replies: the names and numbers in a line, the deciding values, the totals in the
   last line, and `ok`, `synced` and `error`.
 - Connections: that each line is read, each reply arrives, a shutdown leaves time for the report, and

@@ -45,6 +45,8 @@ pub type Run {
   outbox: Outbox = Outbox(),
   pub readonly heard: ProofOnly<Script> = proof_only(Script {}),  // the lines that it has accepted
 }
+  // No run gets as far as a verdict with a bare word that's also a signal.
+  claim every word in @heard.bare_words { not @heard.signal_names.has(word) }
 
 pub fn Run.new() -> Run {
   claim identical(result.heard, Script {}) and result.can_go_on()
@@ -108,6 +110,7 @@ fn Run.add_rule(edit self, take rule: Rule, names: Names) {
   }
 
   claim if fails Refusal { @has_stopped_at(old @heard) }
+  claim before clash_over(word) { (old @heard).after(:rule(rule, names)).has_clash_over(word) }
 
   if @position is not :not_started {
     fail Refusal { message: "rules have to come before the stream" }
@@ -141,6 +144,9 @@ fn Run.gather<E>(
   }
 
   claim if fails Refusal { @has_stopped_at(old @heard) }
+  claim before clash_over(word) {
+    (old @heard).after(:at(time, changes, others)).has_clash_over(word)
+  }
 
   if @position == :judged(time) {
     fail Refusal { message: "{format(time)} was already synced" }
@@ -151,6 +157,7 @@ fn Run.gather<E>(
     fail clash_over(word)
   }
 
+  @heard = proof_only(@heard.naming(others))
   spec before: Script = @heard
   for index, change in take changes {
     invariant @can_go_on() and @position == :gathering(time)

@@ -51,12 +51,24 @@ pub spec fn Run.can_go_on(self) -> Bool {
   now = @requirements.history.now
   @is_open()
     and @has_judged_all()
+    and @knows_all_names()
+    and @is_past_start == not @heard.complete_times.is_empty()
     and (@position is :gathering(_)) == (@heard.open_time is not none)
     and (every time in @heard.complete_times { time < now or @position == :judged(time) })
     and (every reading in @heard.readings { reading.time <= now })
     and every id: Id {
       identical(@newest_value(id), value_at(@heard.readings, id, now))
     }
+}
+
+// Its vocabulary has every bare word, and every signal for as long as another rule may come.
+spec fn Run.knows_all_names(self) -> Bool {
+  every name: Text {
+    @vocabulary.bare_words.has(name) == @heard.bare_words.has(name)
+      and if @position is :not_started {
+        @vocabulary.signals.has(name) == @heard.signal_names.has(name)
+      }
+  }
 }
 
 spec fn Run.newest_value(self, id: Id) -> Value? {

@@ -9,7 +9,9 @@ pub spec data Reading { time: Nanos, change: Change }
 
 pub spec data Script {
   rules: List<Rule> = [],
-  readings: List<Reading> = [],  // every change, with no trace of which line it was on
+  bare_words: List<Text> = [],
+  signal_names: List<Text> = [],  // from the rules and the first timestamp
+  readings: List<Reading> = [],   // every change, with no trace of which line it was on
   complete_times: List<Nanos> = [],
   open_time: Nanos? = none,  // More changes may come with this timestamp.
 }
@@ -17,14 +19,29 @@ pub spec data Script {
 pub spec fn Script.after(self, command: Command) -> Script {
   match command {
     :blank => self
-    :rule(rule, _) => Script { ..self, rules: @rules + [rule] }
-    :at(time, changes, _) => Script {
-      ..@reaching(time),
+    :rule(rule, names) => Script {
+      ..self,
+      rules: @rules + [rule],
+      bare_words: @bare_words + names.bare_words,
+      signal_names: @signal_names + names.signals,
+    }
+    :at(time, changes, others) => Script {
+      ..@reaching(time).naming(others),
       readings: @readings + readings_of(time, changes),
     }
     :sync(time) | :end(some(time)) => @reaching(time).completed()
     :end(none) => @completed()
   }
+}
+
+// A signal that no rule names only counts at the first timestamp.
+pub spec fn Script.naming(self, others: [Text]) -> Script {
+  if not @complete_times.is_empty() { return self }
+  Script { ..self, signal_names: @signal_names + others }
+}
+
+pub spec fn Script.has_clash_over(self, name: Text) -> Bool {
+  @bare_words.has(name) and @signal_names.has(name)
 }
 
 pub spec fn readings_of(time: Nanos, changes: [Change]) -> [Reading] {

@@ -5,7 +5,10 @@
 pub data Names { signals: List<Text> = [], bare_words: List<Text> = [] }
 
 // The names in all of a run's rules.
-pub type Vocabulary { signals: Set<Text> = Set(), bare_words: Set<Text> = Set() }
+pub type Vocabulary {
+  pub readonly signals: Set<Text> = Set(),
+  pub readonly bare_words: Set<Text> = Set(),
+}
 
 pub fn Vocabulary.new() -> Vocabulary { Vocabulary {} }
 
