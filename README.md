@@ -106,7 +106,7 @@ terms (comparisons and `not`s) in its rules, 100,000 obligations open at once, a
 
 ## What's proved and what's tested
 The proofs start from each line as it was parsed, and from whether each condition is true of the
-signals. They end where a verdict or a tally is written as a line, and handed to the connection.
+signals. They end where a reply is written as a line, and handed to the connection.
 Three files say what's right in between: src/script.stet for a bench's commands, src/meaning.stet
 for one rule's verdicts, and src/history.stet for their order and the summary.
 
@@ -129,6 +129,8 @@ These are **proved** for every run:
   last. A requirement's counts and least time to spare are those of the verdicts sent for it.
 - A requirement is `passed` only if it has a verdict and all of them passed. It's `unexercised` if it
   was never triggered, and only then.
+- Once the first timestamp is judged, each rule whose trigger was true there has had one `unchecked`
+  line, in order and before any verdict, and no other rule has. The summary marks just those rules.
 - A run is only `done` after an `end`. No rule or change from a refused line counts, and aborting a
   run judges no more of it.
 - Every run is either `done` or aborted with its report, unless a write fails or a read finds the
@@ -143,8 +145,8 @@ The rest is **only tested**:
 - Parsing, which includes finding a line's bare words and signals, and evaluating conditions.
 - Which other lines are accepted or refused, and that a refused line doesn't complete a timestamp
   too soon.
-- The text of the replies: the names and numbers in a line, the deciding values, the totals in the
-  last line, and `ok`, `synced` and `error`.
+- The text of the replies: the names and numbers in a line, the deciding values, writing the
+  `true_at_start` mark, the totals in the last line, and `ok`, `synced` and `error`.
 - Connections: that each line is read, each reply arrives, a shutdown leaves time for the report, and
   one bench can't hold up another or take its place. The compiler does check that a run reads no
   clock or shared state.

@@ -51,6 +51,21 @@ pub spec fn History.owes(self, rules: [Rule], finding: Finding) -> Bool {
     and (@is_over or finding.verdict.outcome.grade != :undecided)
 }
 
+pub spec fn History.is_true_at_start(self, rule: Rule) -> Bool {
+  @snapshots.first() is some(first) and rule.facts(first.signals).trigger
+}
+
+// These are the positions of the rules whose triggers were true at the start, once each and in
+// order.
+pub spec fn History.leaves_unchecked(self, rules: [Rule], indexes: [Size]) -> Bool {
+  (every index: Size {
+    indexes.has(index) == (rules.get(index) is some(rule) and @is_true_at_start(rule))
+  })
+    and every j in 0..indexes.size {
+      every i in 0..j { indexes[i] < indexes[j] }
+    }
+}
+
 // The order in NOTES.md. No finding comes before itself, so none is listed twice.
 pub spec fn is_in_order(findings: [Finding]) -> Bool {
   every j in 0..findings.size {
@@ -82,18 +97,20 @@ pub spec fn verdicts_for(index: Int, findings: [Finding]) -> [Verdict] {
   findings.filter(each => each.index == index).map(each => each.verdict)
 }
 
-// There's a row for each rule, which sums up that rule's verdicts.
-pub spec fn are_rows_for(rows: [Row], rules: [Rule], findings: [Finding]) -> Bool {
+// There's a row for each rule, which sums up that rule's verdicts and says how it started.
+pub spec fn are_rows_for(rows: [Row], rules: [Rule], past: History, findings: [Finding]) -> Bool {
   rows.size == rules.size and every i, row in rows {
-    row.name == rules[i].name and row.tally.sums_up(verdicts_for(i, findings))
+    row.name == rules[i].name
+      and row.tally.sums_up(verdicts_for(i, findings))
+      and row.is_true_at_start == past.is_true_at_start(rules[i])
   }
 }
 
 // The summary has those rows, with the unexercised ones last.
-pub spec fn is_summary(summary: [Row], rules: [Rule], findings: [Finding]) -> Bool {
+pub spec fn is_summary(summary: [Row], rules: [Rule], past: History, findings: [Finding]) -> Bool {
   opaque
   any rows: List<Row> {
-    are_rows_for(rows, rules, findings)
+    are_rows_for(rows, rules, past, findings)
       and summary
         == rows.filter(row => row.tally.status() != :unexercised)
           + rows.filter(row => row.tally.status() == :unexercised)

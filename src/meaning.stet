@@ -171,6 +171,15 @@ pub proof fn verdict_is_final(stream: Stream, later: Stream, verdict: Verdict, t
   triggers_are_kept(stream.samples, later.samples)
 }
 
+// A trigger that's ever true has risen, or was true from the start.
+pub proof fn truth_has_a_start(samples: [Sample]) {
+  require any sample in samples { sample.facts.trigger }
+  claim samples[0].facts.trigger or not trigger_times(samples).is_empty()
+
+  before = samples[..samples.size - 1]
+  if any sample in before { sample.facts.trigger } { truth_has_a_start(before) }
+}
+
 proof fn triggers_are_kept(samples: [Sample], more: [Sample]) {
   require samples.is_prefix_of(more)
   claim trigger_times(samples).is_prefix_of(trigger_times(more))

@@ -36,6 +36,7 @@ type Evidence {
 }
   // Each field is a true summary of the samples that were seen.
   claim @is_armed == (@seen.last() is some(last) and not last.facts.trigger)
+  claim @first_trigger == @seen.first()?.facts.trigger
   claim every sample in @seen {
     sample.time < @now or (sample.time == @now and @is_now_observed)
   }
@@ -206,7 +207,11 @@ pub fn Monitor.tally(self) -> Tally {
 }
 
 // A trigger that was already true opened no obligation, so that stretch went unchecked.
-pub fn Monitor.is_true_at_start(self) -> Bool { @evidence.first_trigger == true }
+pub fn Monitor.is_true_at_start(self) -> Bool {
+  claim result == (@stream().samples.first() is some(first) and first.facts.trigger)
+
+  @evidence.first_trigger == true
+}
 
 pub fn Monitor.open_count(self) -> Int { @obligations.open.size }
 

@@ -5,7 +5,12 @@ import ./report { Ending }
 import ./requirements { Finding, Requirements, Row }
 import ./signals { Signals }
 
-pub spec data Sent { findings: List<Finding> = [], rows: List<Row> = [], ending: Ending? = none }
+pub spec data Sent {
+  unchecked: List<Size> = [],
+  findings: List<Finding> = [],
+  rows: List<Row> = [],
+  ending: Ending? = none,
+}
 
 pub type Outbox { pub readonly sent: ProofOnly<Sent> = proof_only(Sent {}) }
 
@@ -19,9 +24,23 @@ pub fn Outbox.send_unchecked<E>(
   signals: Signals,
   send: fn(Str) fails E,
 ) {
+  // They're sent once, before any verdict or summary.
+  proved require @sent.unchecked.is_empty() and @sent.findings.is_empty() and @sent.ending is none
+  claim if succeeds { @sent == Sent { ..old @sent, unchecked: indexes } }
+
+  // Each rule gets its own line, in order.
+  claim before deliver(line, _) {
+    indexes.get(deliver.calls.size) is some(next)
+      and line == requirements.unchecked_line(next, start, signals)
+  }
+
+  claim if succeeds { deliver.calls.size == indexes.size and deliver never failed }
+
   for index in indexes {
     deliver(requirements.unchecked_line(index, start, signals), send)
   }
+
+  @sent = proof_only(Sent { ..@sent, unchecked: indexes })
 }
 
 pub fn Outbox.send_verdicts<E>(

@@ -147,6 +147,8 @@ pub fn Requirements.line_for(self, finding: Finding, signals: Signals) -> Text {
 
 // Returns the positions of the rules whose triggers were true at the first timestamp.
 pub fn Requirements.true_at_start(self) -> List<Size> {
+  claim @history.leaves_unchecked(@rules(), result)
+
   var indexes = List<Size>()
   for index, each in @list {
     if each.monitor.is_true_at_start() { indexes.push(index) }
@@ -162,7 +164,7 @@ pub fn Requirements.unchecked_line(self, index: Size, start: Nanos, signals: Sig
 
 // The requirements that were never exercised are listed last.
 pub fn Requirements.summary(self) -> List<Row> {
-  claim is_summary(result, @rules(), @found)
+  claim is_summary(result, @rules(), @history, @found)
 
   rows = @list.map(each => Row {
     name: each.rule.name,

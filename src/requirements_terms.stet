@@ -12,18 +12,36 @@ pub proof fn finds_what_is_owed(all: Requirements, finding: Finding) {
   }
 }
 
+// Nothing is triggered until after the first timestamp.
+pub proof fn finds_nothing_at_start(all: Requirements) {
+  require all.history.snapshots.size <= 1
+  claim all.found.is_empty()
+
+  if all.found.first() is some(finding) { finds_what_is_owed(all, finding) }
+}
+
 // The harms that a summary must never do, as checks on its definition.
 pub proof fn summary_is_fair(all: Requirements, rows: [Row], index: Size) {
-  require all.history.is_over and are_rows_for(rows, all.rules(), all.found) and index < rows.size
+  require all.history.is_over
+    and are_rows_for(rows, all.rules(), all.history, all.found)
+    and index < rows.size
 
   spec tally = rows[index].tally
-  spec triggers = meaning.trigger_times(all.history.stream_for(all.rules()[index]).samples)
+  spec samples = all.history.stream_for(all.rules()[index]).samples
+  spec triggers = meaning.trigger_times(samples)
 
   // No trigger is left out or counted twice.
   claim tally.passes + tally.failures + tally.undecided == triggers.size
 
   // A requirement that was never triggered is unexercised, and no other one is.
   claim (tally.status() == :unexercised) == triggers.is_empty()
+
+  // A trigger that was ever true is never passed over in silence.
+  claim if any sample in samples { sample.facts.trigger } {
+    tally.status() != :unexercised or rows[index].is_true_at_start
+  } by {
+    meaning.truth_has_a_start(samples)
+  }
 
   // A requirement never passes if the stream calls for anything but passes.
   claim every verdict: Verdict {

@@ -213,6 +213,7 @@ fn Run.judge<E>(edit self, send: fn(Str) fails E) {
   @take_step(:observe, send)
   if not @is_past_start {
     @is_past_start = true
+    proof requirements.finds_nothing_at_start(@requirements)
     @outbox.send_unchecked(@requirements.true_at_start(), now, @requirements, @signals, send)
   }
 

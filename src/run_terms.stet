@@ -2,7 +2,7 @@
 part of run
 
 // The run hasn't ended, its rules have come as far as its stream has, and it has sent their
-// verdicts.
+// `unchecked` lines and verdicts.
 pub spec fn Run.is_open(self) -> Bool {
   past: History = @requirements.history
   not past.is_over and @outbox.sent.ending is none and @has_sent_all() and match @position {
@@ -16,11 +16,19 @@ pub spec fn Run.is_open(self) -> Bool {
 pub spec fn Run.has_ended(self, ending: Ending) -> Bool {
   @requirements.history.is_over
     and @has_sent_all()
-    and history.is_summary(@outbox.sent.rows, @requirements.rules(), @outbox.sent.findings)
+    and history.is_summary(
+      @outbox.sent.rows,
+      @requirements.rules(),
+      @requirements.history,
+      @outbox.sent.findings,
+    )
     and @outbox.sent.ending == ending
 }
 
-pub spec fn Run.has_sent_all(self) -> Bool { @outbox.sent.findings == @requirements.found }
+pub spec fn Run.has_sent_all(self) -> Bool {
+  @outbox.sent.findings == @requirements.found
+    and @requirements.history.leaves_unchecked(@requirements.rules(), @outbox.sent.unchecked)
+}
 
 // Between lines, and at the end, the bench has had just the verdicts that it's owed, in order.
 pub proof fn sends_what_is_owed(run: Run, finding: Finding) {

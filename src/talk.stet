@@ -46,6 +46,13 @@ pub fn handle_connection(edit connection: Connection) {
 fn feed(edit run: Run, edit connection: Connection) -> Text? {
   proved require run.can_go_on()
   claim if succeeds and result is not none { run.is_open() }
+  claim if succeeds and result is none { Run.accept returned false }
+  claim if fails {
+    Connection.send failed _
+      or Connection.flush failed _
+      or Connection.read_line failed :aborted
+      or Connection.read_line failed :stopped(_)
+  }
 
   var number = 0
   loop {
