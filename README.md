@@ -106,9 +106,9 @@ terms (comparisons and `not`s) in its rules, 100,000 obligations open at once, a
 
 ## What's proved and what's tested
 The proofs start from each line as it was parsed, and from whether each condition is true of the
-signals. They end where a reply is written as a line, and handed to the connection.
-Three files say what's right in between: src/script.stet for a bench's commands, src/meaning.stet
-for one rule's verdicts, and src/history.stet for their order and the summary.
+signals. They end where a reply is written as a line, and handed to the connection. Three files say
+what's right in between: src/script.stet for a bench's commands, src/meaning.stet for one rule's
+verdicts, and src/history.stet for their order, the `unchecked` lines and the summary.
 
 These are **proved** for every run:
 
@@ -153,7 +153,9 @@ The rest is **only tested**:
 
 src/model.tests compares every reply of a random run with a slow model, in order and after each line.
 It draws compound conditions, lines with several changes, bad lines, and times from single
-nanoseconds to the latest there is. src/main.tests covers connections, a full server, a shutdown at
-any moment, and a bench that stops reading or outgrows its memory. test/run.stet runs the built
-server at its limits on terms and obligations, with a million lines, with millions of triggers in
-bursts, with 60 benches at once, and through a shutdown while 20 are streaming.
+nanoseconds to the latest there is. src/model_names.tests draws runs whose words and signals share
+names, and checks which line is refused, and that quotes change nothing else. src/main.tests covers
+connections, a full server, a shutdown at any moment, and a bench that stops reading or outgrows its
+memory. test/run.stet runs the built server at its limits on terms and obligations, with a million
+lines, with 600,000 signals at the start, with millions of triggers in bursts, with 60 benches at
+once, and through a shutdown while 20 are streaming.

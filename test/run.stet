@@ -17,6 +17,7 @@ fn main() {
   check_many_benches(port)
   check_long_stream(port)
   check_limits(port)
+  check_largest_start(port)
   check_bursts(port)
   check_busy_shutdown(port, () => {
     if exec.stop(server, :term, 10s) is not :exited(0) { panic("the server didn't stop cleanly") }
@@ -124,6 +125,30 @@ fn check_limits(port: net.Port) {
   expect_line(
     replies_to(port, "{rules}rule extra: when go == 1 then go == 1\n"),
     "error line 5001: a run's rules can have at most 10000 terms",
+  )
+}
+
+// 5,000 rules each have their own long signals and words, and are all true at the start. The first
+// timestamp also has more names that no rule uses than would fit in a run's memory.
+fn check_largest_start(port: net.Port) {
+  long = "n".repeat(120)
+  var lines = ""
+  for i in 0..5000 {
+    lines.add("rule {long}{i}: when a{long}{i} != v{long}{i} then b{long}{i} == w{long}{i}\n")
+  }
+
+  for i in 0..5000 { lines.add("at 0s a{long}{i}={long} b{long}{i}={long}\n") }
+  for i in 0..600_000 { lines.add("at 0s {long}{i}=1\n") }
+
+  replies = replies_to(port, "{lines}at 1s w{long}4999=1\nend\n")
+  expect_line(replies, "done passed=0 failed=0 undecided=0 unexercised=5000")
+  if replies.count("\nunchecked ") != 5000 { panic("some rules got no `unchecked` line") }
+  if replies.count(" true_at_start\n") != 5000 { panic("some requirements weren't marked") }
+
+  word = "w{long}4999"
+  expect_line(
+    replies_to(port, "{lines}at 0s {word}=1\nend\n"),
+    "error line 610001: {word} is both a word and a signal; write \"{word}\" if the word is meant",
   )
 }
 
