@@ -108,6 +108,7 @@ fn step_each(
 
   var findings = List<Finding>()
   for index in 0..list.size {
+    // What's been found so far belongs to this step, and to earlier rules.
     invariant every each in findings {
       each.index < index and falls_between(each.verdict, past, past.after(step, signals))
     }

@@ -16,8 +16,6 @@ pub proof fn finds_what_is_owed(all: Requirements, finding: Finding) {
 pub proof fn finds_nothing_at_start(all: Requirements) {
   require all.history.snapshots.size <= 1
   claim all.found.is_empty()
-
-  if all.found.first() is some(finding) { finds_what_is_owed(all, finding) }
 }
 
 // The harms that a summary must never do, as checks on its definition.
