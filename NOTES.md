@@ -1,19 +1,27 @@
 # Notes
 
 ## Open questions
-None.
+- Should a requirement that has only cancelled verdicts show a `least_spare`, if one of them has a
+  spare? For now it doesn't, since it was never tested and no other `unexercised` line has one.
+- Should a trigger get a verdict if the run is aborted just at its opening, before that moment is
+  complete? It has lasted long enough, but an opening is only judged once its moment is complete.
+  For now it gets none, like a trigger that rises at an aborted run's last timestamp.
 
 ## Rules that must always hold
 1. A pass or a failure is what the signals really showed. A response exactly at its deadline passes.
-2. Every trigger gets exactly one verdict, however many obligations overlap.
+2. Every trigger that rose and lasted long enough gets exactly one verdict, however many obligations
+   overlap, and no shorter one gets any.
 3. I get each verdict as soon as the evidence settles it, and never before.
 4. Changes with the same timestamp are judged together, in whatever order or lines they arrive.
 5. What's still open when the stream ends is undecided, and never a pass or a failure.
-6. A requirement that was never triggered is never reported as passed.
+6. A requirement that was never triggered, or has only cancelled verdicts, is never `passed`.
 7. Another bench on the same server can't change my verdicts.
 8. I never get a verdict from a run where a bare word in a rule is also a signal that a rule or the
    first timestamp names.
 9. I'm told of every rule whose trigger was true at the start, and of no other.
+10. An obligation is only cancelled if its excuse was true while it was open.
+11. Once the stream has started, an extra `sync`, or a timestamp that changes nothing, never changes
+    a `done` run's verdicts, their values or their order, so long as the run ends at the same time.
 
 ## Other rules
 - A trigger that's already true at the first timestamp opens no obligation, since nobody saw it
@@ -25,13 +33,15 @@ None.
 - If one timestamp gives a signal two values, the later one counts, and no rule sees the earlier.
 - An aborted run's last timestamp may be missing some changes, so it isn't judged unless a `sync`
   completed it.
-- A response that's already true at the trigger counts from the trigger, and so does its hold.
-- A release counts from the trigger's own timestamp on, and one from before that doesn't.
+- A response that's already true at the opening counts from the opening, and so does its hold.
+- A release counts from the opening's own moment on, and one from before that doesn't.
+- The limit on open obligations holds at an opening between timestamps too. The run is aborted at
+  that moment, as if the bench had sent a `sync` for it.
 - One response answers every obligation of its rule that's waiting.
 - Verdicts come in order of their `at`. For the same `at`, the `held` ones come first (except with
-  `for 0ms`), since no change at that moment can affect them. Then come the other passes and
-  failures, and last the undecided. Each group is in the order of its rules, and then of their
-  triggers. So an extra `sync`, or a timestamp that changes nothing, never changes the order.
+  `for 0ms`), since no change at that moment can affect them. Then come the other passes, the
+  failures and the cancelled, as one group, and last the undecided. Each group is in the order of
+  its rules, and then of their triggers.
 - A `held` verdict shows the values from the hold's last instant, without any change that came
   exactly at its end.
 - `least_spare` covers every response that came in time, even one that was then dropped.
