@@ -13,6 +13,7 @@ pub data Rule {
   trigger: Condition,
   response: Condition,
   release: Condition?,
+  excuse: Condition?,
   timing: Timing,
 }
 
@@ -21,11 +22,15 @@ pub fn Rule.facts(self, signals: Signals) -> Facts {
     trigger: @trigger.holds(signals),
     response: @response.holds(signals),
     release: @release is some(release) and release.holds(signals),
+    excuse: @excuse is some(excuse) and excuse.holds(signals),
   }
 }
 
 pub fn Rule.term_count(self) -> Int {
-  @trigger.term_count() + @response.term_count() + (@release?.term_count() else 0)
+  @trigger.term_count()
+    + @response.term_count()
+    + (@release?.term_count() else 0)
+    + (@excuse?.term_count() else 0)
 }
 
 // Returns each signal that the rule names, in the order that it first does.
@@ -34,6 +39,7 @@ pub fn Rule.signal_ids(self) -> List<Id> {
   @trigger.add_signals_to(edit ids)
   @response.add_signals_to(edit ids)
   if @release is some(release) { release.add_signals_to(edit ids) }
+  if @excuse is some(excuse) { excuse.add_signals_to(edit ids) }
   ids.keys()
 }
 
@@ -73,7 +79,7 @@ pub fn parse(line: Str, edit signals: Signals) -> Command {
   command
 }
 
-// NAME: when CONDITION then CONDITION [within TIME] [for TIME | until CONDITION]
+// NAME: when CONDITION then CONDITION [within TIME] [for TIME | until CONDITION] [unless CONDITION]
 fn parse_rule(edit input: Scanner, edit signals: Signals, edit names: Names) -> Rule {
   claim signals.has_values_of(old signals)
 
@@ -93,7 +99,12 @@ fn parse_rule(edit input: Scanner, edit signals: Signals, edit names: Names) -> 
     release = condition.parse(edit input, edit signals, edit names)
   }
 
-  Rule { name, trigger, response, release, timing: Timing { within, hold } }
+  var excuse: Condition? = none
+  if eat_keyword(edit input, "unless") {
+    excuse = condition.parse(edit input, edit signals, edit names)
+  }
+
+  Rule { name, trigger, response, release, excuse, timing: Timing { within, hold } }
 }
 
 fn parse_changes(edit input: Scanner, signals: Signals) -> (List<Change>, List<Text>) {

@@ -31,6 +31,14 @@ test "a rule covers the signals and terms of all three conditions" {
   expect rule.term_count() == 4
 }
 
+test "an excuse counts like any other condition, and its signals come last" {
+  :rule(rule, names) =
+    parsed("rule a: when b > 1 then b > 2 until c > 1 unless not lamp == off") else panic("no rule")
+  expect rule.signal_ids() == [1, 2, 0]
+  expect rule.term_count() == 5
+  expect names.bare_words == ["off"]
+}
+
 test "the commands of a stream" {
   expect parsed("  # a comment") == :blank
   expect parsed("at 5ns other=3 lamp=on")
@@ -54,6 +62,8 @@ test error_in {
   "rule a when b > 1"                      => "8: expected `:`"
   "rule a: when b > 1"                     => "19: expected `then`"
   "rule a: when b > 1 then c > 1 for 1s until b < 1" => "38: expected the end of the line"
+  "rule a: when b > 1 then c > 1 unless"   => "37: expected a name"
+  "rule a: when b > 1 then c > 1 unless b < 1 for 1s" => "44: expected the end of the line"
   "rule a: when b > 1 then c > 1 withn 1s" => "31: expected the end of the line"
 }
 

@@ -82,7 +82,7 @@ pub spec fn comes_before(one: Finding, other: Finding) -> Bool {
 spec fn group_of(finding: Finding) -> Int {
   match finding.verdict.outcome {
     :held if finding.verdict.responded != finding.verdict.at => 1
-    :held | :responded | :released | :missed | :dropped => 2
+    :held | :responded | :released | :missed | :dropped | :excused => 2
     :waiting | :holding => 3
   }
 }

@@ -75,7 +75,7 @@ pub spec fn Stream.bears_out(self, verdict: Verdict, timing: Timing) -> Bool {
         and (at == responded or not @has_release_within(triggered, at - 1))
       :dropped => not is_hold_over and @has_response_at(at, false)
       :holding => not is_hold_over and at == @now and @has_response_over(at, at + 1, true)
-      :missed | :waiting => false
+      :missed | :waiting | :excused => false
     }
 }
 

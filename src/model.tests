@@ -8,7 +8,14 @@ import ./run { Run }
 
 type Hold = nothing | lasting(Int) | until(Test)
 
-data Rule { name: Text, trigger: Test, response: Test, within: Int, hold: Hold }
+data Rule {
+  name: Text,
+  trigger: Test,
+  response: Test,
+  within: Int,
+  hold: Hold,
+  excuse: Test? = none,
+}
 
 // The signals at each tick that's known in full, and the latest timestamp.
 data Trace { scale: Scale, ticks: List<Values>, now: Int }
@@ -27,6 +34,19 @@ fn response_time(rule: Rule, trace: Trace, triggered: Int) -> Int? {
 }
 
 fn fate_of(rule: Rule, trace: Trace, triggered: Int) -> Fate {
+  fate = unexcused_fate_of(rule, trace, triggered)
+  excuse = rule.excuse else return fate
+  has_run_out = fate.outcome == "held" and rule.hold is :lasting(length) and length > 0
+  for tick in triggered..min(fate.at + 1, trace.ticks.size) {
+    if trace.shows(excuse, tick) and not (tick == fate.at and has_run_out) {
+      return Fate { grade: "cancelled", outcome: "excused", at: tick, tick }
+    }
+  }
+
+  fate
+}
+
+fn unexcused_fate_of(rule: Rule, trace: Trace, triggered: Int) -> Fate {
   last = trace.ticks.size - 1
   responded = response_time(rule, trace, triggered) else {
     deadline = triggered + rule.within
@@ -70,6 +90,7 @@ fn is_true_at_start(rule: Rule, trace: Trace) -> Bool {
 fn readings(rule: Rule, values: Values) -> Text {
   var shown = Set.of(rule.trigger.named_signals() + rule.response.named_signals())
   if rule.hold is :until(release) { shown.extend(release.named_signals()) }
+  if rule.excuse is some(excuse) { shown.extend(excuse.named_signals()) }
   shown.map(signal => reading(signal, values)).join(" ")
 }
 
@@ -87,7 +108,8 @@ fn verdicts_of(rule: Rule, trace: Trace) -> List<Verdict> {
     line.add(" deadline={scale.moment(tick + rule.within)}")
 
     var spare: Int? = none
-    if response_time(rule, trace, tick) is some(responded) {
+    if response_time(rule, trace, tick) is some(responded)
+        and (fate.grade != "cancelled" or responded < fate.at) {
       left = rule.within - (responded - tick)
       line.add(" response={scale.moment(responded)} spare={scale.span(left)}")
       spare = left
@@ -121,13 +143,16 @@ fn summary_lines(rules: [Rule], trace: Trace, ending: Str) -> List<Text> {
   var exercised = List<Text>(), unexercised = List<Text>(), totals = Map<Text, Int>()
   for rule in rules {
     verdicts = verdicts_of(rule, trace)
-    status = status_of(verdicts)
+    tested = verdicts.filter(verdict => verdict.fate.grade != "cancelled")
+    status = status_of(tested)
     totals.increment(status)
 
     mark = if is_true_at_start(rule, trace) { " true_at_start" } else { "" }
+    untested = verdicts.size - tested.size
+    cancelled: Text = if untested == 0 { "" } else { " cancelled={untested}" }
     var line = "requirement {rule.name} {status}"
-    if verdicts.is_empty() {
-      unexercised.push(line + mark)
+    if tested.is_empty() {
+      unexercised.push(line + cancelled + mark)
       continue
     }
 
@@ -135,6 +160,7 @@ fn summary_lines(rules: [Rule], trace: Trace, ending: Str) -> List<Text> {
       line.add(" {grade}={verdicts.count(verdict => verdict.fate.grade == grade)}")
     }
 
+    line.add(cancelled)
     spares = verdicts.filter_map(verdict => verdict.spare)
     if spares.min() is some(least) { line.add(" least_spare={trace.scale.span(least)}") }
     exercised.push(line + mark)
@@ -160,7 +186,8 @@ fn Rule.text(self, edit rng: Rng, scale: Scale) -> Text {
   }
 
   within = scale.random_span(edit rng, @within)
-  "rule {@name}: when {@trigger.text()} then {@response.text()} within {within} {hold}"
+  unless: Text = if @excuse is some(excuse) { "unless {excuse.text()}" } else { "" }
+  "rule {@name}: when {@trigger.text()} then {@response.text()} within {within} {hold} {unless}"
 }
 
 fn random_rule(edit rng: Rng, name: Str) -> Rule {
@@ -172,6 +199,13 @@ fn random_rule(edit rng: Rng, name: Str) -> Rule {
 
   trigger = random_test(edit rng)
   Rule { name, trigger, response: random_test(edit rng), within: rng.below(9), hold }
+}
+
+// A rule that may also say when it applies.
+fn random_qualified_rule(edit rng: Rng, name: Str) -> Rule {
+  var rule = random_rule(edit rng, name)
+  if rng.chance(0.7) { rule.excuse = random_test(edit rng) }
+  rule
 }
 
 // Returns the replies to a line that doesn't end the run.
@@ -207,6 +241,7 @@ test "a run sends just what the model does, and each verdict at the line that se
   line_count = rng.below(60)
   scale = random_scale(edit rng, last_tick: 3 * (line_count + 1))
   rules = List.filled_by(5, i => random_rule(edit rng, "r{i}"))
+    + List.filled_by(5, i => random_qualified_rule(edit rng, "q{i}"))
   for rule in rules {
     expect replies_to(edit run, rule.text(edit rng, scale)) == ["ok {rule.name}"]
   }

@@ -39,7 +39,8 @@ fn Line.add_condition(edit self, edit rng: Rng) {
 // A rule's own name is neither a word nor a signal.
 fn random_rule(edit rng: Rng, name: Str) -> Line {
   var line = Line { text: "rule {name}:" }
-  for keyword in ["when", "then", "until"][..2 + rng.below(2)] {
+  for keyword in ["when", "then", "until", "unless"] {
+    if keyword is "until" | "unless" and rng.chance(0.5) { continue }
     line.text.add(" {keyword}")
     line.add_condition(edit rng)
   }

@@ -1,5 +1,5 @@
 // Follows every obligation of one requirement. It knows nothing of signals: at each timestamp it's
-// only told which of the requirement's three conditions are true.
+// only told which of the requirement's conditions are true.
 //
 // A timestamp reaches it in two steps. `advance` says that nothing changed before that time, and
 // `observe` gives the conditions once all of the timestamp's changes are in.
@@ -15,7 +15,7 @@ pub type Hold = nothing | lasting(Nanos) | until_release
 pub data Timing { within: Nanos, hold: Hold }
 
 // Which of a requirement's conditions are true.
-pub data Facts { trigger: Bool, response: Bool, release: Bool }
+pub data Facts { trigger: Bool, response: Bool, release: Bool, excuse: Bool }
 
 // When the response last became true, if that still matters to an open obligation.
 type Response =
@@ -30,6 +30,7 @@ type Evidence {
   is_now_observed: Bool = false,
   response: Response = :absent,
   last_release: Nanos? = none,
+  is_excused: Bool = false,     // The excuse was seen to be true at the current timestamp.
   is_armed: Bool = false,       // The trigger was seen to be false at the last timestamp.
   first_trigger: Bool? = none,  // what the trigger was at the first timestamp
   seen: ProofOnly<List<Sample>> = proof_only([]),
@@ -65,6 +66,7 @@ fn Evidence.advance(edit self, now: Nanos) {
 
   @now = now
   @is_now_observed = false
+  @is_excused = false
   if @response is :just_ended(_) { @response = :absent }
 }
 
@@ -73,6 +75,7 @@ fn Evidence.observe(edit self, facts: Facts) {
 
   @is_now_observed = true
   @seen = proof_only(@seen + [Sample { time: @now, facts }])
+  @is_excused = facts.excuse
   @is_armed = not facts.trigger
   if @first_trigger is none { @first_trigger = facts.trigger }
   if facts.release { @last_release = @now }
@@ -94,6 +97,9 @@ fn Evidence.response_to(self, triggered: Nanos) -> Nanos? {
 
 // How the obligation that opened at `triggered` stands, and the moment that decided it.
 fn Evidence.standing(self, triggered: Nanos) -> (Outcome, Int) {
+  // An excuse wins every tie. A hold that ran out just now was closed before the excuse was seen.
+  if @is_excused { return (:excused, @now) }
+
   responded = @response_to(triggered) else {
     deadline = triggered + @timing.within
     is_too_late = deadline < @now or (deadline == @now and @is_now_observed)
@@ -114,7 +120,9 @@ fn Evidence.verdict(self, number: Int, triggered: Nanos) -> Verdict {
 
   (outcome, at) = @standing(triggered)
   deadline = triggered + @timing.within
-  Verdict { number, outcome, at, triggered, deadline, responded: @response_to(triggered) }
+  var responded = @response_to(triggered)
+  if outcome is :excused and responded == @now { responded = none }
+  Verdict { number, outcome, at, triggered, deadline, responded }
 }
 
 // The obligations of one requirement. They all have the same timing, so an earlier one is never

@@ -1,7 +1,8 @@
 import tasks
 
 // Plays a stream, in which each timestamp lists the conditions that are true then: `t` for the
-// trigger, `r` for the response and `x` for the release. It starts at 0 with all three false.
+// trigger, `r` for the response, `x` for the release and `e` for the excuse. It starts at 0 with
+// all of them false.
 fn play(timing: Timing, stream: [(Nanos, Str)]) -> Text {
   var monitor = Monitor(timing)
   var verdicts = monitor.observe(facts_of(""))
@@ -15,7 +16,12 @@ fn play(timing: Timing, stream: [(Nanos, Str)]) -> Text {
 }
 
 fn facts_of(letters: Str) -> Facts {
-  Facts { trigger: letters.has('t'), response: letters.has('r'), release: letters.has('x') }
+  Facts {
+    trigger: letters.has('t'),
+    response: letters.has('r'),
+    release: letters.has('x'),
+    excuse: letters.has('e'),
+  }
 }
 
 const at_once = Timing { within: 0, hold: :nothing }
@@ -74,6 +80,22 @@ test "an early release ends the hold, but the response is still owed" {
     == "released at 40, dropped at 45"
 }
 
+test "an excuse cancels just what's open while it's true" {
+  expect play(in_time, [(10, "t"), (20, ""), (30, "t"), (40, "te"), (50, "tr")])
+    == "excused at 40, excused at 40"
+  expect play(in_time, [(5, "e"), (10, "te"), (20, "tr")]) == "excused at 10"
+  expect play(in_time, [(5, "e"), (10, "t"), (20, "tr")]) == "responded at 20"
+  expect play(in_time, [(10, "t"), (61, "te")]) == "missed at 60"
+}
+
+test "an excuse wins every tie, except with a hold that runs out" {
+  expect play(in_time, [(10, "t"), (60, each("e", "re"))]) == "excused at 60"
+  expect play(until_release, [(10, "tr"), (90, each("e", "xe", "rxe"))]) == "excused at 90"
+  expect play(Timing { ..lasting, hold: :lasting(0) }, [(10, "t"), (30, "re")]) == "excused at 30"
+  expect play(lasting, [(10, "tr"), (109, "re")]) == "excused at 109"
+  expect play(lasting, [(10, "tr"), (110, each("e", "re"))]) == "held at 110"
+}
+
 test "a deadline stays open until its own timestamp has been observed" {
   var monitor = Monitor(in_time)
   _ = monitor.observe(facts_of(""))
@@ -93,7 +115,7 @@ fn after_burst(burst: Burst, last: Few, stride: Int, is_responding: Bool) -> Mon
   var monitor = Monitor(Timing { within: 10_000, hold: :lasting(10_000) })
   for time in 0..=2 * burst {
     _ = monitor.advance(time)
-    _ = monitor.observe(Facts { trigger: time % 2 == 1, response: is_responding, release: false })
+    _ = monitor.observe(Facts { ..facts_of(""), trigger: time % 2 == 1, response: is_responding })
   }
 
   var settled = 0

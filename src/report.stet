@@ -6,6 +6,7 @@ import ./verdict { Grade, Status, Tally, Verdict }
 table word_for(grade: Grade) -> Str {
   :pass      => "pass"
   :failure   => "fail"
+  :cancelled => "cancelled"
   :undecided => "undecided"
 }
 
@@ -35,10 +36,11 @@ fn add_values(edit line: Text, shown: [Id], signals: Signals) {
 pub fn requirement_line(name: Str, tally: Tally, is_true_at_start: Bool) -> Text {
   status = tally.status()
   mark = if is_true_at_start { " true_at_start" } else { "" }
-  if status is :unexercised { return "requirement {name} unexercised{mark}" }
+  cancelled: Text = if tally.cancelled > 0 { " cancelled={tally.cancelled}" } else { "" }
+  if status is :unexercised { return "requirement {name} unexercised{cancelled}{mark}" }
 
   var line = "requirement {name} {status.name}"
-  line.add(" pass={tally.passes} fail={tally.failures} undecided={tally.undecided}")
+  line.add(" pass={tally.passes} fail={tally.failures} undecided={tally.undecided}{cancelled}")
   if tally.least_spare is some(spare) { line.add(" least_spare={format(spare)}") }
   line + mark
 }

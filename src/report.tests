@@ -33,5 +33,8 @@ expect requirement_line(
   false,
 ) == "requirement lit failed pass=3 fail=2 undecided=1 least_spare=0ms"
 
+expect requirement_line("lit", Tally { cancelled: 2, least_spare: 0 }, true)
+  == "requirement lit unexercised cancelled=2 true_at_start"
+
 expect last_line(:done, [:passed, :unexercised, :passed])
   == "done passed=2 failed=0 undecided=0 unexercised=1"

@@ -1,7 +1,7 @@
 // What became of each obligation, and what those verdicts add up to for a requirement.
 import ./nanos { Nanos }
 
-pub type Grade = pass | failure | undecided
+pub type Grade = pass | failure | cancelled | undecided
 
 pub table Outcome | grade: Grade {
   responded       | :pass       // The response came in time, and didn't have to hold.
@@ -9,6 +9,7 @@ pub table Outcome | grade: Grade {
   released        | :pass       // It came in time, and held until the release.
   missed          | :failure    // The deadline passed with no response.
   dropped         | :failure    // It came in time, but didn't hold.
+  excused         | :cancelled  // The excuse was true while it was open.
   waiting         | :undecided  // There's no response yet, but there's still time.
   holding         | :undecided  // It came in time, and has held so far.
 }
@@ -43,10 +44,11 @@ pub data Tally {
   passes: Count = 0,
   failures: Count = 0,
   undecided: Count = 0,
+  cancelled: Count = 0,
   least_spare: Int? = none,
 }
 
-pub fn Tally.total(self) -> Int { @passes + @failures + @undecided }
+pub fn Tally.total(self) -> Int { @passes + @failures + @undecided + @cancelled }
 
 // It counts just these verdicts, and has the least of their times to spare.
 pub spec fn Tally.sums_up(self, verdicts: [Verdict]) -> Bool {
@@ -54,6 +56,7 @@ pub spec fn Tally.sums_up(self, verdicts: [Verdict]) -> Bool {
   @passes == verdicts.count(each => each.outcome.grade == :pass)
     and @failures == verdicts.count(each => each.outcome.grade == :failure)
     and @undecided == verdicts.count(each => each.outcome.grade == :undecided)
+    and @cancelled == verdicts.count(each => each.outcome.grade == :cancelled)
     and if @least_spare is some(least) {
       (any each in verdicts {
         each.responded is some(time) and least == each.deadline - time
@@ -70,13 +73,14 @@ pub fn Tally.add(edit self, verdict: Verdict) {
   match verdict.outcome.grade {
     :pass => @passes += 1
     :failure => @failures += 1
+    :cancelled => @cancelled += 1
     :undecided => @undecided += 1
   }
 
   if verdict.spare() is some(spare) { @least_spare = min(spare, @least_spare else spare) }
 }
 
-// A requirement is only as good as its worst verdict.
+// A requirement is only as good as its worst verdict. One that was cancelled tested nothing.
 pub fn Tally.status(self) -> Status {
   claim (result == :passed) == (@passes > 0 and @failures == 0 and @undecided == 0)
   claim (result == :failed) == (@failures > 0)

@@ -18,6 +18,8 @@ expect tally_of([]).status() == :unexercised
 expect tally_of([:responded, :held, :released]).status() == :passed
 expect tally_of([:held, each(Outcome.waiting, :holding)]).status() == :undecided
 expect tally_of([:held, each(Outcome.missed, :dropped), :waiting]).status() == :failed
+expect tally_of([:excused, :excused]).status() == :unexercised
+expect tally_of([:excused, :held]).status() == :passed
 
 test "a tally keeps the closest call, among the responses that came" {
   var tally = Tally {}
