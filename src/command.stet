@@ -79,7 +79,8 @@ pub fn parse(line: Str, edit signals: Signals) -> Command {
   command
 }
 
-// NAME: when CONDITION then CONDITION [within TIME] [for TIME | until CONDITION] [unless CONDITION]
+// NAME: when CONDITION [for TIME] then CONDITION [within TIME] [for TIME | until CONDITION]
+//   [unless CONDITION]
 fn parse_rule(edit input: Scanner, edit signals: Signals, edit names: Names) -> Rule {
   claim signals.has_values_of(old signals)
 
@@ -87,6 +88,7 @@ fn parse_rule(edit input: Scanner, edit signals: Signals, edit names: Names) -> 
   if not input.eat_token(":") { fail input.error("expected `:`") }
   expect_keyword(edit input, "when")
   trigger = condition.parse(edit input, edit signals, edit names)
+  debounce: Nanos = if eat_keyword(edit input, "for") { read_time(edit input) } else { 0 }
   expect_keyword(edit input, "then")
   response = condition.parse(edit input, edit signals, edit names)
   within: Nanos = if eat_keyword(edit input, "within") { read_time(edit input) } else { 0 }
@@ -104,7 +106,7 @@ fn parse_rule(edit input: Scanner, edit signals: Signals, edit names: Names) -> 
     excuse = condition.parse(edit input, edit signals, edit names)
   }
 
-  Rule { name, trigger, response, release, excuse, timing: Timing { within, hold } }
+  Rule { name, trigger, response, release, excuse, timing: Timing { debounce, within, hold } }
 }
 
 fn parse_changes(edit input: Scanner, signals: Signals) -> (List<Change>, List<Text>) {

@@ -61,6 +61,7 @@ test error_in {
   "sync 5ms lamp=on"                       => "10: expected the end of the line"
   "rule a when b > 1"                      => "8: expected `:`"
   "rule a: when b > 1"                     => "19: expected `then`"
+  "rule a: when b > 1 for 1s for 2s"       => "27: expected `then`"
   "rule a: when b > 1 then c > 1 for 1s until b < 1" => "38: expected the end of the line"
   "rule a: when b > 1 then c > 1 unless"   => "37: expected a name"
   "rule a: when b > 1 then c > 1 unless b < 1 for 1s" => "44: expected the end of the line"

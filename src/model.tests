@@ -11,6 +11,7 @@ type Hold = nothing | lasting(Int) | until(Test)
 data Rule {
   name: Text,
   trigger: Test,
+  lasts: Int? = none,
   response: Test,
   within: Int,
   hold: Hold,
@@ -96,12 +97,21 @@ fn readings(rule: Rule, values: Values) -> Text {
 
 data Verdict { fate: Fate, spare: Int?, line: Text }
 
-// Returns a verdict for each of the rule's triggers so far.
+// The trigger rose just long enough before this tick, and was true until it.
+fn opens_at(rule: Rule, trace: Trace, tick: Int) -> Bool {
+  rise = tick - (rule.lasts else 0)
+  rise >= 1
+    and not trace.shows(rule.trigger, rise - 1)
+    and trace.shows(rule.trigger, rise)
+    and trace.ticks[rise..tick].all(values => rule.trigger.holds(values))
+}
+
+// Returns a verdict for each of the rule's obligations so far.
 fn verdicts_of(rule: Rule, trace: Trace) -> List<Verdict> {
   scale = trace.scale
   var verdicts = List<Verdict>()
   for tick in 1..trace.ticks.size {
-    if trace.shows(rule.trigger, tick - 1) or not trace.shows(rule.trigger, tick) { continue }
+    if not opens_at(rule, trace, tick) { continue }
     fate = fate_of(rule, trace, tick)
     var line = "{fate.grade} {rule.name} {verdicts.size + 1} {fate.outcome}"
     line.add(" at={scale.moment(fate.at)} trigger={scale.moment(tick)}")
@@ -187,7 +197,9 @@ fn Rule.text(self, edit rng: Rng, scale: Scale) -> Text {
 
   within = scale.random_span(edit rng, @within)
   unless: Text = if @excuse is some(excuse) { "unless {excuse.text()}" } else { "" }
-  "rule {@name}: when {@trigger.text()} then {@response.text()} within {within} {hold} {unless}"
+  var trigger = @trigger.text()
+  if @lasts is some(length) { trigger.add(" for {scale.random_span(edit rng, length)}") }
+  "rule {@name}: when {trigger} then {@response.text()} within {within} {hold} {unless}"
 }
 
 fn random_rule(edit rng: Rng, name: Str) -> Rule {
@@ -204,6 +216,7 @@ fn random_rule(edit rng: Rng, name: Str) -> Rule {
 // A rule that may also say when it applies.
 fn random_qualified_rule(edit rng: Rng, name: Str) -> Rule {
   var rule = random_rule(edit rng, name)
+  if rng.chance(0.7) { rule.lasts = rng.below(7) }
   if rng.chance(0.7) { rule.excuse = random_test(edit rng) }
   rule
 }

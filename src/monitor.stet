@@ -2,7 +2,8 @@
 // only told which of the requirement's conditions are true.
 //
 // A timestamp reaches it in two steps. `advance` says that nothing changed before that time, and
-// `observe` gives the conditions once all of the timestamp's changes are in.
+// `observe` gives the conditions once all of the timestamp's changes are in. An obligation that
+// opens between two timestamps gets one of its own, at which nothing changes.
 part monitor_terms
 
 import ./meaning { Sample, Stream, trigger_times }
@@ -12,7 +13,8 @@ import ./verdict { Outcome, Tally, Verdict }
 // What the response has to do once it has come.
 pub type Hold = nothing | lasting(Nanos) | until_release
 
-pub data Timing { within: Nanos, hold: Hold }
+// `debounce` is how long the trigger has to last before its obligation opens.
+pub data Timing { debounce: Nanos = 0, within: Nanos, hold: Hold }
 
 // Which of a requirement's conditions are true.
 pub data Facts { trigger: Bool, response: Bool, release: Bool, excuse: Bool }
@@ -30,13 +32,13 @@ type Evidence {
   is_now_observed: Bool = false,
   response: Response = :absent,
   last_release: Nanos? = none,
-  is_excused: Bool = false,     // The excuse was seen to be true at the current timestamp.
-  is_armed: Bool = false,       // The trigger was seen to be false at the last timestamp.
+  next_opening: Int? = none,  // when a trigger that has risen will have lasted long enough
+  last_facts: Facts? = none,
   first_trigger: Bool? = none,  // what the trigger was at the first timestamp
   seen: ProofOnly<List<Sample>> = proof_only([]),
 }
   // Each field is a true summary of the samples that were seen.
-  claim @is_armed == (@seen.last() is some(last) and not last.facts.trigger)
+  claim @last_facts == @seen.last()?.facts
   claim @first_trigger == @seen.first()?.facts.trigger
   claim every sample in @seen {
     sample.time < @now or (sample.time == @now and @is_now_observed)
@@ -66,17 +68,23 @@ fn Evidence.advance(edit self, now: Nanos) {
 
   @now = now
   @is_now_observed = false
-  @is_excused = false
   if @response is :just_ended(_) { @response = :absent }
 }
 
-fn Evidence.observe(edit self, facts: Facts) {
+// Returns whether an obligation opens now.
+fn Evidence.observe(edit self, facts: Facts) -> Bool {
   proved require not @is_now_observed
+
+  has_risen = facts.trigger and @last_facts is some(last) and not last.trigger
+  if has_risen { @next_opening = @now + @timing.debounce }
+
+  // A trigger that falls just at its opening has lasted long enough.
+  opens = @next_opening == @now
+  if opens or not facts.trigger { @next_opening = none }
 
   @is_now_observed = true
   @seen = proof_only(@seen + [Sample { time: @now, facts }])
-  @is_excused = facts.excuse
-  @is_armed = not facts.trigger
+  @last_facts = facts
   if @first_trigger is none { @first_trigger = facts.trigger }
   if facts.release { @last_release = @now }
   if @response is :since(start) {
@@ -84,6 +92,12 @@ fn Evidence.observe(edit self, facts: Facts) {
   } else if facts.response {
     @response = :since(@now)
   }
+
+  opens
+}
+
+fn Evidence.is_excused(self) -> Bool {
+  @is_now_observed and @last_facts is some(facts) and facts.excuse
 }
 
 // A response that was already true at the trigger counts from the trigger.
@@ -98,7 +112,7 @@ fn Evidence.response_to(self, triggered: Nanos) -> Nanos? {
 // How the obligation that opened at `triggered` stands, and the moment that decided it.
 fn Evidence.standing(self, triggered: Nanos) -> (Outcome, Int) {
   // An excuse wins every tie. A hold that ran out just now was closed before the excuse was seen.
-  if @is_excused { return (:excused, @now) }
+  if @is_excused() { return (:excused, @now) }
 
   responded = @response_to(triggered) else {
     deadline = triggered + @timing.within
@@ -223,8 +237,14 @@ pub fn Monitor.is_true_at_start(self) -> Bool {
 
 pub fn Monitor.open_count(self) -> Int { @obligations.open.size }
 
-// Moves on to a later timestamp. The last facts held right up to it, which settles the deadlines
-// before it, and the holds that end by then.
+// When an obligation opens before `time`, if nothing changes until then.
+pub fn Monitor.opening_before(self, time: Nanos) -> Nanos? {
+  opening = try @evidence.next_opening
+  if opening < time { Nanos(opening) } else { none }
+}
+
+// Moves on to a later timestamp. The last facts held right up to it, which settles an opening and
+// the deadlines before it, and the holds that end by then.
 pub fn Monitor.advance(edit self, now: Nanos) -> List<Verdict> {
   require now > @evidence.now or (now == @evidence.now and not @evidence.is_now_observed)
   require @obligations.tally.undecided == 0
@@ -236,6 +256,15 @@ pub fn Monitor.advance(edit self, now: Nanos) -> List<Verdict> {
     @stream().has_reached(verdict) and not (old self).stream().has_reached(verdict)
   }
 
+  opening = @opening_before(now) else return @skip_to(now)
+  facts = @evidence.last_facts else panic("a trigger was seen to rise")
+  var verdicts = @skip_to(opening)
+  verdicts += @observe(facts)
+  verdicts + @skip_to(now)
+}
+
+// Moves on over a stretch in which nothing opens.
+fn Monitor.skip_to(edit self, now: Nanos) -> List<Verdict> {
   @evidence.advance(now)
   proof verdicts_are_final(old self, @evidence)
   @obligations.close(@evidence, is_end: false)
@@ -253,8 +282,7 @@ pub fn Monitor.observe(edit self, facts: Facts) -> List<Verdict> {
     @stream().has_reached(verdict) and not (old self).stream().has_reached(verdict)
   }
 
-  if facts.trigger and @evidence.is_armed { @obligations.open.push_back(@evidence.now) }
-  @evidence.observe(facts)
+  if @evidence.observe(facts) { @obligations.open.push_back(@evidence.now) }
   proof verdicts_are_final(old self, @evidence)
   @obligations.close(@evidence, is_end: false)
 }

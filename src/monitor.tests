@@ -24,6 +24,8 @@ fn facts_of(letters: Str) -> Facts {
   }
 }
 
+const latest = 4_000_000_000_000_000_000
+
 const at_once = Timing { within: 0, hold: :nothing }
 const in_time = Timing { within: 50, hold: :nothing }
 const lasting = Timing { within: 50, hold: :lasting(100) }
@@ -55,6 +57,27 @@ test "a trigger that's true from the start wasn't seen to happen" {
   expect monitor.finish().is_empty()
   expect monitor.tally().status() == :unexercised
   expect monitor.is_true_at_start()
+}
+
+const debounced = Timing { ..in_time, debounce: 20 }
+
+test "a trigger has to last, and exactly that long is enough" {
+  expect play(debounced, [(10, "tr"), (each(30, 31, 500), each("r", "tr"))]) == "responded at 30"
+  expect play(debounced, [(10, "tr"), (29, "r"), (500, "r")]) == ""
+  expect play(debounced, [(10, "tr"), (29, "tr")]) == ""
+  expect play(debounced, [(10, "tr"), (20, "r"), (25, "tr"), (500, "tr")]) == "responded at 45"
+  expect play(Timing { ..in_time, debounce: latest }, [(1, "t"), (2, ""), (latest, "t")]) == ""
+}
+
+test "everything counts from the opening, which sees no later change" {
+  expect play(debounced, [(10, "tr"), (30, "t"), (500, "tr")]) == "missed at 80"
+  expect play(debounced, [(10, "te"), (31, "tr")]) == "excused at 30"
+  expect play(debounced, [(10, "te"), (30, "tr")]) == "responded at 30"
+  expect play(Timing { ..lasting, debounce: 20 }, [(10, "tr"), (500, "")]) == "held at 130"
+  expect play(Timing { ..until_release, debounce: 20 }, [(10, "trx"), (500, "")])
+    == "released at 30"
+  expect play(Timing { ..until_release, debounce: 20 }, [(10, "trx"), (29, "tr"), (500, "")])
+    == "dropped at 500"
 }
 
 test "a timed hold runs from the response, and may end exactly on time" {

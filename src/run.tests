@@ -101,6 +101,23 @@ test "an aborted run doesn't judge half of a timestamp" {
   ]
 }
 
+test "an aborted run only judges an opening whose moment is complete" {
+  (last_line, status) = each(
+    ("at 120ms", "unexercised"),
+    ("sync 120ms", "undecided pass=0 fail=0 undecided=1"),
+    ("at 121ms", "undecided pass=0 fail=0 undecided=1"),
+  )
+  var run = Run()
+  var sent = run.replies("""
+    rule a: when s == 1 for 20ms then l == 1 within 50ms
+    at 0ms s=0 l=0
+    at 100ms s=1
+    {last_line}
+    """)
+  run.abort(reply => sent.push(reply))
+  expect sent.has("requirement a {status}")
+}
+
 test "verdicts come in order of time, and unexercised requirements come last" {
   var run = Run()
   replies = run.replies("""

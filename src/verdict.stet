@@ -15,10 +15,10 @@ pub table Outcome | grade: Grade {
 }
 
 pub data Verdict {
-  number: Int,  // 1 for a requirement's first trigger, and so on
+  number: Int,  // 1 for a requirement's first obligation, and so on
   outcome: Outcome,
-  at: Int,  // the moment that decided it, or the end of the stream
-  triggered: Nanos,
+  at: Int,           // the moment that decided it, or the end of the stream
+  triggered: Nanos,  // when the obligation opened
   deadline: Int,
   responded: Nanos?,
 }
