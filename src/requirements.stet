@@ -141,6 +141,29 @@ fn in_order(take findings: List<Finding>) -> List<Finding> {
 
 pub fn Requirements.open_count(self) -> Int { @list.sum(each => each.monitor.open_count()) }
 
+// Returns the first opening before `time` that would leave over `room` more obligations open than
+// now, if nothing changes until then.
+pub fn Requirements.first_overflow(self, room: Int, time: Nanos) -> Nanos? {
+  // Each rule opens at most one between two timestamps.
+  if @list.size <= room { return none }
+  openings = @list.filter_map(each => each.monitor.opening_before(time)).sorted()
+  if openings.size <= room { return none }
+
+  var closings = List<Int>()
+  for each in @list {
+    var trial = copy each.monitor
+    for verdict in trial.advance(time) { closings.push(verdict.at) }
+  }
+
+  closings.sort()
+  for index, opening in openings {
+    closed = closings.partition_point(closing => closing <= opening)
+    if index + 1 - closed > room { return opening }
+  }
+
+  none
+}
+
 pub fn Requirements.line_for(self, finding: Finding, signals: Signals) -> Text {
   requirement = @list[finding.index]
   report.verdict_line(requirement.rule.name, finding.verdict, requirement.shown, signals)

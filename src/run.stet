@@ -42,6 +42,8 @@ pub type Run {
   names: Set<Text> = Set(),
   vocabulary: Vocabulary = Vocabulary(),
   term_count: Int = 0,
+  open_count: Int = 0,  // at the last timestamp that was judged
+  max_open: Int = max_open_obligations,
   outbox: Outbox = Outbox(),
   pub readonly heard: ProofOnly<Script> = proof_only(Script {}),  // the lines that it has accepted
 }
@@ -189,6 +191,18 @@ fn Run.move_to<E>(edit self, time: Nanos, send: fn(Str) fails E) {
   }
 
   @judge(send)
+
+  // The limit holds at an opening too, or it would depend on which timestamps the bench sent.
+  if @requirements.first_overflow(@max_open - @open_count, time) is some(opening) {
+    @advance(opening, send)
+    @judge(send)
+    panic("a moment with too many obligations open is refused")
+  }
+
+  @advance(time, send)
+}
+
+inline fn Run.advance<E>(edit self, time: Nanos, send: fn(Str) fails E) {
   proof values_last(@heard.readings, @requirements.history.now, time)
   @position = :gathering(time)
   @heard = proof_only(@heard.reaching(time))
@@ -217,8 +231,9 @@ fn Run.judge<E>(edit self, send: fn(Str) fails E) {
     @outbox.send_unchecked(@requirements.true_at_start(), now, @requirements, @signals, send)
   }
 
-  if @requirements.open_count() > max_open_obligations {
-    fail Refusal { message: "more than {max_open_obligations} obligations are open" }
+  @open_count = @requirements.open_count()
+  if @open_count > @max_open {
+    fail Refusal { message: "more than {@max_open} obligations are open" }
   }
 }
 

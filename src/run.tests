@@ -1,3 +1,5 @@
+import random { Rng }
+
 // Returns the replies to some lines. A refusal is the last one.
 fn Run.replies(edit self, lines: Str) -> List<Text> {
   var sent = List<Text>()
@@ -178,4 +180,58 @@ test last_reply {
   "at 0s\nrule s: when c == a then b == 2" => "rules have to come before the stream"
   "at 2ms a=1 b=1\nat 1ms"                 => "time went back from 2ms to 1ms"
   "at 2ms a=1 b=1\nsync 3ms\nend 2ms"      => "time went back from 3ms to 2ms"
+}
+
+// Returns a whole run's verdicts, any refusal and its summary.
+fn report_within(max_open: Int, lines: Str) -> List<Text> {
+  var run = Run { max_open }
+  var sent = run.replies(lines)
+  if not sent.any(reply => reply.starts_with("done ")) { run.abort(reply => sent.push(reply)) }
+  sent.filter(reply => not reply.starts_with("ok ") and not reply.starts_with("synced "))
+}
+
+test "the limit on open obligations holds at an opening between timestamps" {
+  lines = """
+    rule a: when s == 1 for 10ms then l == 1 within 10ms
+    rule b: when s == 1 for 20ms then l == 1 within 11ms
+    rule c: when s == 1 for 30ms then l == 1 within 10ms
+    at 0ms s=0 l=0
+    at 100ms s=1
+    end 1s
+    """
+  expect report_within(2, lines).has("done passed=0 failed=3 undecided=0 unexercised=0")
+  expect report_within(1, lines)[..4] == [
+    "fail a 1 missed at=120ms trigger=110ms deadline=120ms | s=1 l=0",
+    "more than 1 obligations are open",
+    "undecided b 1 waiting at=130ms trigger=120ms deadline=131ms | s=1 l=0",
+    "undecided c 1 waiting at=130ms trigger=130ms deadline=140ms | s=1 l=0",
+  ]
+}
+
+fn random_rule(edit rng: Rng, name: Str) -> Text {
+  holds: List<Text> = ["", "for {rng.below(6)}ms", "until s == {rng.below(2)}"]
+  excuse = if rng.chance(0.5) { "unless ign == 0" } else { "" }
+  "rule {name}: when s == {rng.below(2)} for {rng.below(6)}ms then l == {rng.below(2)}"
+    + " within {rng.below(6)}ms {holds[rng.below(3)]} {excuse}\n"
+}
+
+test "a sync or a timestamp with no changes alters no report, even at the limit" (seed: u64) {
+  var rng = random.new(seed), time = 0
+  var plain = List.filled_by(8, i => random_rule(edit rng, "r{i}")).join("")
+  var padded = copy plain
+  for _ in 0..20 {
+    line = "at {time}ms s={rng.below(2)} l={rng.below(2)} ign={rng.below(4)}\n"
+    plain.add(line)
+    padded.add(line)
+    for _ in 0..1 + rng.below(10) {
+      if rng.chance(0.3) { padded.add("at {time}ms\n") }
+      if rng.chance(0.3) { padded.add("sync {time}ms\n") }
+      time += 1
+    }
+  }
+
+  end = "end {time}ms"
+  for max_open in [max_open_obligations, 1, 2, 3, 4, 5] {
+    expect report_within(max_open, padded + end) == report_within(max_open, plain + end)
+  }
 }
