@@ -267,7 +267,7 @@ pub fn Monitor.advance(edit self, now: Nanos) -> List<Verdict> {
 fn Monitor.skip_to(edit self, now: Nanos) -> List<Verdict> {
   @evidence.advance(now)
   proof verdicts_are_final(old self, @evidence)
-  @obligations.close(@evidence, is_end: false)
+  @close_settled()
 }
 
 // Judges the current timestamp, whose changes together gave these facts.
@@ -284,7 +284,12 @@ pub fn Monitor.observe(edit self, facts: Facts) -> List<Verdict> {
 
   if @evidence.observe(facts) { @obligations.open.push_back(@evidence.now) }
   proof verdicts_are_final(old self, @evidence)
-  @obligations.close(@evidence, is_end: false)
+  @close_settled()
+}
+
+// At most timestamps, most requirements have nothing open.
+inline fn Monitor.close_settled(edit self) -> List<Verdict> {
+  if @obligations.open.is_empty() { [] } else { @obligations.close(@evidence, is_end: false) }
 }
 
 // Ends the stream, and reports how the open obligations stand.
