@@ -3,6 +3,7 @@
 import ./command { Rule }
 import ./meaning { Sample, Stream }
 import ./nanos { Nanos }
+import ./openings { with_openings }
 import ./requirements { Finding, Row, Step }
 import ./signals { Signals }
 import ./verdict { Verdict }
@@ -38,13 +39,17 @@ pub spec fn History.after(self, step: Step, signals: Signals) -> History {
   }
 }
 
-// Every rule's stream has one sample for each snapshot.
+pub spec fn History.samples_for(self, rule: Rule) -> [Sample] {
+  @snapshots.map(each => Sample { time: each.time, facts: rule.facts(each.signals) })
+}
+
+// Every rule's stream has one sample for each snapshot, and one for each opening between them.
 pub spec fn History.stream_for(self, rule: Rule) -> Stream {
-  samples = @snapshots.map(each => Sample { time: each.time, facts: rule.facts(each.signals) })
+  samples = with_openings(@samples_for(rule), rule.timing.debounce, @now)
   Stream { samples, now: @now, is_now_observed: @is_now_observed }
 }
 
-// A bench is owed each pass and failure that its stream calls for, and the rest once it's over.
+// A bench is owed each verdict that its stream has settled, and the rest once it's over.
 pub spec fn History.owes(self, rules: [Rule], finding: Finding) -> Bool {
   rules.get(finding.index) is some(rule)
     and @stream_for(rule).calls_for(finding.verdict, rule.timing)

@@ -2,19 +2,11 @@
 // numbers, and is proved to agree with this. Nothing here runs.
 import ./monitor { Facts, Timing }
 import ./nanos { Nanos }
+import ./openings { trigger_times }
 import ./verdict { Verdict }
 
 // The facts from one timestamp, which stay true until the next.
 pub data Sample { time: Nanos, facts: Facts }
-
-// The times at which the trigger went from false to true.
-pub spec fn trigger_times(samples: [Sample]) -> [Int] {
-  if samples.size < 2 { return [] }
-  before = samples[..samples.size - 1]
-  last = samples[samples.size - 1]
-  has_risen = last.facts.trigger and not before[before.size - 1].facts.trigger
-  if has_risen { trigger_times(before) + [Int(last.time)] } else { trigger_times(before) }
-}
 
 // A stream so far. Nothing changed between the last sample and `now`.
 pub spec data Stream { samples: List<Sample>, now: Int, is_now_observed: Bool }
@@ -39,13 +31,26 @@ pub spec fn Stream.has_release_within(self, from: Int, through: Int) -> Bool {
   any sample in @samples { from <= sample.time <= through and sample.facts.release }
 }
 
+pub spec fn Stream.has_excuse_within(self, from: Int, through: Int) -> Bool {
+  any sample in @samples { from <= sample.time <= through and sample.facts.excuse }
+}
+
 // Whether a verdict is what the stream shows. The cases rule each other out, so an undecided
 // verdict is only right if the evidence settles nothing yet.
 pub spec fn Stream.bears_out(self, verdict: Verdict, timing: Timing) -> Bool {
   Verdict { outcome, at, triggered, deadline, .. } = verdict
   if deadline != triggered + timing.within or not triggered <= at <= @now { return false }
 
+  // The first excuse cancels it, unless its hold has run out just then.
+  has_run_out = outcome is :held and verdict.responded is some(start) and start < at
+  if @has_excuse_within(triggered, at - 1) { return false }
+  if not has_run_out and @has_excuse_within(at, at) != (outcome is :excused) { return false }
+
   responded = verdict.responded else {
+    if outcome is :excused {
+      return at <= deadline and @has_response_over(triggered, at, false)
+    }
+
     return @has_response_over(triggered, deadline + 1, false)
       and if @is_complete_through(deadline) {
         outcome == :missed and at == deadline
@@ -75,18 +80,22 @@ pub spec fn Stream.bears_out(self, verdict: Verdict, timing: Timing) -> Bool {
         and (at == responded or not @has_release_within(triggered, at - 1))
       :dropped => not is_hold_over and @has_response_at(at, false)
       :holding => not is_hold_over and at == @now and @has_response_over(at, at + 1, true)
-      :missed | :waiting | :excused => false
+      :excused => responded < at and match timing.hold {
+        :nothing | :lasting(_) => not is_hold_over
+        :until_release => not @has_release_within(triggered, at - 1)
+      }
+      :missed | :waiting => false
     }
 }
 
 // The verdict is numbered for one of the stream's triggers, and is what became of that trigger.
 pub spec fn Stream.calls_for(self, verdict: Verdict, timing: Timing) -> Bool {
   opaque
-  trigger_times(@samples).get(verdict.number - 1) == verdict.triggered
+  trigger_times(@samples, timing.debounce).get(verdict.number - 1) == verdict.triggered
     and @bears_out(verdict, timing)
 }
 
-// The stream has come far enough for this pass or failure to be known.
+// The stream has come far enough for this verdict to be settled.
 pub spec fn Stream.has_reached(self, verdict: Verdict) -> Bool {
   match verdict.stage() {
     :before_changes => verdict.at <= @now
@@ -128,20 +137,25 @@ pub proof fn grades_are_deserved(stream: Stream, verdict: Verdict, timing: Timin
   spec deadline = verdict.triggered + timing.within
   spec is_late = stream.is_complete_through(deadline)
     and stream.has_response_over(verdict.triggered, deadline + 1, false)
+    and not stream.has_excuse_within(verdict.triggered, deadline)
   spec has_lapsed = verdict.responded is some(start) and any sample in stream.samples {
-    start <= sample.time and not sample.facts.response and match timing.hold {
-      :nothing => false
-      :lasting(length) => sample.time < start + length
-      :until_release => not stream.has_release_within(verdict.triggered, sample.time)
-    }
+    start <= sample.time
+      and not sample.facts.response
+      and not stream.has_excuse_within(verdict.triggered, sample.time)
+      and match timing.hold {
+        :nothing => false
+        :lasting(length) => sample.time < start + length
+        :until_release => not stream.has_release_within(verdict.triggered, sample.time)
+      }
   }
 
-  // A response that's late or doesn't hold always fails, and nothing else does.
+  // A response that's late or doesn't hold fails unless it was excused by then, and nothing else
+  // does.
   claim (verdict.outcome.grade == :failure) == (is_late or has_lapsed)
 }
 
 // The time to spare runs from the first response to the deadline, and only a verdict whose response
-// came in time has any.
+// came in time, and before any excuse, has any.
 pub proof fn spare_is_what_was_left(stream: Stream, verdict: Verdict, timing: Timing) {
   require stream.bears_out(verdict, timing)
 
@@ -150,6 +164,8 @@ pub proof fn spare_is_what_was_left(stream: Stream, verdict: Verdict, timing: Ti
     0 <= spare <= timing.within
       and stream.has_response_at(deadline - spare, true)
       and stream.has_response_over(verdict.triggered, deadline - spare, false)
+  } else if verdict.outcome.grade == :cancelled {
+    stream.has_response_over(verdict.triggered, verdict.at, false)
   } else {
     stream.has_response_over(verdict.triggered, deadline + 1, false)
   }
@@ -162,27 +178,11 @@ pub proof fn verdict_is_unique(stream: Stream, one: Verdict, other: Verdict, tim
   claim one == other
 }
 
-// A pass or a failure is never given too soon: nothing that comes later can overturn it.
+// A verdict is never settled too soon: nothing that comes later can overturn it.
 pub proof fn verdict_is_final(stream: Stream, later: Stream, verdict: Verdict, timing: Timing) {
   require stream.calls_for(verdict, timing) and verdict.outcome.grade != :undecided
   require later.continues(stream)
   claim later.calls_for(verdict, timing)
 
-  triggers_are_kept(stream.samples, later.samples)
-}
-
-// A trigger that's ever true has risen, or was true from the start.
-pub proof fn truth_has_a_start(samples: [Sample]) {
-  require any sample in samples { sample.facts.trigger }
-  claim samples[0].facts.trigger or not trigger_times(samples).is_empty()
-
-  before = samples[..samples.size - 1]
-  if any sample in before { sample.facts.trigger } { truth_has_a_start(before) }
-}
-
-proof fn triggers_are_kept(samples: [Sample], more: [Sample]) {
-  require samples.is_prefix_of(more)
-  claim trigger_times(samples).is_prefix_of(trigger_times(more))
-
-  if samples.size < more.size { triggers_are_kept(samples, more[..more.size - 1]) }
+  openings.triggers_are_kept(stream.samples, later.samples, timing.debounce)
 }

@@ -6,8 +6,9 @@
 // opens between two timestamps gets one of its own, at which nothing changes.
 part monitor_terms
 
-import ./meaning { Sample, Stream, trigger_times }
+import ./meaning { Sample, Stream }
 import ./nanos { Nanos }
+import ./openings { opening_after, trigger_times, with_next_opening }
 import ./verdict { Outcome, Tally, Verdict }
 
 // What the response has to do once it has come.
@@ -38,7 +39,14 @@ type Evidence {
   seen: ProofOnly<List<Sample>> = proof_only([]),
 }
   // Each field is a true summary of the samples that were seen.
+  claim @next_opening == opening_after(@seen, @timing.debounce)
+  claim if @next_opening is some(opening) { opening >= @now }
   claim @last_facts == @seen.last()?.facts
+  claim if @is_now_observed {
+    @seen.last()?.time == @now and every sample in @seen {
+      if sample.time == @now { @last_facts == sample.facts }
+    }
+  }
   claim @first_trigger == @seen.first()?.facts.trigger
   claim every sample in @seen {
     sample.time < @now or (sample.time == @now and @is_now_observed)
@@ -65,6 +73,7 @@ type Evidence {
 
 fn Evidence.advance(edit self, now: Nanos) {
   proved require now > @now or (now == @now and not @is_now_observed)
+  proved require if @next_opening is some(opening) { opening >= now }
 
   @now = now
   @is_now_observed = false
@@ -74,6 +83,8 @@ fn Evidence.advance(edit self, now: Nanos) {
 // Returns whether an obligation opens now.
 fn Evidence.observe(edit self, facts: Facts) -> Bool {
   proved require not @is_now_observed
+  claim @triggers()
+    == if result { (old self).triggers() + [Int(@now)] } else { (old self).triggers() }
 
   has_risen = facts.trigger and @last_facts is some(last) and not last.trigger
   if has_risen { @next_opening = @now + @timing.debounce }
@@ -151,9 +162,9 @@ type Obligations {
 
 // Closes the obligations that the evidence settles, or all of them at the end of the stream.
 fn Obligations.close(edit self, evidence: Evidence, is_end: Bool) -> List<Verdict> {
-  proved require @account_for(trigger_times(evidence.seen)) and @are_covered_by(evidence)
-  claim @account_for(trigger_times(evidence.seen))
-  claim @have_reported(old self, result, trigger_times(evidence.seen))
+  proved require @account_for(evidence.triggers()) and @are_covered_by(evidence)
+  claim @account_for(evidence.triggers())
+  claim @have_reported(old self, result, evidence.triggers())
   claim if is_end { @open.is_empty() }
   claim @are_covered_by(evidence)
   claim every triggered in @open.items() { evidence.leaves_open(triggered) }
@@ -169,8 +180,8 @@ fn Obligations.close(edit self, evidence: Evidence, is_end: Bool) -> List<Verdic
   @peak = max(@peak, @open.size)
   var verdicts = List<Verdict>()
   while @open.first() is some(triggered) {
-    invariant @account_for(trigger_times(evidence.seen))
-    invariant @have_reported(old self, verdicts, trigger_times(evidence.seen))
+    invariant @account_for(evidence.triggers())
+    invariant @have_reported(old self, verdicts, evidence.triggers())
     invariant @are_covered_by(evidence)
     invariant @tally.sums_up(@given)
     invariant every each in verdicts { evidence.stream().bears_out(each, evidence.timing) }
@@ -198,8 +209,13 @@ fn Obligations.close(edit self, evidence: Evidence, is_end: Bool) -> List<Verdic
   verdicts
 }
 
+// At most timestamps, most requirements have nothing open.
+inline fn Obligations.close_settled(edit self, evidence: Evidence) -> List<Verdict> {
+  if @open.is_empty() { [] } else { @close(evidence, is_end: false) }
+}
+
 pub type Monitor { evidence: Evidence, obligations: Obligations = Obligations {} }
-  claim @obligations.account_for(trigger_times(@evidence.seen))
+  claim @obligations.account_for(@evidence.triggers())
   claim @obligations.are_covered_by(@evidence)
   claim @evidence.calls_for_all(@obligations.given)
   // No verdict is held back once the evidence settles it.
@@ -207,7 +223,7 @@ pub type Monitor { evidence: Evidence, obligations: Obligations = Obligations {}
 
 // Each trigger that was closed got one verdict, which the stream bears out and the tally counts.
 spec fn Monitor.has_reported(self, before: Monitor, verdicts: [Verdict]) -> Bool {
-  @obligations.have_reported(before.obligations, verdicts, trigger_times(@evidence.seen))
+  @obligations.have_reported(before.obligations, verdicts, @evidence.triggers())
     and @evidence.timing == before.evidence.timing
     and every verdict in verdicts { @evidence.stream().bears_out(verdict, @evidence.timing) }
 }
@@ -223,7 +239,7 @@ pub fn Monitor.tally(self) -> Tally {
   claim result.sums_up(@verdicts())
 
   // A requirement that was never triggered has nothing that could make it pass.
-  claim if trigger_times(@evidence.seen).is_empty() { result.status() == :unexercised }
+  claim if @evidence.triggers().is_empty() { result.status() == :unexercised }
 
   @obligations.tally
 }
@@ -239,6 +255,10 @@ pub fn Monitor.open_count(self) -> Int { @obligations.open.size }
 
 // When an obligation opens before `time`, if nothing changes until then.
 pub fn Monitor.opening_before(self, time: Nanos) -> Nanos? {
+  claim if result is some(opening) {
+    opening < time and not @stream().is_complete_through(opening)
+  }
+
   opening = try @evidence.next_opening
   if opening < time { Nanos(opening) } else { none }
 }
@@ -249,7 +269,7 @@ pub fn Monitor.advance(edit self, now: Nanos) -> List<Verdict> {
   require now > @evidence.now or (now == @evidence.now and not @evidence.is_now_observed)
   require @obligations.tally.undecided == 0
   claim @evidence.now == now and not @evidence.is_now_observed
-  claim @evidence.seen == old @evidence.seen
+  claim @evidence.seen == with_next_opening(old @evidence.seen, @timing().debounce, now)
   claim @has_reported(old self, result)
   claim every verdict in result { verdict.outcome.grade != :undecided }
   claim every verdict in result {
@@ -265,9 +285,18 @@ pub fn Monitor.advance(edit self, now: Nanos) -> List<Verdict> {
 
 // Moves on over a stretch in which nothing opens.
 fn Monitor.skip_to(edit self, now: Nanos) -> List<Verdict> {
+  proved require now > @evidence.now or (now == @evidence.now and not @evidence.is_now_observed)
+  proved require @opening_before(now) is none and @is_live()
+  claim @evidence.now == now and not @evidence.is_now_observed
+  claim @evidence.seen == old @evidence.seen
+  claim @has_reported(old self, result)
+  claim every verdict in result {
+    @stream().has_reached(verdict) and not (old self).stream().has_reached(verdict)
+  }
+
   @evidence.advance(now)
   proof verdicts_are_final(old self, @evidence)
-  @close_settled()
+  @obligations.close_settled(@evidence)
 }
 
 // Judges the current timestamp, whose changes together gave these facts.
@@ -284,12 +313,7 @@ pub fn Monitor.observe(edit self, facts: Facts) -> List<Verdict> {
 
   if @evidence.observe(facts) { @obligations.open.push_back(@evidence.now) }
   proof verdicts_are_final(old self, @evidence)
-  @close_settled()
-}
-
-// At most timestamps, most requirements have nothing open.
-inline fn Monitor.close_settled(edit self) -> List<Verdict> {
-  if @obligations.open.is_empty() { [] } else { @obligations.close(@evidence, is_end: false) }
+  @obligations.close_settled(@evidence)
 }
 
 // Ends the stream, and reports how the open obligations stand.
@@ -297,7 +321,7 @@ pub fn Monitor.finish(edit self) -> List<Verdict> {
   claim @evidence.stream() == (old @evidence).stream()
   claim @has_reported(old self, result)
   claim every verdict in result { verdict.outcome.grade == :undecided }
-  claim @obligations.closed() == trigger_times(@evidence.seen).size
+  claim @obligations.closed() == @evidence.triggers().size
 
   @obligations.close(@evidence, is_end: true)
 }

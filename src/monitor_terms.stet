@@ -12,7 +12,7 @@ pub spec fn Monitor.is_live(self) -> Bool {
   every verdict in @verdicts() { verdict.outcome.grade != :undecided }
 }
 
-// A monitor has returned just the passes and failures that its stream calls for.
+// A monitor has returned just the settled verdicts that its stream calls for.
 pub proof fn gives_what_is_settled(monitor: Monitor, verdict: Verdict) {
   spec is_due = monitor.stream().calls_for(verdict, monitor.timing())
   claim if monitor.verdicts().has(verdict) { is_due }
@@ -54,9 +54,13 @@ spec fn Evidence.stream(self) -> Stream {
   Stream { samples: @seen, now: @now, is_now_observed: @is_now_observed }
 }
 
+spec fn Evidence.triggers(self) -> [Int] { trigger_times(@seen, @timing.debounce) }
+
 // The evidence hasn't forgotten anything that the obligation from `triggered` depends on.
 spec fn Evidence.covers(self, triggered: Nanos) -> Bool {
   (any sample in @seen { sample.time == triggered })
+    and not @stream().has_excuse_within(triggered, @now - 1)
+    and (not @is_excused() or @was_open_until_now(triggered))
     and if @response_to(triggered) is some(responded) {
       responded <= triggered + @timing.within
         and @stream().has_response_over(triggered, responded, false)
@@ -66,6 +70,16 @@ spec fn Evidence.covers(self, triggered: Nanos) -> Bool {
     } else {
       @stream().has_response_over(triggered, @now + 1, false)
     }
+}
+
+// Nothing settled the obligation before the changes of the current timestamp.
+spec fn Evidence.was_open_until_now(self, triggered: Nanos) -> Bool {
+  responded = @response_to(triggered) else return @now <= triggered + @timing.within
+  responded == @now or match @timing.hold {
+    :nothing => false
+    :lasting(length) => @now < responded + length
+    :until_release => not @stream().has_release_within(triggered, @now - 1)
+  }
 }
 
 spec fn Evidence.leaves_open(self, triggered: Nanos) -> Bool {
@@ -79,7 +93,9 @@ spec fn Obligations.are_covered_by(self, evidence: Evidence) -> Bool {
     }
 }
 
-spec fn Obligations.closed(self) -> Int { @tally.passes + @tally.failures + @tally.undecided }
+spec fn Obligations.closed(self) -> Int {
+  @tally.passes + @tally.failures + @tally.undecided + @tally.cancelled
+}
 
 // The open obligations are all the triggers that have no verdict yet.
 spec fn Obligations.account_for(self, triggers: [Int]) -> Bool {

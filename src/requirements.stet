@@ -4,9 +4,10 @@ part requirements_terms
 
 import ./command { Rule }
 import ./history { History, are_rows_for, is_in_order, is_listed_before, is_summary, verdicts_for }
-import ./meaning { Stream }
+import ./meaning { Sample, Stream }
 import ./monitor { Monitor }
 import ./nanos { Nanos }
+import ./openings
 import ./report
 import ./signals { Id, Signals }
 import ./verdict { Tally, Verdict }
@@ -32,9 +33,20 @@ fn Requirement.take_step(
       and falls_between(verdict, past, past.after(step, signals))
   }
 
+  spec samples = past.samples_for(@rule)
+  spec debounce = @rule.timing.debounce
   match step {
-    :advance(time) => @monitor.advance(time)
-    :observe => @monitor.observe(@rule.facts(signals))
+    :advance(time) => {
+      proof openings.waiting_adds_an_opening(samples, debounce, past.now, time)
+      @monitor.advance(time)
+    }
+    :observe => {
+      facts = @rule.facts(signals)
+      prove past.after(step, signals).samples_for(@rule)
+        == samples + [Sample { time: past.now, facts }]
+      proof openings.a_sample_adds_itself(samples, debounce, Sample { time: past.now, facts })
+      @monitor.observe(facts)
+    }
     :finish => @monitor.finish()
   }
 }
@@ -144,6 +156,9 @@ pub fn Requirements.open_count(self) -> Int { @list.sum(each => each.monitor.ope
 // Returns the first opening before `time` that would leave over `room` more obligations open than
 // now, if nothing changes until then.
 pub fn Requirements.first_overflow(self, room: Int, time: Nanos) -> Nanos? {
+  claim if result is some(opening) { @history.is_over or @history.allows(:advance(opening)) }
+  claim if result is some(opening) { opening < time }
+
   // Each rule opens at most one between two timestamps.
   if @list.size <= room { return none }
   openings = @list.filter_map(each => each.monitor.opening_before(time)).sorted()

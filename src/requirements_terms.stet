@@ -26,32 +26,45 @@ pub proof fn summary_is_fair(all: Requirements, rows: [Row], index: Size) {
 
   spec tally = rows[index].tally
   spec samples = all.history.stream_for(all.rules()[index]).samples
-  spec triggers = meaning.trigger_times(samples)
+  spec debounce = all.rules()[index].timing.debounce
+  spec triggers = openings.trigger_times(samples, debounce)
 
   // No trigger is left out or counted twice.
-  claim tally.passes + tally.failures + tally.undecided == triggers.size
+  claim tally.passes + tally.failures + tally.undecided + tally.cancelled == triggers.size
 
-  // A requirement that was never triggered is unexercised, and no other one is.
-  claim (tally.status() == :unexercised) == triggers.is_empty()
+  // A requirement is unexercised if it was never triggered or always excused, and no other one is.
+  claim (tally.status() == :unexercised) == (triggers.size == tally.cancelled)
 
-  // A trigger that was ever true is never passed over in silence.
-  claim if any sample in samples { sample.facts.trigger } {
-    tally.status() != :unexercised or rows[index].is_true_at_start
+  // A trigger that was ever true and needn't last is never passed over in silence.
+  claim if debounce == 0 and any sample in samples { sample.facts.trigger } {
+    tally.status() != :unexercised or tally.cancelled > 0 or rows[index].is_true_at_start
   } by {
-    meaning.truth_has_a_start(samples)
-  }
-
-  // A requirement never passes if the stream calls for anything but passes.
-  claim every verdict: Verdict {
-    if tally.status() == :passed and all.history.owes(all.rules(), Finding { index, verdict }) {
-      verdict.outcome.grade == :pass
-    }
-  } by {
-    finds_what_is_owed(all, Finding { index, verdict })
+    openings.truth_has_a_start(samples)
   }
 
   finds_each_verdict_once(all, index)
   tally_ignores_order(tally, verdicts_for(index, all.found), all.list[index].monitor.verdicts())
+}
+
+// A requirement only passes if the stream calls for a pass, and otherwise only for cancellations.
+pub proof fn passing_is_earned(all: Requirements, rows: [Row], index: Size) {
+  require are_rows_for(rows, all.rules(), all.history, all.found) and index < rows.size
+  require rows[index].tally.status() == :passed
+
+  claim every verdict: Verdict {
+    if all.history.owes(all.rules(), Finding { index, verdict }) {
+      verdict.outcome.grade is :pass | :cancelled
+    }
+  } by {
+    finds_what_is_owed(all, Finding { index, verdict })
+    prove verdicts_for(index, all.found).has(verdict)
+  }
+
+  claim any finding in all.found {
+    finding.index == index and finding.verdict.outcome.grade == :pass
+  }
+
+  passed_tally_has_a_pass(rows[index].tally, verdicts_for(index, all.found))
 }
 
 // Its monitor has been shown this history, and nothing else.
@@ -103,6 +116,12 @@ proof fn finds_each_verdict_once(all: Requirements, index: Size) {
 proof fn tally_ignores_order(tally: Tally, verdicts: [Verdict], shuffled: [Verdict]) {
   require tally.sums_up(verdicts) and is_permutation(shuffled, verdicts)
   claim tally.sums_up(shuffled)
+}
+
+proof fn passed_tally_has_a_pass(tally: Tally, verdicts: [Verdict]) {
+  require tally.sums_up(verdicts) and tally.status() == :passed
+  claim any verdict in verdicts { verdict.outcome.grade == :pass }
+  claim every verdict in verdicts { verdict.outcome.grade is :pass | :cancelled }
 }
 
 proof fn is_found_once(findings: [Finding], index: Size, verdict: Verdict) {

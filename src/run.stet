@@ -202,7 +202,15 @@ fn Run.move_to<E>(edit self, time: Nanos, send: fn(Str) fails E) {
   @advance(time, send)
 }
 
-inline fn Run.advance<E>(edit self, time: Nanos, send: fn(Str) fails E) {
+fn Run.advance<E>(edit self, time: Nanos, send: fn(Str) fails E) {
+  proved require @can_go_on() and @position is not :gathering(_)
+  proved require @requirements.history.allows(:advance(time))
+  claim if succeeds {
+    @can_go_on()
+      and identical(@heard, (old @heard).reaching(time))
+      and @position == :gathering(time)
+  }
+
   proof values_last(@heard.readings, @requirements.history.now, time)
   @position = :gathering(time)
   @heard = proof_only(@heard.reaching(time))

@@ -1,0 +1,76 @@
+// When a requirement's obligations open, stated over the whole of a stream. Nothing here runs.
+import ./meaning { Sample }
+import ./nanos { Nanos }
+
+// When the trigger went from false to true, if it has been true ever since.
+spec fn last_rise(samples: [Sample]) -> Nanos? {
+  if samples.size < 2 { return none }
+  before = samples[..samples.size - 1]
+  last = samples[samples.size - 1]
+  if not last.facts.trigger { return none }
+  if before[before.size - 1].facts.trigger { last_rise(before) } else { last.time }
+}
+
+// The opening that follows the last sample, if nothing changes first.
+pub spec fn opening_after(samples: [Sample], debounce: Nanos) -> Int? {
+  last = try samples.last()
+  opening = (try last_rise(samples)) + debounce
+  if opening > last.time { opening } else { none }
+}
+
+// Adds a sample for that opening, if it's before `now`.
+pub spec fn with_next_opening(samples: [Sample], debounce: Nanos, now: Nanos) -> [Sample] {
+  time = opening_after(samples, debounce) else return samples
+  if time >= now { return samples }
+  samples + [Sample { time: Nanos(time), facts: samples[samples.size - 1].facts }]
+}
+
+// An opening between timestamps is judged as if it were a timestamp that changed nothing.
+pub spec fn with_openings(samples: [Sample], debounce: Nanos, now: Nanos) -> [Sample] {
+  opaque
+
+  claim result.first() == samples.first()
+  claim if samples.size <= 1 { result == samples }
+
+  last = samples.last() else return []
+  before = with_openings(samples[..samples.size - 1], debounce, last.time)
+  with_next_opening(before + [last], debounce, now)
+}
+
+// The times of the samples at which an obligation opens.
+pub spec fn trigger_times(samples: [Sample], debounce: Nanos) -> [Int] {
+  if samples.size < 2 { return [] }
+  before = samples[..samples.size - 1]
+  last = samples[samples.size - 1]
+  has_risen = last.facts.trigger and not before[before.size - 1].facts.trigger
+  opens = (has_risen and debounce == 0) or opening_after(before, debounce) == Int(last.time)
+  earlier = trigger_times(before, debounce)
+  if opens { earlier + [Int(last.time)] } else { earlier }
+}
+
+// A trigger that's ever true has risen, or was true from the start.
+pub proof fn truth_has_a_start(samples: [Sample]) {
+  require any sample in samples { sample.facts.trigger }
+  claim samples[0].facts.trigger or not trigger_times(samples, 0).is_empty()
+
+  before = samples[..samples.size - 1]
+  if any sample in before { sample.facts.trigger } { truth_has_a_start(before) }
+}
+
+pub proof fn triggers_are_kept(samples: [Sample], more: [Sample], debounce: Nanos) {
+  require samples.is_prefix_of(more)
+  claim trigger_times(samples, debounce).is_prefix_of(trigger_times(more, debounce))
+
+  if samples.size < more.size { triggers_are_kept(samples, more[..more.size - 1], debounce) }
+}
+
+pub proof fn waiting_adds_an_opening(samples: [Sample], debounce: Nanos, now: Nanos, later: Nanos) {
+  require now <= later
+  claim with_openings(samples, debounce, later)
+    == with_next_opening(with_openings(samples, debounce, now), debounce, later)
+}
+
+pub proof fn a_sample_adds_itself(samples: [Sample], debounce: Nanos, sample: Sample) {
+  claim with_openings(samples + [sample], debounce, sample.time)
+    == with_openings(samples, debounce, sample.time) + [sample]
+}
