@@ -27,6 +27,20 @@ pub spec fn History.allows(self, step: Step) -> Bool {
   }
 }
 
+// The snapshots are in order, and the last is at `now` just if that has been observed.
+pub spec fn History.is_timely(self) -> Bool {
+  opaque
+  @is_now_observed == (@snapshots.last() is some(last) and last.time == @now)
+    and every j, snapshot in @snapshots {
+      snapshot.time <= @now and every i in 0..j { @snapshots[i].time < snapshot.time }
+    }
+}
+
+pub proof fn steps_are_timely(past: History, step: Step, signals: Signals) {
+  require past.is_timely() and past.allows(step)
+  claim past.after(step, signals).is_timely()
+}
+
 pub spec fn History.after(self, step: Step, signals: Signals) -> History {
   match step {
     :advance(time) => History { ..self, now: time, is_now_observed: false }

@@ -154,6 +154,37 @@ pub proof fn grades_are_deserved(stream: Stream, verdict: Verdict, timing: Timin
   claim (verdict.outcome.grade == :failure) == (is_late or has_lapsed)
 }
 
+// An excuse only cancels what it finds open, and changes nothing else. `plain` is the same stream
+// for a rule with no excuse, and `unexcused` is what became of the obligation there.
+pub proof fn excuses_only_cancel(
+  stream: Stream,
+  verdict: Verdict,
+  plain: Stream,
+  unexcused: Verdict,
+  timing: Timing,
+) {
+  require plain == Stream {
+    ..stream,
+    samples: stream.samples.map(each => Sample {
+      ..each,
+      facts: Facts { ..each.facts, excuse: false },
+    }),
+  }
+
+  require stream.bears_out(verdict, timing) and plain.bears_out(unexcused, timing)
+  require verdict.triggered == unexcused.triggered and verdict.number == unexcused.number
+
+  claim if verdict.outcome.grade == :cancelled {
+    stream.has_excuse_within(verdict.at, verdict.at)
+      and verdict.triggered <= verdict.at <= unexcused.at
+  } else {
+    verdict == unexcused
+  }
+
+  // Nothing stays open past an excuse.
+  claim not stream.has_excuse_within(verdict.triggered, verdict.at - 1)
+}
+
 // The time to spare runs from the first response to the deadline, and only a verdict whose response
 // came in time, and before any excuse, has any.
 pub proof fn spare_is_what_was_left(stream: Stream, verdict: Verdict, timing: Timing) {

@@ -31,6 +31,15 @@ pub proof fn gives_what_is_settled(monitor: Monitor, verdict: Verdict) {
   }
 }
 
+pub proof fn gives_one_for_each_opening(monitor: Monitor, time: Int) {
+  require monitor.open_count() == 0
+
+  spec triggers = trigger_times(monitor.stream().samples, monitor.timing().debounce)
+  claim monitor.verdicts().count(each => each.triggered == time) == triggers.count_of(time)
+
+  prove monitor.verdicts().map(each => Int(each.triggered)) == triggers
+}
+
 // The stream calls for these verdicts, which are those of its first triggers.
 spec fn Evidence.calls_for_all(self, verdicts: [Verdict]) -> Bool {
   every i, verdict in verdicts {

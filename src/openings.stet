@@ -1,4 +1,6 @@
 // When a requirement's obligations open, stated over the whole of a stream. Nothing here runs.
+part openings_lemmas
+
 import ./meaning { Sample }
 import ./nanos { Nanos }
 
@@ -46,6 +48,43 @@ pub spec fn trigger_times(samples: [Sample], debounce: Nanos) -> [Int] {
   opens = (has_risen and debounce == 0) or opening_after(before, debounce) == Int(last.time)
   earlier = trigger_times(before, debounce)
   if opens { earlier + [Int(last.time)] } else { earlier }
+}
+
+// The samples are in order, and none is after `now`.
+pub spec fn is_timely(samples: [Sample], now: Nanos) -> Bool {
+  every j, sample in samples {
+    sample.time <= now and every i in 0..j { samples[i].time < sample.time }
+  }
+}
+
+// The trigger went from false to true at `rise`, and stayed true until `time`.
+pub spec fn has_lasted(samples: [Sample], rise: Int, time: Int) -> Bool {
+  rises_at(samples, rise) and every sample in samples {
+    if rise <= sample.time < time { sample.facts.trigger }
+  }
+}
+
+spec fn rises_at(samples: [Sample], time: Int) -> Bool {
+  any i in 1..samples.size {
+    samples[i].time == time and samples[i].facts.trigger and not samples[i - 1].facts.trigger
+  }
+}
+
+// A check on the definitions above, from the bench's own timestamps: each trigger that rose and
+// lasted long enough opens one obligation, once that moment is complete, and nothing else opens
+// any.
+pub proof fn opens_what_has_lasted(samples: [Sample], debounce: Nanos, now: Nanos, time: Int) {
+  require is_timely(samples, now)
+
+  spec is_complete = time < now or (samples.last() is some(latest) and latest.time == time)
+  claim trigger_times(with_openings(samples, debounce, now), debounce).count_of(time)
+    == if is_complete and has_lasted(samples, time - debounce, time) { 1 } else { 0 }
+
+  last = samples.last() else return
+  before = samples[..samples.size - 1]
+  opens_what_has_lasted(before, debounce, last.time, time)
+  last_sample_adds(samples, debounce, now, time)
+  lasting_by_last_sample(samples, debounce, now, time)
 }
 
 // A trigger that's ever true has risen, or was true from the start.

@@ -64,6 +64,7 @@ pub type Requirements {
 }
   // Every rule has been shown the same timestamps, each once and in order.
   claim every requirement in @list { requirement.follows(@history) }
+  claim @history.is_timely()
   // No monitor's verdict is lost, repeated or out of place.
   claim every finding: Finding { @found.has(finding) == has_given(@list, finding) }
   claim is_in_order(@found)
@@ -93,6 +94,7 @@ pub fn Requirements.take_step(edit self, step: Step, signals: Signals) -> List<F
   claim identical(@rules(), (old self).rules())
   claim @found == old @found + result
 
+  proof history.steps_are_timely(@history, step, signals)
   findings = in_order(step_each(edit @list, step, signals, @history))
   @history = proof_only(@history.after(step, signals))
   @found = proof_only(@found + findings)

@@ -18,6 +18,23 @@ pub proof fn finds_nothing_at_start(all: Requirements) {
   claim all.found.is_empty()
 }
 
+// By the end, each trigger that rose and lasted long enough has had one verdict, and no other has.
+pub proof fn judges_what_has_lasted(all: Requirements, index: Size, time: Int) {
+  require all.history.is_over and index < all.rules().size
+
+  spec rule = all.rules()[index]
+  spec samples = all.history.samples_for(rule)
+  spec is_due = openings.has_lasted(samples, time - rule.timing.debounce, time)
+    and all.history.stream_for(rule).is_complete_through(time)
+  claim verdicts_for(index, all.found).count(each => each.triggered == time)
+    == if is_due { 1 } else { 0 }
+
+  prove all.list[index].follows(all.history)
+  openings.opens_what_has_lasted(samples, rule.timing.debounce, all.history.now, time)
+  monitor.gives_one_for_each_opening(all.list[index].monitor, time)
+  finds_each_verdict_once(all, index)
+}
+
 // The harms that a summary must never do, as checks on its definition.
 pub proof fn summary_is_fair(all: Requirements, rows: [Row], index: Size) {
   require all.history.is_over
