@@ -17,6 +17,7 @@ fn main() {
   check_many_benches(port)
   check_long_stream(port)
   check_limits(port)
+  check_openings_at_limits(port)
   check_largest_start(port)
   check_bursts(port)
   check_busy_shutdown(port, () => {
@@ -126,6 +127,28 @@ fn check_limits(port: net.Port) {
     replies_to(port, "{rules}rule extra: when go == 1 then go == 1\n"),
     "error line 5001: a run's rules can have at most 10000 terms",
   )
+}
+
+// 3,333 rules have 9,999 terms, and each opens at its own moment between two timestamps. After 30
+// triggers there's room for just 10 more obligations.
+fn check_openings_at_limits(port: net.Port) {
+  var lines = ""
+  for i in 1..=3333 {
+    lines.add("rule r{i}: when go == 1 for {i}us then on == 1 within 60s unless ign == 0\n")
+  }
+
+  lines.add("at 0s go=0 on=0 ign=1\n")
+  for i in 1..=30 { lines.add("at {i}s go=1\nat {i}.5s go=0\n") }
+
+  excused = replies_to(port, "{lines}at 31s ign=0\nend\n")
+  expect_line(excused, "done passed=0 failed=0 undecided=0 unexercised=3333")
+  if excused.count(" excused ") != 99_990 { panic("some obligations weren't cancelled") }
+
+  refused = replies_to(port, "{lines}at 31s go=1\nend 999s\n")
+  expect_line(refused, "error line 3396: more than 100000 obligations are open")
+  if refused.count(" waiting at=31000.011ms ") != 100_001 {
+    panic("the run didn't stop at the opening that was one too many")
+  }
 }
 
 // 5,000 rules each have their own long signals and words, and are all true at the start. The first
