@@ -50,7 +50,7 @@ send a long stream, since the server stops reading from a bench that doesn't.
 
 | Command | Meaning |
 |-|-|
-| `rule NAME: when TRIGGER then RESPONSE [within TIME] [for TIME \| until RELEASE]` | States a requirement. The reply is `ok NAME`. |
+| `rule NAME: when TRIGGER [for TIME] then RESPONSE [within TIME] [for TIME \| until RELEASE] [unless EXCUSE]` | States a requirement. The reply is `ok NAME`. |
 | `at TIME SIGNAL=VALUE …` | These signals changed. Several lines may have the same time, and are judged together. |
 | `sync TIME` | Every change up to and including this time has been sent. The verdicts that this settles come next, and then `synced TIME`. |
 | `end [TIME]` | The stream is over, at this time or else at its last timestamp. |
@@ -75,6 +75,38 @@ that long, or `until` the release has been true.
 - **A timestamp is judged once it's complete,** which a later time, a `sync` or an `end` shows. So a
   live bench should send `sync` whenever it has nothing more to report.
 
+## Saying when a requirement applies
+examples/ignition.txt has a switch that bounces, and an ignition that goes off:
+
+    rule lamp_lights: when switch == 1 for 20ms then lamp == on within 50ms unless ignition == off
+
+    at 0ms switch=0 lamp=off ignition=on
+    at 100ms switch=1
+    at 101ms switch=0  # a bounce
+    at 103ms switch=1
+    at 150ms lamp=on
+    at 400ms switch=0 lamp=off
+    at 500ms switch=1
+    at 540ms ignition=off
+    end 1s
+
+The server replies:
+
+    ok lamp_lights
+    pass lamp_lights 1 responded at=150ms trigger=123ms deadline=173ms response=150ms spare=23ms | switch=1 lamp=on ignition=on
+    cancelled lamp_lights 2 excused at=540ms trigger=520ms deadline=570ms | switch=1 lamp=off ignition=off
+    requirement lamp_lights passed pass=1 fail=0 undecided=0 cancelled=1 least_spare=23ms
+    done passed=1 failed=0 undecided=0 unexercised=0
+
+- **With `for TIME` before `then`,** the obligation opens that long after the trigger rises, if it
+  stayed true until then. Exactly that long is enough, and a shorter stretch opens nothing. The
+  opening is the verdict's `trigger=`, and the deadline, response, hold and release count from it.
+  It needn't be a timestamp that the bench sent, but it's judged like one, once it's complete.
+- **With `unless EXCUSE`,** an open obligation is cancelled at the first moment, from its opening
+  on, at which that condition is true, and it never reopens. Cancelling wins over any other outcome
+  at the same moment, except that a hold longer than 0ms that runs out just then is `held`. The
+  verdict only has `response=` and `spare=` if the response came before that moment.
+
 ## What the server sends
 A verdict has its grade, the rule, the trigger's number and the outcome. Then come its times, always
 in milliseconds: `at` is the moment that decided it, and `spare` is how long before the deadline the
@@ -84,11 +116,13 @@ response came. After the `|` are the deciding values of the rule's signals.
 |-|-|-|
 | `pass` | `responded`, `held`, `released` | The response came in time, and needed no hold, held for long enough, or held until the release. |
 | `fail` | `missed`, `dropped` | It didn't come in time, or it came and didn't hold. |
+| `cancelled` | `excused` | The excuse was true while the obligation was open. |
 | `undecided` | `waiting`, `holding` | The stream ended before the deadline, or during the hold. |
 
 At the end each requirement is `failed` if any verdict failed, or else `undecided` if any was, or
-else `passed`. Those that were never triggered come last, as `unexercised`. The last line starts
-with `done` and counts the requirements, and the server closes the connection.
+else `passed`. Cancelled verdicts count toward no status, and a requirement that has any gets
+`cancelled=N`. Those that have no verdicts, or only cancelled ones, come last, as `unexercised`. The
+last line starts with `done` and counts the requirements, and the server closes the connection.
 
 A trigger that's already true at the first timestamp opens no obligation, so that stretch goes
 unchecked. When that timestamp is judged, each such rule gets a line, in the order of the rules:
@@ -106,9 +140,10 @@ terms (comparisons and `not`s) in its rules, 100,000 obligations open at once, a
 
 ## What's proved and what's tested
 The proofs start from each line as it was parsed, and from whether each condition is true of the
-signals. They end where a reply is written as a line, and handed to the connection. Three files say
-what's right in between: src/script.stet for a bench's commands, src/meaning.stet for one rule's
-verdicts, and src/history.stet for their order, the `unchecked` lines and the summary.
+signals. They end where a reply is written as a line, and handed to the connection. Four files say
+what's right in between: src/script.stet for a bench's commands, src/openings.stet for when a rule's
+obligations open, src/meaning.stet for their verdicts, and src/history.stet for the order of those,
+the `unchecked` lines and the summary.
 
 These are **proved** for every run:
 
@@ -118,17 +153,21 @@ These are **proved** for every run:
   that it was given at or before that time, whichever lines the changes were on.
 - Each verdict's outcome and times are what the stream shows, and no other verdict would be. Nothing
   passes unless its response came in time, and a response exactly at its deadline is never called
-  late. A verdict is a failure if its response was late or didn't hold, and only then.
-- After each line, the run has sent just the passes and failures that the stream has settled, and
-  nothing that comes later can overturn one.
-- By the end each trigger has had exactly one verdict, however many overlap. What was still open is
-  undecided.
+  late. A verdict is a failure if its response was late or didn't hold, with no excuse by then, and
+  only then.
+- An obligation is only cancelled if its excuse was true while it was open, and it never stays open
+  past that. Any other verdict is the one that the rule would get with no excuse.
+- After each line, the run has sent just the passes, failures and cancellations that the stream has
+  settled, and nothing that comes later can overturn one.
+- By the end each trigger that rose and lasted long enough has had exactly one verdict, however many
+  overlap, and no other has had any. That leaves out an opening at an aborted run's last timestamp,
+  if that wasn't complete. What was still open is undecided.
 - Verdicts are sent in the order that NOTES.md gives.
 - The time to spare runs from the first response to the deadline, and is never negative.
 - The summary follows the last verdict, and has each requirement once, with the unexercised ones
   last. A requirement's counts and least time to spare are those of the verdicts sent for it.
-- A requirement is `passed` only if it has a verdict and all of them passed. It's `unexercised` if it
-  was never triggered, and only then.
+- A requirement is `passed` only if it has a pass, and all its other verdicts passed or were
+  cancelled. It's `unexercised` if it opened no obligation or all were cancelled, and only then.
 - Once the first timestamp is judged, each rule whose trigger was true there has had one `unchecked`
   line, in order and before any verdict, and no other rule has. The summary marks just those rules.
 - A run is only `done` after an `end`. No rule or change from a refused line counts, and aborting a
@@ -145,6 +184,8 @@ The rest is **only tested**:
 - Parsing, which includes finding a line's bare words and signals, and evaluating conditions.
 - Which other lines are accepted or refused, and that a refused line doesn't complete a timestamp
   too soon.
+- That an extra `sync`, or a timestamp that changes nothing, changes no verdict, value or order.
+- That the limit on open obligations holds at an opening between timestamps.
 - The text of the replies: the names and numbers in a line, the deciding values, writing the
   `true_at_start` mark, the totals in the last line, and `ok`, `synced` and `error`.
 - Connections: that each line is read, each reply arrives, a shutdown leaves time for the report, and
@@ -152,8 +193,9 @@ The rest is **only tested**:
   clock or shared state.
 
 src/model.tests compares every reply of a random run with a slow model, in order and after each line.
-It draws compound conditions, lines with several changes, bad lines, and times from single
-nanoseconds to the latest there is. src/model_names.tests draws runs whose words and signals share
+It draws compound conditions, lasting triggers, excuses, lines with several changes, bad lines, and
+times from single nanoseconds to the latest there is. src/run.tests adds syncs and empty timestamps
+to random runs, also at small limits. src/model_names.tests draws runs whose words and signals share
 names, and checks which line is refused, and that quotes change nothing else. src/main.tests covers
 connections, a full server, a shutdown at any moment, and a bench that stops reading or outgrows its
 memory. test/run.stet runs the built server at its limits on terms and obligations, with a million

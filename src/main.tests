@@ -316,6 +316,15 @@ test "the example in README.md" with scenarios {
   })
 }
 
+const ignition: [u8] = embed "../examples/ignition.txt"
+const ignition_replies: [u8] = embed "../examples/ignition.replies.txt"
+
+test "README.md's example of a rule that says when it applies" with scenarios {
+  with_server(() => {
+    expect write_bytes("bench", ignition, 1s).bytes() == ignition_replies
+  })
+}
+
 test "a run gets the same replies however it's split up, and whoever else connects" (seed: u64)
     with scenarios {
   with_options(listener.Options { ..talk.options, max_connections: 1 }, () => {
