@@ -24,6 +24,7 @@ pub proof fn gives_what_is_settled(monitor: Monitor, verdict: Verdict) {
   if monitor.verdicts().get(verdict.number - 1) is some(given) {
     meaning.verdict_is_unique(monitor.stream(), verdict, given, monitor.timing())
   } else {
+    // Its obligation is still open, so the only verdict that the stream bears out is undecided.
     prove monitor.obligations.open.items()[verdict.number - 1 - monitor.verdicts().size]
       == verdict.triggered
     standing = monitor.evidence.verdict(verdict.number, verdict.triggered)

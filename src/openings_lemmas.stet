@@ -22,17 +22,10 @@ proof fn last_sample_adds(samples: [Sample], debounce: Nanos, now: Nanos, time: 
   openings_change_nothing(before, debounce, last.time)
   prove last_rise(earlier + [last]) == last_rise(samples)
   prove with_openings(samples, debounce, now) == with_next_opening(earlier + [last], debounce, now)
-  next_opening_adds(earlier + [last], debounce, now, time)
   last_rise_has_lasted(before, last.time, time - debounce)
   prove trigger_times(earlier + [last], debounce).count_of(time)
     == trigger_times(earlier, debounce).count_of(time)
       + if is_added and time == last.time { 1 } else { 0 }
-}
-
-proof fn next_opening_adds(samples: [Sample], debounce: Nanos, now: Nanos, time: Int) {
-  spec is_added = opening_after(samples, debounce) == time and time < now
-  claim trigger_times(with_next_opening(samples, debounce, now), debounce).count_of(time)
-    == trigger_times(samples, debounce).count_of(time) + if is_added { 1 } else { 0 }
 }
 
 proof fn openings_change_nothing(samples: [Sample], debounce: Nanos, now: Nanos) {
@@ -45,9 +38,6 @@ proof fn openings_change_nothing(samples: [Sample], debounce: Nanos, now: Nanos)
   last = samples.last() else return
   before = samples[..samples.size - 1]
   openings_change_nothing(before, debounce, last.time)
-  earlier = with_openings(before, debounce, last.time)
-  prove filled == with_next_opening(earlier + [last], debounce, now)
-  prove last_rise(earlier + [last]) == last_rise(samples)
 }
 
 proof fn lasting_by_last_sample(samples: [Sample], debounce: Nanos, now: Nanos, time: Int) {
@@ -62,7 +52,6 @@ proof fn lasting_by_last_sample(samples: [Sample], debounce: Nanos, now: Nanos, 
     }
 
   last_rise_has_lasted(before, now, time - debounce)
-  last_rise_has_lasted(samples, now, time - debounce)
 }
 
 proof fn last_rise_has_lasted(samples: [Sample], now: Nanos, time: Int) {

@@ -217,6 +217,13 @@ pub fn Requirements.summary(self) -> List<Row> {
     finds_each_verdict_once(self, i)
   }
 
+  // These steps make the proof quicker. Adding a rule's openings leaves its first sample alone.
+  prove every i, row in rows {
+    row.is_true_at_start == @history.is_true_at_start(@list[i].rule)
+  }
+
+  prove are_rows_for(rows, @rules(), @history, @found)
+
   rows.filter(row => row.tally.status() != :unexercised)
     + rows.filter(row => row.tally.status() == :unexercised)
 }

@@ -29,7 +29,6 @@ pub proof fn judges_what_has_lasted(all: Requirements, index: Size, time: Int) {
   claim verdicts_for(index, all.found).count(each => each.triggered == time)
     == if is_due { 1 } else { 0 }
 
-  prove all.list[index].follows(all.history)
   openings.opens_what_has_lasted(samples, rule.timing.debounce, all.history.now, time)
   monitor.gives_one_for_each_opening(all.list[index].monitor, time)
   finds_each_verdict_once(all, index)
@@ -74,14 +73,11 @@ pub proof fn passing_is_earned(all: Requirements, rows: [Row], index: Size) {
     }
   } by {
     finds_what_is_owed(all, Finding { index, verdict })
-    prove verdicts_for(index, all.found).has(verdict)
   }
 
   claim any finding in all.found {
     finding.index == index and finding.verdict.outcome.grade == :pass
   }
-
-  passed_tally_has_a_pass(rows[index].tally, verdicts_for(index, all.found))
 }
 
 // Its monitor has been shown this history, and nothing else.
@@ -133,12 +129,6 @@ proof fn finds_each_verdict_once(all: Requirements, index: Size) {
 proof fn tally_ignores_order(tally: Tally, verdicts: [Verdict], shuffled: [Verdict]) {
   require tally.sums_up(verdicts) and is_permutation(shuffled, verdicts)
   claim tally.sums_up(shuffled)
-}
-
-proof fn passed_tally_has_a_pass(tally: Tally, verdicts: [Verdict]) {
-  require tally.sums_up(verdicts) and tally.status() == :passed
-  claim any verdict in verdicts { verdict.outcome.grade == :pass }
-  claim every verdict in verdicts { verdict.outcome.grade is :pass | :cancelled }
 }
 
 proof fn is_found_once(findings: [Finding], index: Size, verdict: Verdict) {
