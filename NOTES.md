@@ -1,11 +1,9 @@
 # Notes
 
 ## Open questions
-- Should a requirement that has only cancelled verdicts show a `least_spare`, if one of them has a
-  spare? For now it doesn't, since it was never tested and no other `unexercised` line has one.
-- Should a trigger get a verdict if the run is aborted just at its opening, before that moment is
-  complete? It has lasted long enough, but an opening is only judged once its moment is complete.
-  For now it gets none, like a trigger that rises at an aborted run's last timestamp.
+- May a bare word be an alias's name, as in `lamp == DI_07` with `alias DI_07 for switch`? It may
+  well mean the signal, so for now rule 8 refuses the run if the first timestamp has `DI_07=`, as it
+  would with no alias. The `alias` line alone isn't refused, so that one list serves any rules.
 
 ## Rules that must always hold
 1. A pass or a failure is what the signals really showed. A response exactly at its deadline passes.
@@ -22,6 +20,7 @@
 10. An obligation is only cancelled if its excuse was true while it was open.
 11. Once the stream has started, an extra `sync`, or a timestamp that changes nothing, never changes
     a `done` run's verdicts, their values or their order, so long as the run ends at the same time.
+12. A change that's sent under an alias goes to its signal, and to no other.
 
 ## Other rules
 - A trigger that's already true at the first timestamp opens no obligation, since nobody saw it
@@ -32,7 +31,7 @@
 - A hold of exactly the stated length is enough.
 - If one timestamp gives a signal two values, the later one counts, and no rule sees the earlier.
 - An aborted run's last timestamp may be missing some changes, so it isn't judged unless a `sync`
-  completed it.
+  completed it. An opening at a moment that isn't judged gets no verdict.
 - A response that's already true at the opening counts from the opening, and so does its hold.
 - A release counts from the opening's own moment on, and one from before that doesn't.
 - The limit on open obligations holds at an opening between timestamps too. The run is aborted at
@@ -44,18 +43,24 @@
   its rules, and then of their triggers.
 - A `held` verdict shows the values from the hold's last instant, without any change that came
   exactly at its end.
-- `least_spare` covers every response that came in time, even one that was then dropped.
+- `least_spare` covers every response that came in time, even one that was then dropped. But a
+  requirement with only cancelled verdicts shows none.
 - Whole numbers are compared and shown exactly. So is any number beyond ±2^53, which can have up to
   309 significant digits. The rest are rounded to 64-bit floats, so `0.10000000000000001` is `0.1`.
 - Names and words are case-sensitive.
 - The line that first makes a bare word a signal's name too is a bad line. If it has some other
   fault as well, the error gives that one. A word in quotes never clashes, and nor does a signal
   that no rule names and that first turns up after the first timestamp.
+- A change that's sent under an alias at the first timestamp names both the alias and its signal, so
+  neither can be a bare word.
 - A signal that no rule names still needs a well-formed name and value, so `vin=1HG` is a bad line.
 - The time of a `sync` or an `end` is a timestamp too, so one that comes before the starting values
   aborts the run.
 - A last line with no line ending may have been cut short, so it isn't read, even if it's `end`.
 - Two rules in a run can't have the same name.
+- An `alias` line with several faults gets the first of these reasons: it's late, its name is taken,
+  its name is a signal, its signal is an alias.
+- A rule that names an alias is only refused for that if it isn't late, a repeat or over the limit.
 - A bench that stalls for a minute in the middle of a line gets an aborted report. One that reads
   nothing for a minute while replies wait, or whose run outgrows its memory, is cut off without one.
 - A shutdown aborts a run at its next line, even if more lines or an `end` are waiting to be read.
