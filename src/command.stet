@@ -1,5 +1,6 @@
 // Parses the lines that a bench sends.
 import scan { Scanner }
+import ./aliases { Alias, Aliases }
 import ./condition { Condition }
 import ./monitor { Facts, Hold, Timing }
 import ./nanos { Nanos }
@@ -48,12 +49,13 @@ pub data Change { signal: Id, value: Value }
 pub type Command =
   | blank
   | rule(Rule, Names)
+  | alias(Alias)
   | at(time: Nanos, changes: List<Change>, others: List<Text>)
   | sync(Nanos)
   | end(Nanos?)
 
 // A rule adds the signals that it names. Of a change to any other signal, only the name is kept.
-pub fn parse(line: Str, edit signals: Signals) -> Command {
+pub fn parse(line: Str, edit signals: Signals, aliases: Aliases) -> Command {
   claim signals.has_values_of(old signals)
 
   var input = syntax.scanner(line)
@@ -61,7 +63,7 @@ pub fn parse(line: Str, edit signals: Signals) -> Command {
 
   command: Command = if eat_keyword(edit input, "at") {
     time = read_time(edit input)
-    (changes, others) = parse_changes(edit input, signals)
+    (changes, others) = parse_changes(edit input, signals, aliases)
     :at(time, changes, others)
   } else if eat_keyword(edit input, "sync") {
     :sync(read_time(edit input))
@@ -69,10 +71,12 @@ pub fn parse(line: Str, edit signals: Signals) -> Command {
     var names = Names {}
     rule = parse_rule(edit input, edit signals, edit names)
     :rule(rule, names)
+  } else if eat_keyword(edit input, "alias") {
+    :alias(parse_alias(edit input))
   } else if eat_keyword(edit input, "end") {
     :end(if input.skip_to_token() is none { none } else { read_time(edit input) })
   } else {
-    fail input.error("expected `rule`, `at`, `sync` or `end`")
+    fail input.error("expected `rule`, `alias`, `at`, `sync` or `end`")
   }
 
   if input.skip_to_token() is not none { fail input.error("expected the end of the line") }
@@ -109,18 +113,30 @@ fn parse_rule(edit input: Scanner, edit signals: Signals, edit names: Names) -> 
   Rule { name, trigger, response, release, excuse, timing: Timing { debounce, within, hold } }
 }
 
-fn parse_changes(edit input: Scanner, signals: Signals) -> (List<Change>, List<Text>) {
+// NAME for SIGNAL
+fn parse_alias(edit input: Scanner) -> Alias {
+  name = syntax.read_name(edit input)
+  expect_keyword(edit input, "for")
+  Alias { name, signal: syntax.read_name(edit input) }
+}
+
+fn parse_changes(
+  edit input: Scanner,
+  signals: Signals,
+  aliases: Aliases,
+) -> (List<Change>, List<Text>) {
   var changes = List<Change>(), others = List<Text>()
   while input.skip_to_token() is not none {
     name = syntax.read_name(edit input)
     if not input.eat_token("=") { fail input.error("expected `=`") }
     start = syntax.next_offset(edit input)
     value = syntax.read_value(edit input)
-    found = signals.find(name, value.kind()) catch e {
+    meant = aliases.signal_for(name) else name
+    found = signals.find(meant, value.kind()) catch e {
       fail input.error_at(start, "expected a {e.expected.name} for {name}")
     }
 
-    if found is some(signal) { changes.push(Change { signal, value }) } else { others.push(name) }
+    if found is some(signal) { changes.push(Change { signal, value }) } else { others.push(meant) }
   }
 
   (changes, others)

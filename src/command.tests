@@ -2,7 +2,7 @@
 fn parsed(line: Str) -> Command {
   var signals = Signals()
   _ = signals.find_or_add("lamp", :word)
-  parse(line, edit signals)
+  parse(line, edit signals, Aliases())
 }
 
 fn timing_of(ending: Str) -> Timing? {
@@ -49,8 +49,14 @@ test "the commands of a stream" {
   expect parsed("end 5ns") == :end(5)
 }
 
+test "an alias has a name and a signal, and either may be spelled like a keyword" {
+  expect parsed("alias BCM.Out for lamp # pin 3")
+    == :alias(Alias { name: "BCM.Out", signal: "lamp" })
+  expect parsed("alias for for alias") == :alias(Alias { name: "for", signal: "alias" })
+}
+
 test error_in {
-  "ending"                                 => "1: expected `rule`, `at`, `sync` or `end`"
+  "ending"                                 => "1: expected `rule`, `alias`, `at`, `sync` or `end`"
   "at 5ms lamp=1"                          => "13: expected a word for lamp"
   "at 5ms lamp"                            => "12: expected `=`"
   "at 5ms lamp="                           => "13: expected a number or a word"
@@ -59,6 +65,10 @@ test error_in {
   `at 5ms other="on"`                      => "14: expected a number or a word"
   `rule a: when b > 1 then lamp == on"`    => "35: expected the end of the line"
   "sync 5ms lamp=on"                       => "10: expected the end of the line"
+  "alias 7 for lamp"                       => "7: expected a name"
+  "alias X lamp"                           => "9: expected `for`"
+  "alias X for"                            => "12: expected a name"
+  "alias X for lamp horn"                  => "18: expected the end of the line"
   "rule a when b > 1"                      => "8: expected `:`"
   "rule a: when b > 1"                     => "19: expected `then`"
   "rule a: when b > 1 for 1s for 2s"       => "27: expected `then`"

@@ -1,11 +1,12 @@
-// One run of a bench: its rules, and then its stream. It gathers each timestamp's changes, and
-// judges them together once no more can come.
+// One run of a bench: its rules and aliases, and then its stream. It gathers each timestamp's
+// changes, and judges them together once no more can come.
 //
 // Replies go to `send` one line at a time, since one timestamp can settle very many obligations.
 // A run uses no port, so neither the server's clock nor another bench can affect them.
 part run_terms
 
 import scan
+import ./aliases { Alias, Aliases }
 import ./command { Change, Rule }
 import ./history { History, is_in_order }
 import ./nanos { Nanos, format }
@@ -41,6 +42,7 @@ pub type Run {
   requirements: Requirements = Requirements(),
   names: Set<Text> = Set(),
   vocabulary: Vocabulary = Vocabulary(),
+  aliases: Aliases = Aliases(),
   term_count: Int = 0,
   open_count: Int = 0,  // at the last timestamp that was judged
   max_open: Int = max_open_obligations,
@@ -60,7 +62,7 @@ pub fn Run.new() -> Run {
 pub fn Run.accept<E>(edit self, line: Str, send: fn(Str) fails E) -> Bool uses nothing {
   proved require @can_go_on()
   claim if succeeds {
-    any command.parse(parsed_line, _) returned parsed {
+    any command.parse(parsed_line, _, _) returned parsed {
       parsed_line == line
         and identical(@heard, (old @heard).after(parsed))
         and result == (parsed is not :end(_))
@@ -71,12 +73,16 @@ pub fn Run.accept<E>(edit self, line: Str, send: fn(Str) fails E) -> Bool uses n
   claim if succeeds and not result { @has_judged_all() and @has_ended(:done) }
   claim if fails Refusal or fails scan.ParseError { @has_stopped_at(old @heard) }
 
-  match take command.parse(line, edit @signals) {
+  match take command.parse(line, edit @signals, @aliases) {
     :blank => {}
     :rule(rule, names) => {
       reply = "ok {rule.name}"
       @add_rule(rule, names)
       send(reply)
+    }
+    :alias(alias) => {
+      @add_alias(alias)
+      send("aliased {alias.name}")
     }
     :at(time, changes, others) => @gather(time, changes, others, send)
     :sync(time) => {
@@ -131,6 +137,18 @@ fn Run.add_rule(edit self, take rule: Rule, names: Names) {
 
   @heard = proof_only(@heard.after(:rule(rule, names)))
   @requirements.add(rule)
+}
+
+fn Run.add_alias(edit self, alias: Alias) {
+  if @position is not :not_started {
+    fail Refusal { message: "aliases have to come before the stream" }
+  }
+
+  if @aliases.signal_for(alias.name) is not none {
+    fail Refusal { message: "there's already an alias named {alias.name}" }
+  }
+
+  @aliases.add(alias)
 }
 
 fn Run.gather<E>(

@@ -18,7 +18,7 @@ pub spec data Script {
 
 pub spec fn Script.after(self, command: Command) -> Script {
   match command {
-    :blank => self
+    :blank | :alias(_) => self
     :rule(rule, names) => Script {
       ..self,
       rules: @rules + [rule],
