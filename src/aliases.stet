@@ -2,11 +2,21 @@
 
 pub data Alias { name: Text, signal: Text }
 
-pub type Aliases { by_name: Map<Text, Text> = Map() }
+pub type Aliases {
+  by_name: Map<Text, Text> = Map(),
+  signals: Set<Text> = Set(),  // all that have an alias
+}
 
 pub fn Aliases.new() -> Aliases { Aliases {} }
 
-pub fn Aliases.add(edit self, alias: Alias) { @by_name[alias.name] = alias.signal }
+pub fn Aliases.add(edit self, alias: Alias) {
+  @by_name[alias.name] = alias.signal
+  @signals.add(alias.signal)
+}
+
+pub fn Aliases.has(self, name: Str) -> Bool { @by_name.has(name) }
+
+pub fn Aliases.has_one_for(self, signal: Str) -> Bool { @signals.has(signal) }
 
 // Returns none for a name that isn't an alias.
 pub fn Aliases.signal_for(self, name: Str) -> read Text? { @by_name.get(name) }

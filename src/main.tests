@@ -758,6 +758,24 @@ test "two aliases can't have the same name, even for the same signal" with scena
   })
 }
 
+test "the line that makes a name both an alias and a signal is refused" with scenarios {
+  rule = "rule a: when s == 1 then X == 1"
+  problem: Text = "error line 2: X is both an alias and a signal"
+  no_rules: Text = "aborted passed=0 failed=0 undecided=0 unexercised=0"
+  with_server(() => {
+    expect report_on(["alias X for l", rule]) == ["aliased X", problem, no_rules]
+    expect report_on([rule, "alias X for l"]) == [
+      problem,
+      "requirement a unexercised",
+      "aborted passed=0 failed=0 undecided=0 unexercised=1",
+    ]
+    expect report_on(["alias X for l", "alias Y for X"]) == ["aliased X", problem, no_rules]
+    expect report_on(["alias Y for X", "alias X for l"]) == ["aliased Y", problem, no_rules]
+    expect report_on(["alias X for X"])
+      == ["error line 1: X is both an alias and a signal", no_rules]
+  })
+}
+
 test "benches that run at once each have their own aliases" with scenarios {
   with_server(() => {
     replies = simulate(only: [], () => tasks.map(["l", "m"], signal => {

@@ -28,6 +28,10 @@ fn clash_over(word: Str) -> Refusal {
   Refusal { message: "{word} is both a word and a signal; write \"{word}\" if the word is meant" }
 }
 
+fn alias_clash_over(name: Str) -> Refusal {
+  Refusal { message: "{name} is both an alias and a signal" }
+}
+
 // How far the stream has come.
 type Position =
   | not_started
@@ -133,6 +137,10 @@ fn Run.add_rule(edit self, take rule: Rule, names: Names) {
     fail Refusal { message: "a run's rules can have at most {max_terms} terms" }
   }
 
+  if names.signals.first_where(signal => @aliases.has(signal)) is some(name) {
+    fail alias_clash_over(name)
+  }
+
   if @vocabulary.add(names) is some(word) { fail clash_over(word) }
 
   @heard = proof_only(@heard.after(:rule(rule, names)))
@@ -144,8 +152,16 @@ fn Run.add_alias(edit self, alias: Alias) {
     fail Refusal { message: "aliases have to come before the stream" }
   }
 
-  if @aliases.signal_for(alias.name) is not none {
+  if @aliases.has(alias.name) {
     fail Refusal { message: "there's already an alias named {alias.name}" }
+  }
+
+  if @vocabulary.signals.has(alias.name) or @aliases.has_one_for(alias.name) {
+    fail alias_clash_over(alias.name)
+  }
+
+  if alias.signal == alias.name or @aliases.has(alias.signal) {
+    fail alias_clash_over(alias.signal)
   }
 
   @aliases.add(alias)

@@ -182,6 +182,18 @@ test last_reply {
   "at 2ms a=1 b=1\nsync 3ms\nend 2ms"      => "time went back from 3ms to 2ms"
 }
 
+test "a line that misuses an alias in several ways gets the first reason" {
+  (lines, reason) = each(
+    ("at 0s\nalias X for X", "aliases have to come before the stream"),
+    ("alias X for X", "there's already an alias named X"),
+    ("alias b for X", "b is both an alias and a signal"),
+    ("at 0s\nrule s: when X == 1 then b == 1", "rules have to come before the stream"),
+    ("rule r: when X == 1 then b == 1", "there's already a rule named r"),
+    ("rule s: when c == a then X == on", "X is both an alias and a signal"),
+  )
+  expect last_reply("alias X for b\n{lines}") == reason
+}
+
 // Returns a whole run's verdicts, any refusal and its summary.
 fn report_within(max_open: Int, lines: Str) -> List<Text> {
   var run = Run { max_open }
