@@ -55,6 +55,7 @@ pub type Command =
   | end(Nanos?)
 
 // A rule adds the signals that it names. Of a change to any other signal, only the name is kept.
+// An alias that's used is kept among those `others` too, since a bare word could have meant it.
 pub fn parse(line: Str, edit signals: Signals, aliases: Aliases) -> Command {
   claim signals.has_values_of(old signals)
 
@@ -131,12 +132,18 @@ fn parse_changes(
     if not input.eat_token("=") { fail input.error("expected `=`") }
     start = syntax.next_offset(edit input)
     value = syntax.read_value(edit input)
-    meant = aliases.signal_for(name) else name
-    found = signals.find(meant, value.kind()) catch e {
+    aliased = aliases.signal_for(name)
+    found = signals.find(aliased else name, value.kind()) catch e {
       fail input.error_at(start, "expected a {e.expected.name} for {name}")
     }
 
-    if found is some(signal) { changes.push(Change { signal, value }) } else { others.push(meant) }
+    if found is some(signal) {
+      changes.push(Change { signal, value })
+    } else if aliased is some(unnamed) {
+      others.push(unnamed)
+    }
+
+    if found is none or aliased is not none { others.push(name) }
   }
 
   (changes, others)

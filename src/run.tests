@@ -194,6 +194,18 @@ test "a line that misuses an alias in several ways gets the first reason" {
   expect last_reply("alias X for b\n{lines}") == reason
 }
 
+test "an alias that the first timestamp doesn't use clashes with no bare word" {
+  expect last_reply("""
+    rule s: when gear == park then lock == shut
+    alias P for park
+    alias shut for b
+    at 0s a=0 b=0 gear=drive lock=shut
+    at 1s a=1 shut=1 gear=park P=1
+    end
+    """)
+    == "done passed=2 failed=0 undecided=0 unexercised=0"
+}
+
 // Returns a whole run's verdicts, any refusal and its summary.
 fn report_within(max_open: Int, lines: Str) -> List<Text> {
   var run = Run { max_open }
