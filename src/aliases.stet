@@ -19,4 +19,8 @@ pub fn Aliases.has(self, name: Str) -> Bool { @by_name.has(name) }
 pub fn Aliases.has_one_for(self, signal: Str) -> Bool { @signals.has(signal) }
 
 // Returns none for a name that isn't an alias.
-pub fn Aliases.signal_for(self, name: Str) -> read Text? { @by_name.get(name) }
+pub fn Aliases.signal_for(self, name: Str) -> read Text? {
+  // Every change comes through here, so a run with no aliases skips the lookup.
+  if @by_name.is_empty() { return none }
+  @by_name.get(name)
+}
