@@ -9,6 +9,19 @@ pub type Aliases {
 
 pub fn Aliases.new() -> Aliases { Aliases {} }
 
+// It holds just these aliases.
+pub spec fn Aliases.are(self, all: [Alias]) -> Bool {
+  (every each in all {
+    @by_name.get(each.name) == each.signal and @signals.has(each.signal)
+  })
+    and (every name, _ in @by_name {
+      any each in all { each.name == name }
+    })
+    and every signal in @signals {
+      any each in all { each.signal == signal }
+    }
+}
+
 pub fn Aliases.add(edit self, alias: Alias) {
   @by_name[alias.name] = alias.signal
   @signals.add(alias.signal)

@@ -55,6 +55,11 @@ pub type Run {
 }
   // No run gets as far as a verdict with a bare word that's also a signal.
   claim every word in @heard.bare_words { not @heard.signal_names.has(word) }
+  // No name in an `at` line could mean two signals.
+  claim every name: Text { not @heard.has_alias_clash_over(name) }
+  claim every j, later in @heard.aliases {
+    every i in 0..j { @heard.aliases[i].name != later.name }
+  }
 
 pub fn Run.new() -> Run {
   claim identical(result.heard, Script {}) and result.can_go_on()
@@ -123,6 +128,9 @@ fn Run.add_rule(edit self, take rule: Rule, names: Names) {
 
   claim if fails Refusal { @has_stopped_at(old @heard) }
   claim before clash_over(word) { (old @heard).after(:rule(rule, names)).has_clash_over(word) }
+  claim before alias_clash_over(name) {
+    (old @heard).after(:rule(rule, names)).has_alias_clash_over(name)
+  }
 
   if @position is not :not_started {
     fail Refusal { message: "rules have to come before the stream" }
@@ -148,6 +156,23 @@ fn Run.add_rule(edit self, take rule: Rule, names: Names) {
 }
 
 fn Run.add_alias(edit self, alias: Alias) {
+  proved require @can_go_on()
+  claim if succeeds {
+    @can_go_on() and identical(@heard, (old @heard).after(:alias(alias)))
+  }
+
+  claim if fails { @has_stopped_at(old @heard) }
+  claim before alias_clash_over(name) {
+    (old @heard).after(:alias(alias)).has_alias_clash_over(name)
+  }
+
+  // It's refused if it's late, repeats a name or makes a clash, and only then.
+  claim fails
+    == ((old @heard).latest_time() is not none
+      or (any earlier in old @heard.aliases { earlier.name == alias.name })
+      or (old @heard).after(:alias(alias)).has_alias_clash_over(alias.name)
+      or (old @heard).after(:alias(alias)).has_alias_clash_over(alias.signal))
+
   if @position is not :not_started {
     fail Refusal { message: "aliases have to come before the stream" }
   }
@@ -164,6 +189,7 @@ fn Run.add_alias(edit self, alias: Alias) {
     fail alias_clash_over(alias.signal)
   }
 
+  @heard = proof_only(@heard.after(:alias(alias)))
   @aliases.add(alias)
 }
 

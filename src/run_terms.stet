@@ -60,6 +60,7 @@ pub spec fn Run.can_go_on(self) -> Bool {
   @is_open()
     and @has_judged_all()
     and @knows_all_names()
+    and @aliases.are(@heard.aliases)
     and @is_past_start == not @heard.complete_times.is_empty()
     and (@position is :gathering(_)) == (@heard.open_time is not none)
     and (every time in @heard.complete_times { time < now or @position == :judged(time) })
@@ -73,6 +74,7 @@ pub spec fn Run.can_go_on(self) -> Bool {
 spec fn Run.knows_all_names(self) -> Bool {
   every name: Text {
     @vocabulary.bare_words.has(name) == @heard.bare_words.has(name)
+      and @vocabulary.signals.has(name) == @heard.rule_signals.has(name)
       and if @position is :not_started {
         @vocabulary.signals.has(name) == @heard.signal_names.has(name)
       }

@@ -1,5 +1,6 @@
-// What a bench's commands add up to: its rules, its timestamps, and each signal's value at each of
-// them. Nothing here runs.
+// What a bench's commands add up to: its rules, its aliases, its timestamps, and each signal's
+// value at each of them. Nothing here runs.
+import ./aliases { Alias }
 import ./command { Change, Command, Rule }
 import ./history { History }
 import ./nanos { Nanos }
@@ -9,7 +10,9 @@ pub spec data Reading { time: Nanos, change: Change }
 
 pub spec data Script {
   rules: List<Rule> = [],
+  aliases: List<Alias> = [],
   bare_words: List<Text> = [],
+  rule_signals: List<Text> = [],
   signal_names: List<Text> = [],  // from the rules and the first timestamp
   readings: List<Reading> = [],   // every change, with no trace of which line it was on
   complete_times: List<Nanos> = [],
@@ -18,13 +21,15 @@ pub spec data Script {
 
 pub spec fn Script.after(self, command: Command) -> Script {
   match command {
-    :blank | :alias(_) => self
+    :blank => self
     :rule(rule, names) => Script {
       ..self,
       rules: @rules + [rule],
       bare_words: @bare_words + names.bare_words,
+      rule_signals: @rule_signals + names.signals,
       signal_names: @signal_names + names.signals,
     }
+    :alias(alias) => Script { ..self, aliases: @aliases + [alias] }
     :at(time, changes, others) => Script {
       ..@reaching(time).naming(others),
       readings: @readings + readings_of(time, changes),
@@ -42,6 +47,11 @@ pub spec fn Script.naming(self, others: [Text]) -> Script {
 
 pub spec fn Script.has_clash_over(self, name: Text) -> Bool {
   @bare_words.has(name) and @signal_names.has(name)
+}
+
+pub spec fn Script.has_alias_clash_over(self, name: Text) -> Bool {
+  (any each in @aliases { each.name == name })
+    and (@rule_signals.has(name) or any each in @aliases { each.signal == name })
 }
 
 pub spec fn readings_of(time: Nanos, changes: [Change]) -> [Reading] {
