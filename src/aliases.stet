@@ -22,6 +22,8 @@ pub spec fn Aliases.are(self, all: [Alias]) -> Bool {
     }
 }
 
+pub spec fn Aliases.meaning_of(self, name: Text) -> Text { @by_name.get(name) else name }
+
 pub fn Aliases.add(edit self, alias: Alias) {
   @by_name[alias.name] = alias.signal
   @signals.add(alias.signal)

@@ -58,6 +58,9 @@ pub type Command =
 // An alias that's used is kept among those `others` too, since a bare word could have meant it.
 pub fn parse(line: Str, edit signals: Signals, aliases: Aliases) -> Command {
   claim signals.has_values_of(old signals)
+  claim if succeeds and result is :at(_, changes, others) {
+    are_routed(changes, others, signals, aliases)
+  }
 
   var input = syntax.scanner(line)
   if input.skip_to_token() is none { return :blank }
@@ -126,15 +129,16 @@ fn parse_changes(
   signals: Signals,
   aliases: Aliases,
 ) -> (List<Change>, List<Text>) {
+  claim if succeeds { are_routed(result.0, result.1, signals, aliases) }
+
   var changes = List<Change>(), others = List<Text>()
   while input.skip_to_token() is not none {
-    name = syntax.read_name(edit input)
-    if not input.eat_token("=") { fail input.error("expected `=`") }
-    start = syntax.next_offset(edit input)
-    value = syntax.read_value(edit input)
+    invariant are_routed(changes, others, signals, aliases)
+
+    WrittenChange { name, value, value_start } = read_change(edit input)
     aliased = aliases.signal_for(name)
     found = signals.find(aliased else name, value.kind()) catch e {
-      fail input.error_at(start, "expected a {e.expected.name} for {name}")
+      fail input.error_at(value_start, "expected a {e.expected.name} for {name}")
     }
 
     if found is some(signal) {
@@ -147,4 +151,30 @@ fn parse_changes(
   }
 
   (changes, others)
+}
+
+data WrittenChange { name: Text, value: Value, value_start: Size }
+
+// NAME=VALUE
+fn read_change(edit input: Scanner) -> WrittenChange {
+  name = syntax.read_name(edit input)
+  if not input.eat_token("=") { fail input.error("expected `=`") }
+  value_start = syntax.next_offset(edit input)
+  WrittenChange { name, value: syntax.read_value(edit input), value_start }
+}
+
+// Each change that was read went to the signal that its name means, in order, and to no other.
+// The others are just the names, written or meant, that no rule has.
+spec fn are_routed(changes: [Change], others: [Text], signals: Signals, aliases: Aliases) -> Bool {
+  changes == read_change.calls.filter_map(call => routed(try call.result, signals, aliases))
+    and every name: Text {
+      others.has(name) == any read_change(_) returned written {
+        (name == written.name or name == aliases.meaning_of(written.name))
+          and (signals.id_of(name) is none or (name == written.name and aliases.has(name)))
+      }
+    }
+}
+
+spec fn routed(written: WrittenChange, signals: Signals, aliases: Aliases) -> Change? {
+  Change { signal: try signals.id_of(aliases.meaning_of(written.name)), value: written.value }
 }

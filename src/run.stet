@@ -71,8 +71,9 @@ pub fn Run.new() -> Run {
 pub fn Run.accept<E>(edit self, line: Str, send: fn(Str) fails E) -> Bool uses nothing {
   proved require @can_go_on()
   claim if succeeds {
-    any command.parse(parsed_line, _, _) returned parsed {
+    any command.parse(parsed_line, _, known) returned parsed {
       parsed_line == line
+        and known.are(old @heard.aliases)
         and identical(@heard, (old @heard).after(parsed))
         and result == (parsed is not :end(_))
     }

@@ -24,8 +24,13 @@ pub type Id = Size
 type Signal { name: Text, kind: Kind, value: Value? = none }
 
 pub type Signals { list: List<Signal> = [], ids: Map<Text, Id> = Map() }
+  // A name leads to its own signal, and to no other.
+  claim every name, id in @ids { id < @list.size and @list[id].name == name }
+  claim every id, signal in @list { @ids.get(signal.name) == id }
 
 pub fn Signals.new() -> Signals { Signals {} }
+
+pub spec fn Signals.id_of(self, name: Text) -> Id? { @ids.get(name) }
 
 pub spec fn Signals.latest(self, id: Id) -> Value? { (try @list.get(id)).value }
 
