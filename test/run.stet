@@ -19,6 +19,7 @@ fn main() {
   check_limits(port)
   check_openings_at_limits(port)
   check_largest_start(port)
+  check_many_aliases(port)
   check_bursts(port)
   check_busy_shutdown(port, () => {
     if exec.stop(server, :term, 10s) is not :exited(0) { panic("the server didn't stop cleanly") }
@@ -173,6 +174,29 @@ fn check_largest_start(port: net.Port) {
     replies_to(port, "{lines}at 0s {word}=1\nend\n"),
     "error line 610001: {word} is both a word and a signal; write \"{word}\" if the word is meant",
   )
+}
+
+// Each of 5,000 rules has its own two signals, and 20 triggers of each leave 100,000 obligations
+// open. Every change comes under one of 20,000 long aliases, half of which no rule needs.
+fn check_many_aliases(port: net.Port) {
+  long = "n".repeat(120)
+  var lines = ""
+  for i in 0..5000 {
+    name = "{long}{i}"
+    lines.add("rule r{i}: when a{name} == 1 then b{name} == {i} within 1s\n")
+    for letter in ["a", "b", "c", "d"] { lines.add("alias _{letter}{name} for {letter}{name}\n") }
+  }
+
+  for i in 0..5000 { lines.add("at 0s _b{long}{i}=-1 _c{long}{i}=0\n") }
+  for time in 0..40 {
+    for i in 0..5000 { lines.add("at {time}ms _a{long}{i}={time % 2}\n") }
+  }
+
+  for i in 0..5000 { lines.add("at 1s _b{long}{i}={i} _d{long}{i}=-1\n") }
+
+  replies = replies_to(port, "{lines}end\n")
+  expect_line(replies, "done passed=5000 failed=0 undecided=0 unexercised=0")
+  if replies.count(" responded ") != 100_000 { panic("some changes didn't reach their signals") }
 }
 
 // A long run of bursts gets to its end, beside a bench that's in the middle of its own run.
