@@ -156,7 +156,7 @@ fn parse_changes(
 data WrittenChange { name: Text, value: Value, value_start: Size }
 
 // NAME=VALUE
-fn read_change(edit input: Scanner) -> WrittenChange {
+inline fn read_change(edit input: Scanner) -> WrittenChange {
   name = syntax.read_name(edit input)
   if not input.eat_token("=") { fail input.error("expected `=`") }
   value_start = syntax.next_offset(edit input)
