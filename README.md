@@ -45,12 +45,13 @@ The server replies:
     done passed=0 failed=1 undecided=1 unexercised=1
 
 ## What a bench sends
-One command on each line, with all the rules first. `#` starts a comment. Read the replies while you
-send a long stream, since the server stops reading from a bench that doesn't.
+One command on each line, with all the rules and aliases first. `#` starts a comment. Read the
+replies while you send a long stream, since the server stops reading from a bench that doesn't.
 
 | Command | Meaning |
 |-|-|
 | `rule NAME: when TRIGGER [for TIME] then RESPONSE [within TIME] [for TIME \| until RELEASE] [unless EXCUSE]` | States a requirement. The reply is `ok NAME`. |
+| `alias NAME for SIGNAL` | Lets the bench use its own name: in an `at` line, `NAME=VALUE` is a change to SIGNAL. The reply is `aliased NAME`. |
 | `at TIME SIGNAL=VALUE …` | These signals changed. Several lines may have the same time, and are judged together. |
 | `sync TIME` | Every change up to and including this time has been sent. The verdicts that this settles come next, and then `synced TIME`. |
 | `end [TIME]` | The stream is over, at this time or else at its last timestamp. |
@@ -65,8 +66,12 @@ that long, or `until` the release has been true.
   and a signal is always of the kind that the rules compare it with. A rule may write a word in
   double quotes, as in `gear == "park"`, but an `at` line may not.
 - **Two signals can't be compared with each other.** So a bare word can't also be the name of a
-  signal that a rule names or that the first timestamp gives a value. The line that brings the two
-  together is a bad line. A word in quotes always means the word, and never clashes.
+  signal that a rule names or that the first timestamp gives a value, nor an alias that's used
+  there. The line that brings the two together is a bad line. A word in quotes always means the
+  word, and never clashes.
+- **A signal may have several aliases,** such as `alias DO_03 for lamp`, even if no rule names it.
+  Its own name still works, and replies use that, except that an error with a column gives the name
+  on the line. An alias's name can't also be another alias's, a rule's signal or any alias's SIGNAL.
 - **A name or a word** has letters, digits, `_`, `.` and `-`, and starts with a letter or `_`.
 - **A time** is a number with `ns`, `us`, `ms` or `s`, and is exact to the nanosecond. Only the
   bench's timestamps count, so a recording can be replayed at any speed. They may never go back.
@@ -137,6 +142,7 @@ report follows, but its last line starts with `aborted`. Only trust a run that's
 
 A line can have 16,384 bytes, and a name 128. A condition can nest 32 deep. A run can have 10,000
 terms (comparisons and `not`s) in its rules, 100,000 obligations open at once, and 64 MiB of memory.
+Only that memory limits its aliases, and about 130,000 of the longest would fill it.
 
 ## What's proved and what's tested
 The proofs start from each line as it was parsed, and from whether each condition is true of the
@@ -148,7 +154,13 @@ the `unchecked` lines and the summary.
 These are **proved** for every run:
 
 - A line is never accepted if it makes a bare word the name of a signal that a rule or the first
-  timestamp names, so no such run gets a verdict. That error is only given for a name that is both.
+  timestamp names, or an alias that's used there, so no such run gets a verdict. That error is only
+  given for a name that is both.
+- Once a change's name and value have been read, it goes to the signal that its alias was declared
+  for, or else to the signal of that name, and to no other. If no rule names that, it goes to none.
+- No two aliases have the same name, and no alias's name is a rule's signal or an alias's SIGNAL. A
+  well-formed `alias` line is refused if it would break that or the stream has started, and only
+  then.
 - Every rule is shown each complete timestamp once, and in order. Each signal then has the last value
   that it was given at or before that time, whichever lines the changes were on.
 - Each verdict's outcome and times are what the stream shows, and no other verdict would be. Nothing
@@ -181,23 +193,25 @@ limits on size and memory.
 
 The rest is **only tested**:
 
-- Parsing, which includes finding a line's bare words and signals, and evaluating conditions.
+- Parsing, which includes finding a rule's bare words and signals, and evaluating conditions.
 - Which other lines are accepted or refused, and that a refused line doesn't complete a timestamp
   too soon.
 - That an extra `sync`, or a timestamp that changes nothing, changes no verdict, value or order.
 - That the limit on open obligations holds at an opening between timestamps.
 - The text of the replies: the names and numbers in a line, the deciding values, writing the
-  `true_at_start` mark, the totals in the last line, and `ok`, `synced` and `error`.
+  `true_at_start` mark, the totals in the last line, and `ok`, `aliased`, `synced` and `error`.
 - Connections: that each line is read, each reply arrives, a shutdown leaves time for the report, and
   one bench can't hold up another or take its place. The compiler does check that a run reads no
   clock or shared state.
 
-src/model.tests compares every reply of a random run with a slow model, in order and after each line.
-It draws compound conditions, lasting triggers, excuses, lines with several changes, bad lines, and
-times from single nanoseconds to the latest there is. src/run.tests adds syncs and empty timestamps
-to random runs, also at small limits. src/model_names.tests draws runs whose words and signals share
-names, and checks which line is refused, and that quotes change nothing else. src/main.tests covers
-connections, a full server, a shutdown at any moment, and a bench that stops reading or outgrows its
-memory. test/run.stet runs the built server at its limits on terms and obligations, with a million
-lines, with 600,000 signals at the start, with millions of triggers in bursts, with 60 benches at
-once, and through a shutdown while 20 are streaming.
+src/model.tests compares every reply of a random run with a slow model, in order and after each
+line. It draws compound conditions, lasting triggers, excuses, lines with several changes, bad
+lines, and times from single nanoseconds to the latest there is. src/run.tests adds syncs and empty
+timestamps to random runs, also at small limits. src/model_names.tests draws runs whose words and
+signals share names, and checks which line is refused, and that quotes change nothing else.
+src/model_aliases.tests draws runs whose aliases share names with both, and compares each run with
+one whose recording was rewritten to need none. src/main.tests covers connections, a full server, a
+shutdown at any moment, and a bench that stops reading or outgrows its memory. test/run.stet runs
+the built server at its limits on terms and obligations, with a million lines, with 600,000 signals
+at the start, with 20,000 aliases, with millions of triggers in bursts, with 60 benches at once, and
+through a shutdown while 20 are streaming.
