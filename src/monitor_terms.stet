@@ -22,12 +22,15 @@ pub proof fn gives_what_is_settled(monitor: Monitor, verdict: Verdict) {
 
   if not is_due { return }
   if monitor.verdicts().get(verdict.number - 1) is some(given) {
+    // The one that was given is right too, so they're the same.
     meaning.verdict_is_unique(monitor.stream(), verdict, given, monitor.timing())
   } else {
     // Its obligation is still open, so the only verdict that the stream bears out is undecided.
     prove monitor.obligations.open.items()[verdict.number - 1 - monitor.verdicts().size]
       == verdict.triggered
     standing = monitor.evidence.verdict(verdict.number, verdict.triggered)
+
+    // That one is right, so no other can be.
     meaning.verdict_is_unique(monitor.stream(), verdict, standing, monitor.timing())
   }
 }
