@@ -82,6 +82,9 @@ pub fn Run.accept<E>(edit self, line: Str, send: fn(Str) fails E) -> Bool uses n
   claim if succeeds and result { @can_go_on() }
   claim if succeeds and not result { @has_judged_all() and @has_ended(:done) }
   claim if fails Refusal or fails scan.ParseError { @has_stopped_at(old @heard) }
+  claim if fails Refusal(_) {
+    after command.parse(_, _, _) returned :alias(_) { Run.add_alias failed _ }
+  }
 
   match take command.parse(line, edit @signals, @aliases) {
     :blank => {}
