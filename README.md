@@ -145,19 +145,21 @@ terms (comparisons and `not`s) in its rules, 100,000 obligations open at once, a
 Only that memory limits its aliases, and about 130,000 of the longest would fill it.
 
 ## What's proved and what's tested
-The proofs start from each line as it was parsed, and from whether each condition is true of the
-signals. They end where a reply is written as a line, and handed to the connection. Four files say
-what's right in between: src/script.stet for a bench's commands, src/openings.stet for when a rule's
-obligations open, src/meaning.stet for their verdicts, and src/history.stet for the order of those,
-the `unchecked` lines and the summary.
+The proofs cover which verdicts and summary a run gets, and when. They take it on trust that each
+line is read correctly, that each rule's conditions are evaluated correctly, and that each reply is
+worded correctly and delivered. Those jobs are only tested.
+
+Four files say what's right: src/script.stet for a bench's commands, src/openings.stet for when a
+rule's obligations open, src/meaning.stet for their verdicts, and src/history.stet for the order of
+those, the `unchecked` lines and the summary.
 
 These are **proved** for every run:
 
-- A line is never accepted if it makes a bare word the name of a signal that a rule or the first
-  timestamp names, or an alias that's used there, so no such run gets a verdict. That error is only
-  given for a name that is both.
-- Once a change's name and value have been read, it goes to the signal that its alias was declared
-  for, or else to the signal of that name, and to no other. If no rule names that, it goes to none.
+- A run gets no verdict if a bare word (one without quotes) in a rule is also a rule's signal, or a
+  signal or alias that the first timestamp gives a value. The line that brings the two together is
+  refused, and no other line gets that error.
+- A change goes to the signal that it names, directly or by an alias, and to no other. It's ignored
+  if that signal wasn't found in any rule.
 - No two aliases have the same name, and no alias's name is a rule's signal or an alias's SIGNAL. A
   well-formed `alias` line is refused if it would break that or the stream has started, and only
   then.
@@ -172,8 +174,8 @@ These are **proved** for every run:
 - After each line, the run has sent just the passes, failures and cancellations that the stream has
   settled, and nothing that comes later can overturn one.
 - By the end each trigger that rose and lasted long enough has had exactly one verdict, however many
-  overlap, and no other has had any. That leaves out an opening at an aborted run's last timestamp,
-  if that wasn't complete. What was still open is undecided.
+  overlap, and no other has had any. What was still open is undecided. If a run is aborted before
+  its last timestamp is complete, nothing opens at that timestamp.
 - Verdicts are sent in the order that NOTES.md gives.
 - The time to spare runs from the first response to the deadline, and is never negative.
 - The summary follows the last verdict, and has each requirement once, with the unexercised ones
@@ -182,24 +184,27 @@ These are **proved** for every run:
   cancelled. It's `unexercised` if it opened no obligation or all were cancelled, and only then.
 - Once the first timestamp is judged, each rule whose trigger was true there has had one `unchecked`
   line, in order and before any verdict, and no other rule has. The summary marks just those rules.
-- A run is only `done` after an `end`. No rule or change from a refused line counts, and aborting a
-  run judges no more of it.
+- A run is only `done` after an `end`. No rule or change from a refused line counts, though its time
+  may complete the timestamp before it. Aborting a run judges no more of it.
 - Every run is either `done` or aborted with its report, unless a write fails or a read finds the
   connection broken.
 
-They say nothing about a run after it's cut off, or after a panic, which would end only that
+The proofs say nothing about a run after it's cut off, or after a panic, which would end only that
 connection. That a signal has a value before a rule reads it is **checked at run time**, as are the
 limits on size and memory.
 
 The rest is **only tested**:
 
-- Parsing, which includes finding a rule's bare words and signals, and evaluating conditions.
+- Parsing, which includes finding a rule's bare words and signals.
+- Evaluating conditions: that each comparison reads the signal that it names and gets the right
+  answer, and that a rule's trigger, response, release and excuse aren't mixed up.
 - Which other lines are accepted or refused, and that a refused line doesn't complete a timestamp
   too soon.
 - That an extra `sync`, or a timestamp that changes nothing, changes no verdict, value or order.
 - That the limit on open obligations holds at an opening between timestamps.
-- The text of the replies: the names and numbers in a line, the deciding values, writing the
-  `true_at_start` mark, the totals in the last line, and `ok`, `aliased`, `synced` and `error`.
+- All the text of the replies: words such as `pass`, `fail`, `done` and `true_at_start`, the names
+  and numbers, the deciding values, and the totals in the last line.
+- Sending `ok`, `aliased`, `synced` and `error`, and that `synced` follows the verdicts it settles.
 - Connections: that each line is read, each reply arrives, a shutdown leaves time for the report, and
   one bench can't hold up another or take its place. The compiler does check that a run reads no
   clock or shared state.
