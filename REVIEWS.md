@@ -58,3 +58,61 @@ and the bench gets a reset with no reason or report. 130,000 fit.
   small bench beside six busy ones, a shutdown with those running, and a restart.
 - A first line that looks like an HTTP request, such as the comment `# over HTTP/2`, aborts the run
   as if it had no `end`. That's how the server library holds off browsers, so I don't count it.
+
+## 2027-01-08, second review, at f75fb49
+One more bug, in which replies are lost. I saw no wrong verdict. The code hasn't changed since the
+review above, so its bug and questions stand.
+
+### Bug: after a bad line, a bench that's behind on its replies loses verdicts, the error and the report
+**Input.** A bench sends 5,000 triggers and then a bad line. As README.md asks, it goes on sending
+`sync` and reading, at about 200 replies a second:
+
+    import socket, time
+    s = socket.create_connection(("127.0.0.1", 9000))
+    lines = ["rule a: when s == 1 then l == 1 within 5ms", "at 0ms s=0 l=1"]
+    lines += [f"at {t}ms s={t % 2}" for t in range(1, 10_001)] + ["at 11s l=NaN", ""]
+    s.sendall("\n".join(lines).encode())
+    while replies := s.recv(2000):
+        print(replies.decode(), end="")
+        time.sleep(0.1)
+        try: s.send(b"sync 12s\n")
+        except OSError: pass
+
+**Right answer.** 5,000 passes, `error line 10003 …` and the `aborted` report. README.md promises
+those after a bad line, and none of NOTES.md's reasons for cutting a bench off applies.
+
+**What it did.** The connection was reset after about 14 s. The replies stopped partway through the
+passes, 500 to 1,000 short, with no `error` or report, so nobody is told which line was bad.
+With `end` in place of the bad line, verdicts and the `done` report are lost in the same way. Nothing
+is lost if the bench sends no more, or reads ten times as fast.
+
+### For the owner to decide
+1. **Should a bench that reads slowly, but never stops, be cut off?** Send that rule and 20,000
+   triggers with no bad line, and meanwhile read 200 bytes every 0.1 s. It's reset after one or two
+   minutes, with under 2,500 verdicts and no report. At 500 bytes it gets them all. NOTES.md only
+   warns one that "reads nothing for a minute". It's how the server library holds off a slow reader,
+   so I don't count it.
+2. **Should a bench be told of a word or name that differs from a rule's only in case?**
+   `rule a: when s == 1 then state != fault for 1s` / `at 0ms s=0 state=OK` / `at 1ms s=1` /
+   `at 2ms state=FAULT` / `end 2s` is `held`, with no warning. So is `lamp == on for 1s` when the
+   lamp goes out as `Lamp=off`. NOTES.md allows both.
+3. **Should a bare word clash with a signal that first turns up late?**
+   `rule a: when s == 1 then actual != wanted` / `at 0ms s=0 actual=on` / `at 1ms wanted=on` /
+   `at 2ms s=1` / `end` passes, though both signals are `on`. NOTES.md allows it, but a recording
+   needn't give every signal at its first timestamp.
+
+### What I tried, on the built server
+- 100,000 random comparisons against exact fractions, with numbers spelled in many ways: signs,
+  exponents, padding zeros, `-0`, and up to 309 digits. Every verdict and shown value was right.
+- Odd spellings of times, `NaN`, hex, decimal commas, a byte order mark, Latin-1, and the server's
+  own replies as input. Each was read correctly or refused. Both examples, cut at every byte, were
+  `aborted` with no pass, failure or cancellation that the whole run lacks.
+- On the real clock: 70 s of silence before and during a run, 140 s of writes that all end in the
+  middle of a line, and a verdict while the next line is half sent. All were answered.
+- Ten million timestamps that each bring a new name and word, 60 benches with 100,000 obligations
+  open each, and 5,000 connections that were reset. All was well.
+- A run that stays at exactly 100,000 open obligations, with a lasting trigger, takes about 25 s for
+  a million lines. Just under the limit it takes 2 s.
+- A bench that's already running got each `synced` within 10 ms beside one that was sent 100,000
+  verdicts of 1,000 signals. But a newcomer waited 5 s just after 20 replays started together, and
+  40 s after 100. That's the server library's queue for new callers, so I don't count it.
