@@ -81,3 +81,31 @@ test error_in {
 expect error_in("at 5 lamp=on").starts_with("4: expected a time such as 50ms")
 
 test "any line is parsed or refused" (line: Text) { expect not error_in(line).is_empty() }
+
+const whole_lines: List<Text> = [
+  `rule a.1: when (b>=-1.5e3 or lamp == "on") for 2ms then not c<1 within 5us until b != 2`,
+  "rule a:\twhen b > 1 then lamp == on for 1s unless lamp == off",
+  "alias BCM.Out for lamp",
+  " at 5ns\tother=3\rlamp = on ",
+  "sync 5ns",
+  "end 5ns",
+  "",
+]
+
+test "wherever a `#` is put, it only hides text if it starts the line or follows a blank" (
+  comment: Text,
+) {
+  for whole in whole_lines {
+    for at in 0..=whole.size {
+      before = whole[..at]
+      line = "{before}#{comment}{whole[at..]}"
+      if before.bytes.last() is some(last) and last is not ' ' | '\t' {
+        expect error_in(line) == "{at + 1}: a comment needs a space before its #"
+      } else if error_in(before) == "no error" {
+        expect parsed(line) == parsed(before)
+      } else {
+        expect parsed(line) fails _
+      }
+    }
+  }
+}
