@@ -54,6 +54,7 @@
 - A change that's sent under an alias at the first timestamp names both the alias and its signal, so
   neither can be a bare word.
 - A signal that no rule names still needs a well-formed name and value, so `vin=1HG` is a bad line.
+- A line with a misplaced `#` gets that error, even if it has an earlier fault in its syntax.
 - The time of a `sync` or an `end` is a timestamp too, so one that comes before the starting values
   aborts the run.
 - A last line with no line ending may have been cut short, so it isn't read, even if it's `end`.

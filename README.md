@@ -45,8 +45,9 @@ The server replies:
     done passed=0 failed=1 undecided=1 unexercised=1
 
 ## What a bench sends
-One command on each line, with all the rules and aliases first. `#` starts a comment. Read the
-replies while you send a long stream, since the server stops reading from a bench that doesn't.
+One command on each line, with all the rules and aliases first. A `#` starts a comment at the
+start of a line or after a space or a tab, and any other `#` outside a comment makes a bad line. Read
+the replies while you send a long stream, since the server stops reading from a bench that doesn't.
 
 | Command | Meaning |
 |-|-|

@@ -63,6 +63,7 @@ pub fn parse(line: Str, edit signals: Signals, aliases: Aliases) -> Command {
   }
 
   var input = syntax.scanner(line)
+  syntax.expect_blank_before_comment(input)
   if input.skip_to_token() is none { return :blank }
 
   command: Command = if eat_keyword(edit input, "at") {

@@ -98,7 +98,7 @@ test "wherever a `#` is put, it only hides text if it starts the line or follows
   for whole in whole_lines {
     for at in 0..=whole.size {
       before = whole[..at]
-      line = "{before}#{comment}{whole[at..]}"
+      line = "{before}#{comment.replace("\n", "")}{whole[at..]}"
       if before.bytes.last() is some(last) and last is not ' ' | '\t' {
         expect error_in(line) == "{at + 1}: a comment needs a space before its #"
       } else if error_in(before) == "no error" {

@@ -13,6 +13,14 @@ const token_bytes = ascii_set_where(c => name_bytes.has(c) or c == '+')
 
 pub fn scanner(line: Str) -> Scanner { scan.new(line, scan.Comments { line: "#" }) }
 
+// A `#` that touches what's before it may be part of a value, as in `123#DEADBEEF`, so it mustn't
+// hide the rest of the line.
+pub fn expect_blank_before_comment(input: Scanner) {
+  if input.text.find('#') is some(at) and at > 0 and input.text[at - 1] is not ' ' | '\t' {
+    fail input.error_at(at, "a comment needs a space before its #")
+  }
+}
+
 pub fn eat_keyword(edit input: Scanner, keyword: Str) -> Bool {
   input.eat_keyword(keyword, token_bytes)
 }
