@@ -843,3 +843,36 @@ test "a comment starts a line or follows a blank, and may hold a `#`" with scena
       ]
   })
 }
+
+test "an alias's name can't be an earlier rule's bare word, though it can be in quotes"
+    with scenarios {
+  rule = "rule r: when go == 1 and req == p then actual !="
+  rest = "alias wanted for req\nat 0ms go=0 actual=p req=p\nat 1ms go=1 wanted=p\nend"
+  with_server(() => {
+    expect report_on(["{rule} wanted", rest]) == [
+      `error line 2: wanted is both a word and a signal; write "wanted" if the word is meant`,
+      "requirement r unexercised",
+      "aborted passed=0 failed=0 undecided=0 unexercised=1",
+    ]
+    expect report_on(["{rule} \"wanted\"", rest]).last()
+      == "done passed=1 failed=0 undecided=0 unexercised=0"
+  })
+}
+
+test "a rule's bare word can't be either name of an earlier alias" with scenarios {
+  word = each("wanted", "W")
+  with_server(() => {
+    expect report_on([
+      "alias W for wanted",
+      "rule a: when s == 1 then actual != {word}",
+      "at 0ms s=0 actual=on",
+      "at 1ms W=on s=1",
+      "end",
+    ])
+      == [
+        "aliased W",
+        "error line 2: {word} is both a word and a signal; write \"{word}\" if the word is meant",
+        "aborted passed=0 failed=0 undecided=0 unexercised=0",
+      ]
+  })
+}
