@@ -33,6 +33,8 @@ pub fn Aliases.has(self, name: Str) -> Bool { @by_name.has(name) }
 
 pub fn Aliases.has_one_for(self, signal: Str) -> Bool { @signals.has(signal) }
 
+pub fn Aliases.mention(self, name: Str) -> Bool { @has(name) or @has_one_for(name) }
+
 // Returns none for a name that isn't an alias.
 pub fn Aliases.signal_for(self, name: Str) -> read Text? {
   // Every change comes through here, so a run with no aliases skips the lookup.

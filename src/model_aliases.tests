@@ -39,6 +39,13 @@ fn Bench.word_errors(self, signals: [Text]) -> List<Text> {
     .map(word => "{word} is both a word and a signal; write \"{word}\" if the word is meant")
 }
 
+// A clash with a word is only reported if there's no other.
+fn Bench.clashes(self) -> List<Text> {
+  errors = @alias_errors()
+  if not errors.is_empty() { return errors }
+  @word_errors(@signals + @aliases.map(alias => copy alias.0) + @aliases.map(alias => copy alias.1))
+}
+
 fn Bench.add_alias(edit self, edit rng: Rng) {
   name = random_name(edit rng)
   signal = random_name(edit rng)
@@ -47,7 +54,7 @@ fn Bench.add_alias(edit self, edit rng: Rng) {
   errors: List<Text> = if is_repeat {
     ["there's already an alias named {name}"]
   } else {
-    @alias_errors()
+    @clashes()
   }
 
   @lines.push(Line { text: "alias {name} for {signal}", alias: name, errors })
@@ -64,9 +71,7 @@ fn Bench.add_rule(edit self, edit rng: Rng) {
     @bare_words.push(word)
   }
 
-  var errors = @alias_errors()
-  if errors.is_empty() { errors = @word_errors(@signals) }
-  @lines.push(Line { text, twin: text, errors })
+  @lines.push(Line { text, twin: text, errors: @clashes() })
 }
 
 fn Bench.add_changes(edit self, edit rng: Rng, time: Int, written: [Text]) {

@@ -55,6 +55,9 @@ pub type Run {
 }
   // No run gets as far as a verdict with a bare word that's also a signal.
   claim every word in @heard.bare_words { not @heard.signal_names.has(word) }
+  claim every alias in @heard.aliases {
+    not @heard.bare_words.has(alias.name) and not @heard.bare_words.has(alias.signal)
+  }
   // No name in an `at` line could mean two signals.
   claim every name: Text { not @heard.has_alias_clash_over(name) }
   claim every j, later in @heard.aliases {
@@ -175,7 +178,9 @@ fn Run.add_alias(edit self, alias: Alias) {
     == ((old @heard).latest_time() is not none
       or (any earlier in old @heard.aliases { earlier.name == alias.name })
       or (old @heard).after(:alias(alias)).has_alias_clash_over(alias.name)
-      or (old @heard).after(:alias(alias)).has_alias_clash_over(alias.signal))
+      or (old @heard).after(:alias(alias)).has_alias_clash_over(alias.signal)
+      or (old @heard).bare_words.has(alias.name)
+      or (old @heard).bare_words.has(alias.signal))
 
   if @position is not :not_started {
     fail Refusal { message: "aliases have to come before the stream" }

@@ -70,13 +70,13 @@ pub spec fn Run.can_go_on(self) -> Bool {
     }
 }
 
-// Its vocabulary has every bare word, and every signal for as long as another rule may come.
+// It knows every bare word, and every signal for as long as another rule may come.
 spec fn Run.knows_all_names(self) -> Bool {
   every name: Text {
     @vocabulary.bare_words.has(name) == @heard.bare_words.has(name)
       and @vocabulary.signals.has(name) == @heard.rule_signals.has(name)
       and if @position is :not_started {
-        @vocabulary.signals.has(name) == @heard.signal_names.has(name)
+        (@vocabulary.signals.has(name) or @aliases.mention(name)) == @heard.signal_names.has(name)
       }
   }
 }

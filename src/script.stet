@@ -13,7 +13,7 @@ pub spec data Script {
   aliases: List<Alias> = [],
   bare_words: List<Text> = [],
   rule_signals: List<Text> = [],
-  signal_names: List<Text> = [],  // from the rules and the first timestamp
+  signal_names: List<Text> = [],  // from the rules, the aliases and the first timestamp
   readings: List<Reading> = [],   // every change, with no trace of which line it was on
   complete_times: List<Nanos> = [],
   open_time: Nanos? = none,  // More changes may come with this timestamp.
@@ -29,7 +29,11 @@ pub spec fn Script.after(self, command: Command) -> Script {
       rule_signals: @rule_signals + names.signals,
       signal_names: @signal_names + names.signals,
     }
-    :alias(alias) => Script { ..self, aliases: @aliases + [alias] }
+    :alias(alias) => Script {
+      ..self,
+      aliases: @aliases + [alias],
+      signal_names: @signal_names + [alias.name, alias.signal],
+    }
     :at(time, changes, others) => Script {
       ..@reaching(time).naming(others),
       readings: @readings + readings_of(time, changes),
