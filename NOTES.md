@@ -1,9 +1,7 @@
 # Notes
 
 ## Open questions
-- May a bare word be an alias's name, as in `lamp == DI_07` with `alias DI_07 for switch`? It may
-  well mean the signal, so for now rule 8 refuses the run if the first timestamp has `DI_07=`, as it
-  would with no alias. The `alias` line alone isn't refused, so that one list serves any rules.
+None.
 
 ## Rules that must always hold
 1. A pass or a failure is what the signals really showed. A response exactly at its deadline passes.
@@ -15,7 +13,7 @@
 6. A requirement that was never triggered, or has only cancelled verdicts, is never `passed`.
 7. Another bench on the same server can't change my verdicts.
 8. I never get a verdict from a run where a bare word in a rule is also a signal that a rule or the
-   first timestamp names.
+   first timestamp names, or is in an `alias` line.
 9. I'm told of every rule whose trigger was true at the start, and of no other.
 10. An obligation is only cancelled if its excuse was true while it was open.
 11. Once the stream has started, an extra `sync`, or a timestamp that changes nothing, never changes
@@ -47,12 +45,7 @@
   requirement with only cancelled verdicts shows none.
 - Whole numbers are compared and shown exactly. So is any number beyond ±2^53, which can have up to
   309 significant digits. The rest are rounded to 64-bit floats, so `0.10000000000000001` is `0.1`.
-- Names and words are case-sensitive.
-- The line that first makes a bare word a signal's name too is a bad line. If it has some other
-  fault as well, the error gives that one. A word in quotes never clashes, and nor does a signal
-  that no rule names and that first turns up after the first timestamp.
-- A change that's sent under an alias at the first timestamp names both the alias and its signal, so
-  neither can be a bare word.
+- A line that makes a bare word clash, and has some other fault as well, gets the other's error.
 - A signal that no rule names still needs a well-formed name and value, so `vin=1HG` is a bad line.
 - A line with a misplaced `#` gets that error, even if it has an earlier fault in its syntax.
 - The time of a `sync` or an `end` is a timestamp too, so one that comes before the starting values

@@ -67,8 +67,8 @@ that long, or `until` the release has been true.
   and a signal is always of the kind that the rules compare it with. A rule may write a word in
   double quotes, as in `gear == "park"`, but an `at` line may not.
 - **Two signals can't be compared with each other.** So a bare word can't also be the name of a
-  signal that a rule names or that the first timestamp gives a value, nor an alias that's used
-  there. The line that brings the two together is a bad line. A word in quotes always means the
+  signal that a rule names or that the first timestamp gives a value, nor any alias's NAME or
+  SIGNAL. The line that brings the two together is a bad line. A word in quotes always means the
   word, and never clashes.
 - **A signal may have several aliases,** such as `alias DO_03 for lamp`, even if no rule names it.
   Its own name still works, and replies use that, except that an error with a column gives the name
@@ -145,6 +145,15 @@ A line can have 16,384 bytes, and a name 128. A condition can nest 32 deep. A ru
 terms (comparisons and `not`s) in its rules, 100,000 obligations open at once, and 64 MiB of memory.
 Only that memory limits its aliases, and about 130,000 of the longest would fill it.
 
+## What you get no warning of
+- **Names and words are case-sensitive.** `state != fault` is true at `state=FAULT`.
+- **A misspelled signal** in an `at` or `alias` line is taken for one that no rule names. So after
+  `Lamp=off` or `lmap=off`, `lamp` keeps its old value.
+- **A signal that no rule or alias names, and that first turns up after the first timestamp,** clashes
+  with no word. `actual != wanted` then compares with the word `wanted`, whatever that signal does.
+- **Lines after `end` are ignored.** If two recordings are joined, the first one's `end` hides all of
+  the second.
+
 ## What's proved and what's tested
 The proofs cover which verdicts and summary a run gets, and when. They take it on trust that each
 line is read correctly, that each rule's conditions are evaluated correctly, and that each reply is
@@ -156,14 +165,14 @@ those, the `unchecked` lines and the summary.
 
 These are **proved** for every run:
 
-- A run gets no verdict if a bare word (one without quotes) in a rule is also a rule's signal, or a
-  signal or alias that the first timestamp gives a value. The line that brings the two together is
-  refused, and no other line gets that error.
+- A run gets no verdict if a bare word (one without quotes) in a rule is also a rule's signal, a
+  signal that the first timestamp gives a value, or either name in an `alias` line. The line that
+  brings the two together is refused, and no other line gets that error.
 - A change goes to the signal that it names, directly or by an alias, and to no other. It's ignored
   if that signal wasn't found in any rule.
 - No two aliases have the same name, and no alias's name is a rule's signal or an alias's SIGNAL. A
-  well-formed `alias` line is refused if it would break that or the stream has started, and only
-  then.
+  well-formed `alias` line is refused if it would break that, has a rule's bare word or comes after
+  the stream has started, and only then.
 - Every rule is shown each complete timestamp once, and in order. Each signal then has the last value
   that it was given at or before that time, whichever lines the changes were on.
 - Each verdict's outcome and times are what the stream shows, and no other verdict would be. Nothing

@@ -55,7 +55,6 @@ pub type Command =
   | end(Nanos?)
 
 // A rule adds the signals that it names. Of a change to any other signal, only the name is kept.
-// An alias that's used is kept among those `others` too, since a bare word could have meant it.
 pub fn parse(line: Str, edit signals: Signals, aliases: Aliases) -> Command {
   claim signals.has_values_of(old signals)
   claim if succeeds and result is :at(_, changes, others) {
@@ -137,18 +136,11 @@ fn parse_changes(
     invariant are_routed(changes, others, signals, aliases)
 
     WrittenChange { name, value, value_start } = read_change(edit input)
-    aliased = aliases.signal_for(name)
-    found = signals.find(aliased else name, value.kind()) catch e {
+    found = signals.find(aliases.signal_for(name) else name, value.kind()) catch e {
       fail input.error_at(value_start, "expected a {e.expected.name} for {name}")
     }
 
-    if found is some(signal) {
-      changes.push(Change { signal, value })
-    } else if aliased is some(unnamed) {
-      others.push(unnamed)
-    }
-
-    if found is none or aliased is not none { others.push(name) }
+    if found is some(signal) { changes.push(Change { signal, value }) } else { others.push(name) }
   }
 
   (changes, others)
@@ -165,13 +157,12 @@ inline fn read_change(edit input: Scanner) -> WrittenChange {
 }
 
 // Each change that was read went to the signal that its name means, in order, and to no other.
-// The others are just the names, written or meant, that no rule has.
+// The others are just the names that mean no rule's signal.
 spec fn are_routed(changes: [Change], others: [Text], signals: Signals, aliases: Aliases) -> Bool {
   changes == read_change.calls.filter_map(call => routed(try call.result, signals, aliases))
     and every name: Text {
       others.has(name) == any read_change(_) returned written {
-        (name == written.name or name == aliases.meaning_of(written.name))
-          and (signals.id_of(name) is none or (name == written.name and aliases.has(name)))
+        name == written.name and signals.id_of(aliases.meaning_of(name)) is none
       }
     }
 }

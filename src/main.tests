@@ -776,14 +776,13 @@ test "the line that makes a name both an alias and a signal is refused" with sce
   })
 }
 
-test "a starting value under an alias clashes with a bare word by either name" with scenarios {
+test "an alias clashes with a bare word by either name" with scenarios {
   rule = "rule moves: when go == 1 then actual != wanted within 5ms"
   (name, signal) = each(("W", "wanted"), ("wanted", "unused"), ("wanted", "actual"))
   with_server(() => {
     start = "at 0ms go=0 actual=park {name}=park"
     expect report_on([rule, "alias {name} for {signal}", start, "at 1ms go=1", "end 1s"]) == [
-      "aliased {name}",
-      `error line 3: wanted is both a word and a signal; write "wanted" if the word is meant`,
+      `error line 2: wanted is both a word and a signal; write "wanted" if the word is meant`,
       "requirement moves unexercised",
       "aborted passed=0 failed=0 undecided=0 unexercised=1",
     ]

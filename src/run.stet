@@ -157,6 +157,9 @@ fn Run.add_rule(edit self, take rule: Rule, names: Names) {
   }
 
   if @vocabulary.add(names) is some(word) { fail clash_over(word) }
+  if names.bare_words.first_where(each => @aliases.mention(each)) is some(word) {
+    fail clash_over(word)
+  }
 
   @heard = proof_only(@heard.after(:rule(rule, names)))
   @requirements.add(rule)
@@ -169,6 +172,7 @@ fn Run.add_alias(edit self, alias: Alias) {
   }
 
   claim if fails { @has_stopped_at(old @heard) }
+  claim before clash_over(word) { (old @heard).after(:alias(alias)).has_clash_over(word) }
   claim before alias_clash_over(name) {
     (old @heard).after(:alias(alias)).has_alias_clash_over(name)
   }
@@ -197,6 +201,8 @@ fn Run.add_alias(edit self, alias: Alias) {
   if alias.signal == alias.name or @aliases.has(alias.signal) {
     fail alias_clash_over(alias.signal)
   }
+
+  if @vocabulary.bare_word_among([alias.name, alias.signal]) is some(word) { fail clash_over(word) }
 
   @heard = proof_only(@heard.after(:alias(alias)))
   @aliases.add(alias)

@@ -194,16 +194,17 @@ test "a line that misuses an alias in several ways gets the first reason" {
   expect last_reply("alias X for b\n{lines}") == reason
 }
 
-test "an alias that the first timestamp doesn't use clashes with no bare word" {
-  expect last_reply("""
-    rule s: when gear == park then lock == shut
-    alias P for park
-    alias shut for b
-    at 0s a=0 b=0 gear=drive lock=shut
-    at 1s a=1 shut=1 gear=park P=1
-    end
-    """)
-    == "done passed=2 failed=0 undecided=0 unexercised=0"
+test "an alias clashes with a bare word even if it's never used, but any other fault comes first" {
+  (lines, reason) = each(
+    ("alias P for park", `park is both a word and a signal; write "park" if the word is meant`),
+    ("alias shut for b", `shut is both a word and a signal; write "shut" if the word is meant`),
+    ("at 0s\nalias P for park", "aliases have to come before the stream"),
+    ("alias P for b\nalias P for park", "there's already an alias named P"),
+    ("alias b for park", "b is both an alias and a signal"),
+    ("alias park for park", "park is both an alias and a signal"),
+    ("alias P for q\nrule t: when P == q then b == 1", "P is both an alias and a signal"),
+  )
+  expect last_reply("rule s: when gear == park then lock == shut\n{lines}") == reason
 }
 
 // Returns a whole run's verdicts, any refusal and its summary.
