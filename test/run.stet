@@ -1,18 +1,10 @@
-// Checks the built server over real sockets, at its limits and with many benches. It gets the
-// program's path in PROGRAM, and a free port in PORT.
-import exec
+// Checks the built server over real sockets, at its limits and with many benches.
 import net
-import settings
 import tasks
+import ./harness { expect_line, read_to_end, replies_to, start_server, stop_server }
 
 fn main() {
-  program = Env.get("PROGRAM") else panic("PROGRAM isn't set")
-  port = settings.port("PORT") else panic("PORT isn't set")
-  command = exec.any_program(program, ["--listen", "127.0.0.1:{port}"])
-  :started(server) = exec.start(command, exec.Start { output: :pipe, error: :inherit })
-    else panic("the server didn't start")
-  if Exec.stream(server, :output)?.next() is none { panic("the server didn't start") }
-
+  (server, port) = start_server()
   check_missing_end(port)
   check_many_benches(port)
   check_long_stream(port)
@@ -21,25 +13,10 @@ fn main() {
   check_largest_start(port)
   check_many_aliases(port)
   check_bursts(port)
-  check_busy_shutdown(port, () => {
-    if exec.stop(server, :term, 10s) is not :exited(0) { panic("the server didn't stop cleanly") }
-  })
+  check_busy_shutdown(port, () => stop_server(server))
 }
 
-// Sends all of a run while it reads the replies, and returns those.
-fn replies_to(port: net.Port, lines: Str) -> Text {
-  bench = net.connect("127.0.0.1", port)
-  (_, replies) = tasks.all(
-    () => {
-      bench.add(lines.bytes)
-      _ = Net.shutdown(bench)
-    },
-    () => read_to_end(bench),
-  )
-  replies
-}
-
-// The same, but keeps only the last of the replies, and stops at a reset as well as a close.
+// Like replies_to, but keeps only the last of the replies, and stops at a reset as well as a close.
 fn last_replies_to(bench: net.Conn, lines: Str) -> Text {
   (_, ending) = tasks.all(
     () => Net.write(bench, lines),
@@ -53,16 +30,6 @@ fn last_replies_to(bench: net.Conn, lines: Str) -> Text {
     },
   )
   ending
-}
-
-fn read_to_end(bench: net.Conn) -> Text {
-  var received = List<u8>()
-  while bench.next() is some(bytes) { received.extend(bytes) }
-  received.utf8_lossy()
-}
-
-fn expect_line(replies: Str, line: Str) {
-  if not replies.lines().has(line) { panic("no `{line}` in ...{replies.last_bytes(500)}") }
 }
 
 const lamp_rule = """
@@ -235,7 +202,7 @@ fn bursts() -> Text {
 }
 
 // Each bench has sent more than the server can judge before it has to stop.
-fn check_busy_shutdown(port: net.Port, stop_server: concurrent fn()) {
+fn check_busy_shutdown(port: net.Port, shut_down: concurrent fn()) {
   var rules = "", stream: Text = "at 0s go=0\n"
   for i in 0..2000 { rules.add("rule r{i}: when go == 1 then go == 1\n") }
   for i in 1..=100_000 { stream.add("at {i}s\n") }
@@ -253,7 +220,7 @@ fn check_busy_shutdown(port: net.Port, stop_server: concurrent fn()) {
     () => tasks.map(benches, bench => last_replies_to(bench, stream)),
     () => {
       _ = tasks.sleep(200ms)
-      stop_server()
+      shut_down()
     },
   )
   for ending in endings {
