@@ -61,4 +61,6 @@ None.
   The bench then has about three seconds to read its replies, before it may be cut off.
 - The server has a place for about one bench for each 128 MiB of its memory. When all are taken, a
   newcomer gets `error the server is full`, or replaces a connection that has sent no line.
+- A bench whose run is over keeps its place until it closes its side, or for just over four minutes
+  from when the last reply was handed to the network. A newcomer can't take it sooner.
 - There's no quota for a host, so one may take every place.

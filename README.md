@@ -141,6 +141,10 @@ they change no count or status.
 A bad line, a missing `end`, an hour of silence or a shutdown gets `error` and the reason. The same
 report follows, but its last line starts with `aborted`. Only trust a run that's `done`.
 
+Once a run is over, whatever the bench sends gets no reply. It sees the connection close right after
+the last reply, and has four minutes from when that's sent to read them all. Then close your own side
+too, or the run keeps its place on the server for those four minutes.
+
 A line can have 16,384 bytes, and a name 128. A condition can nest 32 deep. A run can have 10,000
 terms (comparisons and `not`s) in its rules, 100,000 obligations open at once, and 64 MiB of memory.
 Only that memory limits its aliases, and about 130,000 of the longest would fill it.
@@ -153,6 +157,8 @@ Only that memory limits its aliases, and about 130,000 of the longest would fill
   with no word. `actual != wanted` then compares with the word `wanted`, whatever that signal does.
 - **Lines after `end` are ignored.** If two recordings are joined, the first one's `end` hides all of
   the second.
+- **A bench that reads very slowly may be cut off without a report.** Reading 50 KB a second while
+  replies wait, which is about 500 short verdicts, is safe with Linux's usual socket buffers.
 
 ## What's proved and what's tested
 The proofs cover which verdicts and summary a run gets, and when. They take it on trust that each
@@ -229,4 +235,5 @@ one whose recording was rewritten to need none. src/main.tests covers connection
 shutdown at any moment, and a bench that stops reading or outgrows its memory. test/run.stet runs
 the built server at its limits on terms and obligations, with a million lines, with 600,000 signals
 at the start, with 20,000 aliases, with millions of triggers in bursts, with 60 benches at once, and
-through a shutdown while 20 are streaming.
+through a shutdown while 20 are streaming. test/behind.stet has benches that read slowly and go on
+sending after their runs.

@@ -87,6 +87,12 @@ pub fn parse(line: Str, edit signals: Signals, aliases: Aliases) -> Command {
   command
 }
 
+// Such a line is the last of its run, whether it's accepted or not.
+pub fn is_end(line: Str) -> Bool {
+  var input = syntax.scanner(line)
+  eat_keyword(edit input, "end")
+}
+
 // NAME: when CONDITION [for TIME] then CONDITION [within TIME] [for TIME | until CONDITION]
 //   [unless CONDITION]
 fn parse_rule(edit input: Scanner, edit signals: Signals, edit names: Names) -> Rule {
