@@ -4,6 +4,7 @@ import ./harness { expect_line, replies_to, start_server, stop_server }
 
 fn main() {
   (server, port) = start_server()
+  check_any_backlog(port)
   check_at_limit(port)
   stop_server(server)
 }
@@ -50,4 +51,22 @@ fn check_at_limit(port: net.Port) {
     "requirement a undecided pass=400000 fail=0 undecided=100000 least_spare=0ms",
   )
   expect_line(replies, "done passed=0 failed=0 undecided=1 unexercised=0")
+}
+
+// Another rule fills the run with obligations of each kind, and leaves room for just one more.
+fn check_any_backlog(port: net.Port) {
+  for owed in ["l == 0 within 999s", "l == 1 for 999s", "l == 1 until l == 2"] {
+    _ = expect_about_as_quick(port, owed, with_backlog(owed, 99_990), with_backlog(owed, 99_999))
+  }
+}
+
+fn with_backlog(owed: Str, count: Int) -> Text {
+  var lines: Text = """
+    rule backlog: when go == 1 then {owed}
+    rule a: when s == 1 for 500us then l == 0 within 2ms
+    at 0ms go=0 s=0 l=1
+
+    """
+  for time in 1..=2 * count { lines.add("at {time}ns go={time % 2}\n") }
+  lines + toggles(100_000)
 }
