@@ -140,6 +140,12 @@ fn Evidence.standing(self, triggered: Nanos) -> (Outcome, Int) {
   }
 }
 
+// When time alone would settle an obligation that's open.
+fn Evidence.expiry(self, triggered: Nanos) -> Int? {
+  responded = @response_to(triggered) else return triggered + @timing.within
+  if @timing.hold is :lasting(length) { responded + length } else { none }
+}
+
 fn Evidence.verdict(self, number: Int, triggered: Nanos) -> Verdict {
   claim if @covers(triggered) { @stream().bears_out(result, @timing) }
 
@@ -261,6 +267,28 @@ pub fn Monitor.opening_before(self, time: Nanos) -> Nanos? {
 
   opening = try @evidence.next_opening
   if opening < time { Nanos(opening) } else { none }
+}
+
+// The moments before `time` at which obligations close, if nothing changes until then.
+pub fn Monitor.closings_before(self, time: Nanos) -> List<Int> {
+  var closings = List<Int>()
+  for triggered in @obligations.open {
+    expiry = @evidence.expiry(triggered) else break
+    if expiry >= time { break }
+    closings.push(expiry)
+  }
+
+  opening = @opening_before(time) else return closings
+  var opened = copy @evidence
+  opened.advance(opening)
+  _ = opened.observe(@evidence.last_facts else panic("a trigger was seen to rise"))
+  if opened.standing(opening).0.grade is not :undecided {
+    closings.push(opening)
+  } else if opened.expiry(opening) is some(expiry) and expiry < time {
+    closings.push(expiry)
+  }
+
+  closings
 }
 
 // Moves on to a later timestamp. The last facts held right up to it, which settles an opening and

@@ -130,6 +130,25 @@ test "a deadline stays open until its own timestamp has been observed" {
   ]
 }
 
+type Short = Int where 0 <= it <= 9
+
+test "a monitor foresees just the closings that waiting brings" (
+  debounce: Short,
+  within: Short,
+  length: Short,
+  stream: List<(Short, Facts)>,
+) {
+  for hold in [Hold.nothing, Hold.lasting(length), Hold.until_release] {
+    var monitor = Monitor(Timing { debounce, within, hold }), now: Nanos = 0
+    for (gap, facts) in stream {
+      _ = monitor.observe(facts)
+      now += 1 + gap
+      foreseen = monitor.closings_before(now)
+      expect foreseen == monitor.advance(now).map(verdict => verdict.at).filter(at => at < now)
+    }
+  }
+}
+
 type Burst = Int where 500 <= it <= 1000
 type Few = Int where 0 <= it <= 20
 

@@ -166,13 +166,7 @@ pub fn Requirements.first_overflow(self, room: Int, time: Nanos) -> Nanos? {
   openings = @list.filter_map(each => each.monitor.opening_before(time)).sorted()
   if openings.size <= room { return none }
 
-  var closings = List<Int>()
-  for each in @list {
-    var trial = copy each.monitor
-    for verdict in trial.advance(time) { closings.push(verdict.at) }
-  }
-
-  closings.sort()
+  closings = @list.flat_map(each => each.monitor.closings_before(time)).sorted()
   for index, opening in openings {
     closed = closings.partition_point(closing => closing <= opening)
     if index + 1 - closed > room { return opening }
