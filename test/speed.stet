@@ -4,6 +4,8 @@ import ./harness { expect_line, replies_to, start_server, stop_server }
 
 fn main() {
   (server, port) = start_server()
+  check_turns(port)
+  check_idle_rules(port)
   check_any_backlog(port)
   check_at_limit(port)
   stop_server(server)
@@ -69,4 +71,54 @@ fn with_backlog(owed: Str, count: Int) -> Text {
     """
   for time in 1..=2 * count { lines.add("at {time}ns go={time % 2}\n") }
   lines + toggles(100_000)
+}
+
+// Repeats some lines, with each number from 0 in place of `I`.
+fn numbered(count: Int, lines: Str) -> Text {
+  List.filled_by(count, i => lines.replace("I", "{i}")).join("")
+}
+
+fn check_idle_rules(port: net.Port) {
+  var stream = ""
+  for time in 1..=3_600_000 {
+    changes = match time % 1000 {
+      100 => " s0=1"
+      130 => " l0=1"
+      500 => " s0=0 l0=0"
+      else => ""
+    }
+
+    stream.add("at {time}ms v={time}{changes}\n")
+  }
+
+  runs = [1, 2000].map(count => {
+    rules = numbered(count, "rule rI: when sI == 1 then lI == 1 within 50ms\n")
+    start = numbered(count, "at 0ms sI=0 lI=0\n")
+    "{rules}{start}{stream}end\n"
+  })
+
+  replies = expect_about_as_quick(port, "a replay with idle rules", runs[0], runs[1])
+  if replies.count("\npass ") != 3600 { panic("some passes are missing") }
+  expect_line(
+    replies,
+    "pass r0 3600 responded at=3599130ms trigger=3599100ms deadline=3599150ms response=3599130ms spare=20ms | s0=1 l0=1",
+  )
+  expect_line(replies, "done passed=1 failed=0 undecided=0 unexercised=1999")
+}
+
+fn check_turns(port: net.Port) {
+  replies = expect_about_as_quick(port, "rules that take turns", turns(1), turns(2000))
+  if replies.count("\npass ") != 200_000 { panic("some passes are missing") }
+  expect_line(
+    replies,
+    "pass r0 1 released at=2001ms trigger=1ms deadline=51ms response=1ms spare=50ms | s0=0 l0=1",
+  )
+  expect_line(replies, "done passed=2000 failed=0 undecided=0 unexercised=0")
+}
+
+fn turns(count: Int) -> Text {
+  var lines = numbered(count, "rule rI: when sI == 1 then lI == 1 within 50ms until sI == 0\n")
+  lines.add(numbered(count, "at 0ms sI=0 lI=1\n"))
+  for i in 0..400_000 { lines.add("at {i + 1}ms s{i % count}={1 - i / count % 2}\n") }
+  lines + "end\n"
 }
