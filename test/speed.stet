@@ -4,6 +4,7 @@ import ./harness { expect_line, replies_to, start_server, stop_server }
 
 fn main() {
   (server, port) = start_server()
+  check_any_idle_state(port)
   check_turns(port)
   check_idle_rules(port)
   check_any_backlog(port)
@@ -120,5 +121,30 @@ fn turns(count: Int) -> Text {
   var lines = numbered(count, "rule rI: when sI == 1 then lI == 1 within 50ms until sI == 0\n")
   lines.add(numbered(count, "at 0ms sI=0 lI=1\n"))
   for i in 0..400_000 { lines.add("at {i + 1}ms s{i % count}={1 - i / count % 2}\n") }
+  lines + "end\n"
+}
+
+// Each way that a rule can be left with nothing to do. The last fills the run nearly to its limit.
+fn check_any_idle_state(port: net.Port) {
+  for (idle, presses) in [
+    ("go == 2 then lI == 1", 1),
+    ("go == 1 then lI == 1 for 1ms", 1),
+    ("go == 1 for 999s then lI == 1", 1),
+    ("go == 1 then lI == 0 within 999s", 1),
+    ("go == 1 then lI == 0 within 999s until go == 1", 1),
+    ("go == 1 then lI == 1 for 999s unless go == 2", 1),
+    ("go == 1 then lI == 1 until go == 2", 50),
+  ] {
+    _ = expect_about_as_quick(port, idle, beside(1, idle, presses), beside(1999, idle, presses))
+  }
+}
+
+// A busy rule runs beside `count` idle ones, and the bench goes on logging their trigger unchanged.
+fn beside(count: Int, idle: Str, presses: Int) -> Text {
+  var lines = numbered(count, "rule rI: when {idle}\n")
+  lines.add("rule busy: when s == 1 for 500us then s == 2 within 3ms\nat 0ms go=0 s=0\n")
+  lines.add(numbered(count, "at 0ms lI=1\n"))
+  for time in 1..2 * presses { lines.add("at {time}ns go={time % 2}\n") }
+  for time in 1..=200_000 { lines.add("at {time}ms s={time % 2} go=1\n") }
   lines + "end\n"
 }
