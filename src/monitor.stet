@@ -4,6 +4,9 @@
 // A timestamp reaches it in two steps. `advance` says that nothing changed before that time, and
 // `observe` gives the conditions once all of the timestamp's changes are in. An obligation that
 // opens between two timestamps gets one of its own, at which nothing changes.
+//
+// It can sleep through timestamps that leave its conditions as they were, until `next_due`. One
+// `catch_up` then stands for all the steps that it missed.
 part monitor_terms
 
 import ./meaning { Sample, Stream }
@@ -19,6 +22,9 @@ pub data Timing { debounce: Nanos = 0, within: Nanos, hold: Hold }
 
 // Which of a requirement's conditions are true.
 pub data Facts { trigger: Bool, response: Bool, release: Bool, excuse: Bool }
+
+// How far a stream has come.
+pub data Progress { now: Nanos = 0, is_now_observed: Bool = false, last_observed: Nanos = 0 }
 
 // When the response last became true, if that still matters to an open obligation.
 type Response =
@@ -42,6 +48,7 @@ type Evidence {
   claim @next_opening == opening_after(@seen, @timing.debounce)
   claim if @next_opening is some(opening) { opening >= @now }
   claim @last_facts == @seen.last()?.facts
+  claim every sample in @seen { @seen.last() is some(last) and sample.time <= last.time }
   claim if @is_now_observed {
     @seen.last()?.time == @now and every sample in @seen {
       if sample.time == @now { @last_facts == sample.facts }
@@ -57,6 +64,7 @@ type Evidence {
   claim if @last_release is some(release) {
     any sample in @seen { sample.time == release and sample.facts.release }
   }
+  claim (@response is :since(_)) == (@last_facts is some(facts) and facts.response)
   claim if @response is :since(start) {
     (any sample in @seen { sample.time == start }) and every sample in @seen {
       if start <= sample.time { sample.facts.response }
@@ -105,6 +113,25 @@ fn Evidence.observe(edit self, facts: Facts) -> Bool {
   }
 
   opens
+}
+
+fn Evidence.caught_up(self, progress: Progress, samples: ProofOnly<List<Sample>>) -> Evidence {
+  proved require @is_unchanged_over(samples, progress)
+
+  has_moved_on = progress.now > @now
+  is_released = @last_facts is some(facts) and facts.release
+  Evidence {
+    ..self,
+    now: progress.now,
+    is_now_observed: progress.is_now_observed,
+    response: if has_moved_on and @response is :just_ended(_) { :absent } else { @response },
+    last_release: if is_released and progress.last_observed >= @now {
+      progress.last_observed
+    } else {
+      @last_release
+    },
+    seen: samples,
+  }
 }
 
 fn Evidence.is_excused(self) -> Bool {
@@ -258,6 +285,24 @@ pub fn Monitor.is_true_at_start(self) -> Bool {
 }
 
 pub fn Monitor.open_count(self) -> Int { @obligations.open.size }
+
+// The first moment that it can't sleep through, even if nothing changes.
+pub fn Monitor.next_due(self) -> Int? {
+  if @evidence.last_facts is none { return 0 }
+  oldest = @obligations.open.first() else return @evidence.next_opening
+  expiry = @evidence.expiry(oldest) else return @evidence.next_opening
+  min(expiry, @evidence.next_opening else expiry)
+}
+
+// `samples` is its whole stream by now.
+pub fn Monitor.catch_up(edit self, progress: Progress, samples: ProofOnly<List<Sample>>) {
+  proved require @can_catch_up(samples, progress)
+  claim @stream() == stream_of(samples, progress) and @timing() == (old self).timing()
+  claim @verdicts() == (old self).verdicts() and @open_count() == (old self).open_count()
+
+  proof sleep_settles_nothing(self, samples, progress)
+  @evidence = @evidence.caught_up(progress, samples)
+}
 
 // When an obligation opens before `time`, if nothing changes until then.
 pub fn Monitor.opening_before(self, time: Nanos) -> Nanos? {

@@ -149,6 +149,43 @@ test "a monitor foresees just the closings that waiting brings" (
   }
 }
 
+test "a monitor that sleeps whenever it may gives the same verdicts, at the same steps" (
+  debounce: Short,
+  within: Short,
+  length: Short,
+  stream: List<(Short, Facts)>,
+) {
+  for hold in [Hold.nothing, Hold.lasting(length), Hold.until_release] {
+    timing = Timing { debounce, within, hold }
+    var awake = Monitor(timing), sleepy = Monitor(timing), progress = Progress {}
+    for (repeats, facts) in stream {
+      for repeat in 0..=repeats {
+        var verdicts = List<Verdict>()
+        if repeat == 0 or (sleepy.next_due() is some(due) and due <= progress.now) {
+          sleepy.catch_up(progress, awake.evidence.seen)
+          verdicts = sleepy.observe(facts)
+        }
+
+        expect verdicts == awake.observe(facts)
+
+        next: Nanos = progress.now + 1 + repeat % 2
+        progress = Progress { ..progress, is_now_observed: true, last_observed: progress.now }
+        verdicts.clear()
+        if sleepy.next_due() is some(due) and due <= next {
+          sleepy.catch_up(progress, awake.evidence.seen)
+          verdicts = sleepy.advance(next)
+        }
+
+        expect verdicts == awake.advance(next)
+        progress = Progress { ..progress, now: next, is_now_observed: false }
+      }
+    }
+
+    sleepy.catch_up(progress, awake.evidence.seen)
+    expect sleepy.finish() == awake.finish()
+  }
+}
+
 type Burst = Int where 500 <= it <= 1000
 type Few = Int where 0 <= it <= 20
 

@@ -12,6 +12,72 @@ pub spec fn Monitor.is_live(self) -> Bool {
   every verdict in @verdicts() { verdict.outcome.grade != :undecided }
 }
 
+pub spec fn stream_of(samples: [Sample], progress: Progress) -> Stream {
+  Stream { samples, now: progress.now, is_now_observed: progress.is_now_observed }
+}
+
+// It has either missed nothing of this stream, or only a stretch where nothing changed or fell due.
+pub spec fn Monitor.can_catch_up(self, samples: [Sample], progress: Progress) -> Bool {
+  opaque
+  @is_live()
+    and @evidence.is_unchanged_over(samples, progress)
+    and (@stream() == stream_of(samples, progress) or not @is_due_by(progress.now))
+}
+
+pub spec fn Monitor.is_due_by(self, time: Int) -> Bool { @next_due() is some(due) and due <= time }
+
+// These are the samples that it has seen, and then any number that repeat the last one's facts.
+spec fn Evidence.is_unchanged_over(self, samples: [Sample], progress: Progress) -> Bool {
+  later = stream_of(samples, progress)
+  later.continues(@stream())
+    and (every i in @seen.size..samples.size {
+      @last_facts == samples[i].facts and samples[i].time <= progress.last_observed
+    })
+    and (if samples.size > @seen.size {
+      samples.last()?.time == progress.last_observed
+        and later.is_complete_through(progress.last_observed)
+    } else {
+      @seen.is_empty() or @stream().is_complete_through(progress.last_observed)
+    })
+    and (not progress.is_now_observed or samples.last()?.time == progress.now)
+    and opening_after(samples, @timing.debounce) == @next_opening
+    and (if @next_opening is some(opening) { opening >= progress.now })
+    and trigger_times(samples, @timing.debounce) == @triggers()
+}
+
+proof fn sleep_settles_nothing(monitor: Monitor, samples: [Sample], progress: Progress) {
+  require monitor.can_catch_up(samples, progress)
+
+  spec evidence = monitor.evidence.caught_up(progress, proof_only(samples))
+  claim monitor.obligations.are_covered_by(evidence)
+  claim every triggered in monitor.obligations.open.items() { evidence.leaves_open(triggered) }
+  claim evidence.calls_for_all(monitor.verdicts())
+
+  verdicts_are_final(monitor, evidence)
+  prove every triggered in monitor.obligations.open.items() {
+    evidence.covers(triggered) and evidence.leaves_open(triggered)
+  } by {
+    sleep_leaves_open(monitor.evidence, samples, progress, triggered)
+  }
+}
+
+proof fn sleep_leaves_open(
+  before: Evidence,
+  samples: [Sample],
+  progress: Progress,
+  triggered: Nanos,
+) {
+  require before.is_unchanged_over(samples, progress)
+  require before.covers(triggered) and before.leaves_open(triggered)
+  require if before.expiry(triggered) is some(expiry) {
+    progress.now < expiry or before.stream() == stream_of(samples, progress)
+  }
+
+  spec after = before.caught_up(progress, proof_only(samples))
+  claim after.covers(triggered)
+  claim after.leaves_open(triggered)
+}
+
 // A monitor has returned just the settled verdicts that its stream calls for.
 pub proof fn gives_what_is_settled(monitor: Monitor, verdict: Verdict) {
   spec is_due = monitor.stream().calls_for(verdict, monitor.timing())
