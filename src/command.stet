@@ -34,8 +34,17 @@ pub fn Rule.term_count(self) -> Int {
     + (@excuse?.term_count() else 0)
 }
 
+pub spec fn Rule.reads(self, id: Id) -> Bool {
+  @trigger.reads(id)
+    or @response.reads(id)
+    or (@release is some(release) and release.reads(id))
+    or (@excuse is some(excuse) and excuse.reads(id))
+}
+
 // Returns each signal that the rule names, in the order that it first does.
 pub fn Rule.signal_ids(self) -> List<Id> {
+  claim every id: Id { result.has(id) == @reads(id) }
+
   var ids = Set<Id>()
   @trigger.add_signals_to(edit ids)
   @response.add_signals_to(edit ids)

@@ -55,7 +55,17 @@ pub fn Condition.term_count(self) -> Int {
   }
 }
 
+pub spec fn Condition.reads(self, id: Id) -> Bool {
+  match self {
+    :compare(signal, _, _) => signal == id
+    :opposite(inner) => inner.reads(id)
+    :all_of(parts) | :any_of(parts) => any part in parts { part.reads(id) }
+  }
+}
+
 pub fn Condition.add_signals_to(self, edit ids: Set<Id>) {
+  claim every id: Id { ids.has(id) == ((old ids).has(id) or @reads(id)) }
+
   match self {
     :compare(signal, _, _) => ids.add(signal)
     :opposite(inner) => inner.add_signals_to(edit ids)

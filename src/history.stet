@@ -2,10 +2,11 @@
 // runs.
 import ./command { Rule }
 import ./meaning { Sample, Stream }
+import ./monitor { Progress }
 import ./nanos { Nanos }
 import ./openings { with_openings }
 import ./requirements { Finding, Row, Step }
-import ./signals { Signals }
+import ./signals { Id, Signals }
 import ./verdict { Verdict }
 
 // The signals at one timestamp, with all of its changes made.
@@ -22,8 +23,23 @@ pub spec data History {
 pub spec fn History.allows(self, step: Step) -> Bool {
   not @is_over and match step {
     :advance(time) => time > @now or (time == @now and not @is_now_observed)
-    :observe => not @is_now_observed
+    :observe(_) => not @is_now_observed
     :finish => true
+  }
+}
+
+// The step lists every signal that differs from the last snapshot.
+pub spec fn History.is_told_of_changes(self, step: Step, signals: Signals) -> Bool {
+  :observe(changed) = step else return true
+  last = @snapshots.last() else return true
+  every id: Id { changed.has(id) or signals.agrees_with(last.signals, id) }
+}
+
+pub spec fn History.progress(self) -> Progress {
+  Progress {
+    now: @now,
+    is_now_observed: @is_now_observed,
+    last_observed: @snapshots.last()?.time else 0,
   }
 }
 
@@ -44,7 +60,7 @@ pub proof fn steps_are_timely(past: History, step: Step, signals: Signals) {
 pub spec fn History.after(self, step: Step, signals: Signals) -> History {
   match step {
     :advance(time) => History { ..self, now: time, is_now_observed: false }
-    :observe => History {
+    :observe(_) => History {
       ..self,
       snapshots: @snapshots + [Snapshot { time: @now, signals }],
       is_now_observed: true,

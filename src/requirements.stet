@@ -1,11 +1,15 @@
 // All of a run's requirements, which take each step together. Nothing here is sent, so no step can
 // fail halfway.
+//
+// A step only wakes the rules that fall due or read a signal that changed. The rest cost nothing,
+// and catch up when they're next woken.
 part requirements_terms
 
+import ./alarms { Alarms }
 import ./command { Rule }
 import ./history { History, are_rows_for, is_in_order, is_listed_before, is_summary, verdicts_for }
 import ./meaning { Sample, Stream }
-import ./monitor { Monitor }
+import ./monitor { Monitor, Progress }
 import ./nanos { Nanos }
 import ./openings
 import ./report
@@ -13,9 +17,9 @@ import ./signals { Id, Signals }
 import ./verdict { Tally, Verdict }
 
 pub type Step =
-  | advance(Nanos)  // Nothing changed before this timestamp.
-  | observe         // All of the timestamp's changes are in.
-  | finish          // The stream is over.
+  | advance(Nanos)              // Nothing changed before this timestamp.
+  | observe(changed: List<Id>)  // All of the timestamp's changes are in.
+  | finish                      // The stream is over.
 
 type Requirement { rule: Rule, shown: List<Id>, monitor: Monitor }
 
@@ -23,9 +27,11 @@ fn Requirement.take_step(
   edit self,
   step: Step,
   signals: Signals,
+  progress: Progress,
   past: ProofOnly<History>,
 ) -> List<Verdict> {
   proved require @follows(past) and past.allows(step)
+  proved require past.is_timely() and progress == past.progress()
   claim @follows(past.after(step, signals)) and identical(@rule, old @rule)
   claim @monitor.verdicts() == (old @monitor).verdicts() + result
   claim every i, verdict in result {
@@ -35,12 +41,13 @@ fn Requirement.take_step(
 
   spec samples = past.samples_for(@rule)
   spec debounce = @rule.timing.debounce
+  @monitor.catch_up(progress, proof_only(past.stream_for(@rule).samples))
   match step {
     :advance(time) => {
       proof openings.waiting_adds_an_opening(samples, debounce, past.now, time)
       @monitor.advance(time)
     }
-    :observe => {
+    :observe(_) => {
       facts = @rule.facts(signals)
       prove past.after(step, signals).samples_for(@rule)
         == samples + [Sample { time: past.now, facts }]
@@ -59,12 +66,26 @@ pub data Row { name: Text, tally: Tally, is_true_at_start: Bool }
 
 pub type Requirements {
   list: List<Requirement> = [],
+  readers: Map<Id, List<Size>> = Map(),  // the rules that name each signal
+  alarms: Alarms = Alarms(),
+  progress: Progress = Progress {},
+  pub readonly open_count: Int = 0,
   pub readonly history: ProofOnly<History> = proof_only(History {}),
   pub readonly found: ProofOnly<List<Finding>> = proof_only([]),  // all that take_step has returned
 }
   // Every rule has been shown the same timestamps, each once and in order.
   claim every requirement in @list { requirement.follows(@history) }
   claim @history.is_timely()
+  claim @progress == @history.progress()
+  // No rule can sleep through a change to its signals, or a moment when it's due.
+  claim every index, each in @list {
+    every id: Id {
+      if each.rule.reads(id) { @readers.get(id) is some(readers) and readers.has(index) }
+    }
+  }
+  claim @alarms.times.size == @list.size
+    and every index, each in @list { @alarms.times[index] == each.monitor.next_due() }
+  claim @open_count == @list.sum(each => each.monitor.open_count())
   // No monitor's verdict is lost, repeated or out of place.
   claim every finding: Finding { @found.has(finding) == has_given(@list, finding) }
   claim is_in_order(@found)
@@ -84,28 +105,61 @@ pub fn Requirements.add(edit self, take rule: Rule) {
 
   shown = rule.signal_ids()
   monitor = Monitor(rule.timing)
+  for id in shown { @readers.get_or_insert(id, []).push(@list.size) }
+  @alarms.push(monitor.next_due())
   @list.push(Requirement { rule, shown, monitor })
 }
 
 // Returns the verdicts that the step settles, in the order that they're to be sent.
 pub fn Requirements.take_step(edit self, step: Step, signals: Signals) -> List<Finding> {
-  proved require @history.allows(step)
+  proved require @history.allows(step) and @history.is_told_of_changes(step, signals)
   claim identical(@history, (old @history).after(step, signals))
   claim identical(@rules(), (old self).rules())
   claim @found == old @found + result
 
   proof history.steps_are_timely(@history, step, signals)
-  findings = in_order(step_each(edit @list, step, signals, @history))
+  woken = @woken_by(step)
+  findings =
+    in_order(step_each(edit @list, edit @open_count, woken, step, signals, @progress, @history))
+  for index in woken { @alarms.set(index, @list[index].monitor.next_due()) }
+  @progress = progress_after(@progress, step)
   @history = proof_only(@history.after(step, signals))
   @found = proof_only(@found + findings)
   findings
 }
 
-// Returns what the step settles, one rule after another.
+fn progress_after(before: Progress, step: Step) -> Progress {
+  match step {
+    :advance(now) => Progress { ..before, now, is_now_observed: false }
+    :observe(_) => Progress { ..before, is_now_observed: true, last_observed: before.now }
+    :finish => before
+  }
+}
+
+// Returns the positions of the rules that have to take the step, once each and in order.
+fn Requirements.woken_by(self, step: Step) -> List<Size> {
+  var woken = @alarms.due_by(progress_after(@progress, step).now)
+  match step {
+    :advance(_) => {}
+    :observe(changed) => for id in changed {
+      if @readers.get(id) is some(readers) { woken.extend(readers) }
+    }
+    :finish => return List.filled_by(@list.size, index => index)
+  }
+
+  woken.sort()
+  woken.dedup()
+  woken
+}
+
+// Returns what the step settles, one woken rule after another.
 fn step_each(
   edit list: [Requirement],
+  edit open_count: Int,
+  woken: [Size],
   step: Step,
   signals: Signals,
+  progress: Progress,
   past: ProofOnly<History>,
 ) -> List<Finding> {
   proved require past.allows(step) and every each in list { each.follows(past) }
@@ -121,13 +175,15 @@ fn step_each(
   claim is_by_rule(result)
 
   var findings = List<Finding>()
-  for index in 0..list.size {
+  for at, index in woken {
     // What's been found so far belongs to this step, and to earlier rules.
     invariant every each in findings {
-      each.index < index and falls_between(each.verdict, past, past.after(step, signals))
+      woken[..at].has(each.index) and falls_between(each.verdict, past, past.after(step, signals))
     }
 
-    verdicts = list[index].take_step(step, signals, past)
+    open_count -= list[index].monitor.open_count()
+    verdicts = list[index].take_step(step, signals, progress, past)
+    open_count += list[index].monitor.open_count()
     add_findings(edit findings, index, verdicts)
   }
 
@@ -153,8 +209,6 @@ fn in_order(take findings: List<Finding>) -> List<Finding> {
   findings
 }
 
-pub fn Requirements.open_count(self) -> Int { @list.sum(each => each.monitor.open_count()) }
-
 // Returns the first opening before `time` that would leave over `room` more obligations open than
 // now, if nothing changes until then.
 pub fn Requirements.first_overflow(self, room: Int, time: Nanos) -> Nanos? {
@@ -163,10 +217,11 @@ pub fn Requirements.first_overflow(self, room: Int, time: Nanos) -> Nanos? {
 
   // Each rule opens at most one between two timestamps.
   if @list.size <= room { return none }
-  openings = @list.filter_map(each => each.monitor.opening_before(time)).sorted()
+  due = @alarms.due_by(time)
+  openings = due.filter_map(index => @list[index].monitor.opening_before(time)).sorted()
   if openings.size <= room { return none }
 
-  closings = @list.flat_map(each => each.monitor.closings_before(time)).sorted()
+  closings = due.flat_map(index => @list[index].monitor.closings_before(time)).sorted()
   for index, opening in openings {
     closed = closings.partition_point(closing => closing <= opening)
     if index + 1 - closed > room { return opening }

@@ -299,22 +299,22 @@ fn Run.judge<E>(edit self, send: fn(Str) fails E) {
   claim if fails Refusal { @has_stopped_at(old @heard) }
 
   :gathering(now) = @position else return
-  @signals.set_all(@gathered)
+  changed = @signals.set_all(@gathered)
   @gathered.clear()
-  if @signals.first_without_value() is some(name) {
+  if not @is_past_start and @signals.first_without_value() is some(name) {
     fail Refusal { message: "the first timestamp gave no value for {name}" }
   }
 
   @position = :judged(now)
   @heard = proof_only(@heard.completed())
-  @take_step(:observe, send)
+  @take_step(:observe(changed), send)
   if not @is_past_start {
     @is_past_start = true
     proof requirements.finds_nothing_at_start(@requirements)
     @outbox.send_unchecked(@requirements.true_at_start(), now, @requirements, @signals, send)
   }
 
-  @open_count = @requirements.open_count()
+  @open_count = @requirements.open_count
   if @open_count > @max_open {
     fail Refusal { message: "more than {@max_open} obligations are open" }
   }
@@ -325,7 +325,7 @@ inline fn Run.finish<E>(edit self, ending: Ending, send: fn(Str) fails E) {
   @outbox.send_summary(@requirements.summary(), ending, send)
 }
 
-// Takes one step in every requirement, and sends the verdicts that it settles.
+// Takes one step in the requirements, and sends the verdicts that it settles.
 inline fn Run.take_step<E>(edit self, step: Step, send: fn(Str) fails E) {
   findings = @requirements.take_step(step, @signals)
   @outbox.send_verdicts(findings, @requirements, @signals, send)

@@ -34,6 +34,10 @@ pub spec fn Signals.id_of(self, name: Text) -> Id? { @ids.get(name) }
 
 pub spec fn Signals.latest(self, id: Id) -> Value? { (try @list.get(id)).value }
 
+pub spec fn Signals.agrees_with(self, other: Signals, id: Id) -> Bool {
+  identical(@latest(id), other.latest(id)) or other.latest(id) == @latest(id)
+}
+
 // Naming a new signal gives it no value, and changes no other's.
 pub spec fn Signals.has_values_of(self, other: Signals) -> Bool {
   every id: Id { identical(@latest(id), other.latest(id)) }
@@ -60,7 +64,9 @@ pub fn Signals.find_or_add(edit self, name: Str, kind: Kind) -> Id fails WrongKi
 
 pub fn Signals.set(edit self, id: Id, take value: Value) { @list[id].value = value }
 
-pub fn Signals.set_all(edit self, values: Map<Id, Value>) {
+// Returns the signals that changed. A bench may log a value again, and that's no change.
+pub fn Signals.set_all(edit self, values: Map<Id, Value>) -> List<Id> {
+  claim every id: Id { result.has(id) or @agrees_with(old self, id) }
   claim every id: Id {
     if values.get(id) is some(value) {
       identical(@latest(id), some(value))
@@ -69,7 +75,13 @@ pub fn Signals.set_all(edit self, values: Map<Id, Value>) {
     }
   }
 
-  for id, value in values { @set(id, value) }
+  var changed = List<Id>()
+  for id, value in values {
+    if @list[id].value != value { changed.push(id) }
+    @set(id, value)
+  }
+
+  changed
 }
 
 pub fn Signals.name(self, id: Id) -> Str { @list[id].name }
