@@ -19,13 +19,28 @@ pub fn Alarms.push(edit self, alarm: Int?) {
   @set(@times.size - 1, alarm)
 }
 
-pub fn Alarms.set(edit self, index: Size, alarm: Int?) {
+fn Alarms.set(edit self, index: Size, alarm: Int?) {
   claim index < @times.size and @times == (old @times).with_item_at(index, alarm)
 
   if @times[index] == alarm { return }
   if @times[index] is some(earlier) { _ = @by_time.remove((earlier, index)) }
   if alarm is some(time) { _ = @by_time.put((time, index), ()) }
   @times[index] = alarm
+}
+
+// Makes sure that the alarm rings by `due`. One that's still to ring is never put off, since a
+// bouncing switch would move it at every timestamp, and ringing early only costs one step.
+pub fn Alarms.renew(edit self, index: Size, due: Int?, now: Int) {
+  claim @rings_by(index, due) and @times.size == old @times.size
+  claim every other, alarm in @times { other == index or alarm == (old @times)[other] }
+
+  if @times[index] is some(time) and now < time <= (due else time) { return }
+  @set(index, due)
+}
+
+pub spec fn Alarms.rings_by(self, index: Int, due: Int?) -> Bool {
+  latest = due else return true
+  0 <= index < @times.size and @times[index] is some(time) and time <= latest
 }
 
 // An alarm stays due until it's set again.

@@ -84,7 +84,7 @@ pub type Requirements {
     }
   }
   claim @alarms.times.size == @list.size
-    and every index, each in @list { @alarms.times[index] == each.monitor.next_due() }
+    and every index, each in @list { @alarms.rings_by(index, each.monitor.next_due()) }
   claim @open_count == @list.sum(each => each.monitor.open_count())
   // No monitor's verdict is lost, repeated or out of place.
   claim every finding: Finding { @found.has(finding) == has_given(@list, finding) }
@@ -121,8 +121,11 @@ pub fn Requirements.take_step(edit self, step: Step, signals: Signals) -> List<F
   woken = @woken_by(step)
   findings =
     in_order(step_each(edit @list, edit @open_count, woken, step, signals, @progress, @history))
-  for index in woken { @alarms.set(index, @list[index].monitor.next_due()) }
   @progress = progress_after(@progress, step)
+  for index in woken {
+    @alarms.renew(index, @list[index].monitor.next_due(), @progress.now)
+  }
+
   @history = proof_only(@history.after(step, signals))
   @found = proof_only(@found + findings)
   findings
