@@ -97,10 +97,7 @@ pub fn parse(line: Str, edit signals: Signals, aliases: Aliases) -> Command {
 }
 
 // Such a line is the last of its run, whether it's accepted or not.
-pub fn is_end(line: Str) -> Bool {
-  var input = syntax.scanner(line)
-  eat_keyword(edit input, "end")
-}
+pub fn is_end(line: Str) -> Bool { line.trim_start().starts_with("end") }
 
 // NAME: when CONDITION [for TIME] then CONDITION [within TIME] [for TIME | until CONDITION]
 //   [unless CONDITION]

@@ -109,3 +109,9 @@ test "wherever a `#` is put, it only hides text if it starts the line or follows
     }
   }
 }
+
+test "only a line that no run survives is taken for an end" (rest: Text) {
+  line = each("", " ", "\t", "# ") + each("", "end", "end 5ms") + rest.replace("\n", "")
+  command = parsed(line) catch _ { return }
+  expect is_end(line) == (command is :end(_))
+}

@@ -294,6 +294,10 @@ pub fn Monitor.next_due(self) -> Int? {
   min(expiry, @evidence.next_opening else expiry)
 }
 
+pub fn Monitor.can_sleep_through(self, now: Nanos, facts: Facts) -> Bool {
+  @evidence.last_facts == facts and not (@next_due() is some(due) and due <= now)
+}
+
 // `samples` is its whole stream by now.
 pub fn Monitor.catch_up(edit self, progress: Progress, samples: ProofOnly<List<Sample>>) {
   proved require @can_catch_up(samples, progress)

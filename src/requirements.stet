@@ -41,20 +41,25 @@ fn Requirement.take_step(
 
   spec samples = past.samples_for(@rule)
   spec debounce = @rule.timing.debounce
-  @monitor.catch_up(progress, proof_only(past.stream_for(@rule).samples))
   match step {
     :advance(time) => {
       proof openings.waiting_adds_an_opening(samples, debounce, past.now, time)
+      @monitor.catch_up(progress, proof_only(past.stream_for(@rule).samples))
       @monitor.advance(time)
     }
     :observe(_) => {
       facts = @rule.facts(signals)
+      if @monitor.can_sleep_through(progress.now, facts) { return [] }
       prove past.after(step, signals).samples_for(@rule)
         == samples + [Sample { time: past.now, facts }]
       proof openings.a_sample_adds_itself(samples, debounce, Sample { time: past.now, facts })
+      @monitor.catch_up(progress, proof_only(past.stream_for(@rule).samples))
       @monitor.observe(facts)
     }
-    :finish => @monitor.finish()
+    :finish => {
+      @monitor.catch_up(progress, proof_only(past.stream_for(@rule).samples))
+      @monitor.finish()
+    }
   }
 }
 
