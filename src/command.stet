@@ -18,7 +18,32 @@ pub data Rule {
   timing: Timing,
 }
 
+pub spec fn Rule.facts_of(self, signals: Signals) -> Facts {
+  Facts {
+    trigger: @trigger.is_true_of(signals),
+    response: @response.is_true_of(signals),
+    release: @release is some(release) and release.is_true_of(signals),
+    excuse: @excuse is some(excuse) and excuse.is_true_of(signals),
+  }
+}
+
+// A rule's facts can only change if one of its own signals does.
+pub proof fn facts_need_a_change(rule: Rule, before: Signals, after: Signals) {
+  require every id: Id {
+    if rule.reads(id) { after.agrees_with(before, id) }
+  }
+
+  claim rule.facts_of(after) == rule.facts_of(before)
+
+  condition.depends_on_what_it_reads(rule.trigger, before, after)
+  condition.depends_on_what_it_reads(rule.response, before, after)
+  if rule.release is some(release) { condition.depends_on_what_it_reads(release, before, after) }
+  if rule.excuse is some(excuse) { condition.depends_on_what_it_reads(excuse, before, after) }
+}
+
 pub fn Rule.facts(self, signals: Signals) -> Facts {
+  claim result == @facts_of(signals)
+
   Facts {
     trigger: @trigger.holds(signals),
     response: @response.holds(signals),

@@ -37,7 +37,21 @@ pub type Condition =
   | all_of(List<Condition>)
   | any_of(List<Condition>)
 
+// What `holds` would say. A claim can't call that for a sleeping rule, since it might not return.
+pub spec fn Condition.is_true_of(self, signals: Signals) -> Bool {
+  match self {
+    :compare(signal, relation, wanted) => signals.latest(signal) is some(actual)
+      and relation.holds(actual, wanted) returns _
+      and relation.holds(actual, wanted)
+    :opposite(inner) => not inner.is_true_of(signals)
+    :all_of(parts) => every part in parts { part.is_true_of(signals) }
+    :any_of(parts) => any part in parts { part.is_true_of(signals) }
+  }
+}
+
 pub fn Condition.holds(self, signals: Signals) -> Bool {
+  claim result == @is_true_of(signals)
+
   match self {
     :compare(signal, relation, wanted) => relation.holds(signals.value(signal), wanted)
     :opposite(inner) => not inner.holds(signals)
@@ -60,6 +74,24 @@ pub spec fn Condition.reads(self, id: Id) -> Bool {
     :compare(signal, _, _) => signal == id
     :opposite(inner) => inner.reads(id)
     :all_of(parts) | :any_of(parts) => any part in parts { part.reads(id) }
+  }
+}
+
+pub proof fn depends_on_what_it_reads(condition: Condition, before: Signals, after: Signals) {
+  require every id: Id {
+    if condition.reads(id) { after.agrees_with(before, id) }
+  }
+
+  claim condition.is_true_of(after) == condition.is_true_of(before)
+
+  match condition {
+    :compare(_, _, _) => {}
+    :opposite(inner) => depends_on_what_it_reads(inner, before, after)
+    :all_of(parts) | :any_of(parts) => {
+      prove every part in parts { part.is_true_of(after) == part.is_true_of(before) } by {
+        depends_on_what_it_reads(part, before, after)
+      }
+    }
   }
 }
 

@@ -70,7 +70,7 @@ pub spec fn History.after(self, step: Step, signals: Signals) -> History {
 }
 
 pub spec fn History.samples_for(self, rule: Rule) -> [Sample] {
-  @snapshots.map(each => Sample { time: each.time, facts: rule.facts(each.signals) })
+  @snapshots.map(each => Sample { time: each.time, facts: rule.facts_of(each.signals) })
 }
 
 // Every rule's stream has one sample for each snapshot, and one for each opening between them.
@@ -87,7 +87,7 @@ pub spec fn History.owes(self, rules: [Rule], finding: Finding) -> Bool {
 }
 
 pub spec fn History.is_true_at_start(self, rule: Rule) -> Bool {
-  @snapshots.first() is some(first) and rule.facts(first.signals).trigger
+  @snapshots.first() is some(first) and rule.facts_of(first.signals).trigger
 }
 
 // These are the positions of the rules whose triggers were true at the start, once each and in
