@@ -19,6 +19,13 @@ pub spec fn stream_of(samples: [Sample], progress: Progress) -> Stream {
 // It has either missed nothing of this stream, or only a stretch where nothing changed or fell due.
 pub spec fn Monitor.can_catch_up(self, samples: [Sample], progress: Progress) -> Bool {
   opaque
+
+  claim if result { samples.first() == @stream().samples.first() }
+  claim if result and samples.size <= 1 { @verdicts().is_empty() }
+  claim if result and @evidence.next_opening is some(opening) {
+    not stream_of(samples, progress).is_complete_through(opening)
+  }
+
   @is_live()
     and @evidence.is_unchanged_over(samples, progress)
     and (@stream() == stream_of(samples, progress) or not @is_due_by(progress.now))
@@ -76,6 +83,50 @@ proof fn sleep_leaves_open(
   spec after = before.caught_up(progress, proof_only(samples))
   claim after.covers(triggered)
   claim after.leaves_open(triggered)
+}
+
+// Even while it sleeps, a monitor has returned just the settled verdicts that its stream calls for.
+pub proof fn owes_nothing_asleep(
+  monitor: Monitor,
+  samples: [Sample],
+  progress: Progress,
+  verdict: Verdict,
+) {
+  require monitor.can_catch_up(samples, progress)
+  claim monitor.verdicts().has(verdict)
+    == (stream_of(samples, progress).calls_for(verdict, monitor.timing())
+      and verdict.outcome.grade != :undecided)
+
+  sleep_settles_nothing(monitor, samples, progress)
+  evidence = monitor.evidence.caught_up(progress, proof_only(samples))
+  gives_what_is_settled(Monitor { ..monitor, evidence }, verdict)
+}
+
+pub proof fn sleeps_while_nothing_is_due(
+  monitor: Monitor,
+  samples: [Sample],
+  progress: Progress,
+  now: Nanos,
+) {
+  require monitor.can_catch_up(samples, progress) and not monitor.is_due_by(now)
+  require now > progress.now or (now == progress.now and not progress.is_now_observed)
+  claim with_next_opening(samples, monitor.timing().debounce, now) == samples
+  claim monitor.can_catch_up(samples, Progress { ..progress, now, is_now_observed: false })
+}
+
+pub proof fn sleeps_while_nothing_changes(
+  monitor: Monitor,
+  samples: [Sample],
+  progress: Progress,
+  facts: Facts,
+) {
+  require monitor.can_catch_up(samples, progress) and not monitor.is_due_by(progress.now)
+  require not progress.is_now_observed and samples.last()?.facts == facts
+  claim monitor.can_catch_up(samples + [Sample { time: progress.now, facts }], Progress {
+    ..progress,
+    is_now_observed: true,
+    last_observed: progress.now,
+  })
 }
 
 // A monitor has returned just the settled verdicts that its stream calls for.

@@ -28,7 +28,7 @@ proof fn last_sample_adds(samples: [Sample], debounce: Nanos, now: Nanos, time: 
       + if is_added and time == last.time { 1 } else { 0 }
 }
 
-proof fn openings_change_nothing(samples: [Sample], debounce: Nanos, now: Nanos) {
+pub proof fn openings_change_nothing(samples: [Sample], debounce: Nanos, now: Nanos) {
   spec filled = with_openings(samples, debounce, now)
   claim last_rise(filled) == last_rise(samples)
   claim if samples.last() is some(latest) {

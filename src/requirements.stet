@@ -49,7 +49,11 @@ fn Requirement.take_step(
     }
     :observe(_) => {
       facts = @rule.facts(signals)
-      if @monitor.can_sleep_through(progress.now, facts) { return [] }
+      if @monitor.can_sleep_through(progress.now, facts) {
+        proof unchanged_rules_keep_up(self, step, signals, past)
+        return []
+      }
+
       prove past.after(step, signals).samples_for(@rule)
         == samples + [Sample { time: past.now, facts }]
       proof openings.a_sample_adds_itself(samples, debounce, Sample { time: past.now, facts })
@@ -85,7 +89,7 @@ pub type Requirements {
   // No rule can sleep through a change to its signals, or a moment when it's due.
   claim every index, each in @list {
     every id: Id {
-      if each.rule.reads(id) { @readers.get(id) is some(readers) and readers.has(index) }
+      if each.rule.reads(id) { is_reader(@readers, id, index) }
     }
   }
   claim @alarms.times.size == @list.size
@@ -110,9 +114,20 @@ pub fn Requirements.add(edit self, take rule: Rule) {
 
   shown = rule.signal_ids()
   monitor = Monitor(rule.timing)
-  for id in shown { @readers.get_or_insert(id, []).push(@list.size) }
+  add_reader(edit @readers, shown, @list.size)
   @alarms.push(monitor.next_due())
   @list.push(Requirement { rule, shown, monitor })
+}
+
+fn add_reader(edit readers: Map<Id, List<Size>>, ids: [Id], index: Size) {
+  claim every id in ids { is_reader(readers, id, index) }
+  claim every id: Id {
+    every other: Size {
+      if is_reader(old readers, id, other) { is_reader(readers, id, other) }
+    }
+  }
+
+  for id in ids { readers.get_or_insert(id, []).push(index) }
 }
 
 // Returns the verdicts that the step settles, in the order that they're to be sent.
@@ -146,10 +161,18 @@ fn progress_after(before: Progress, step: Step) -> Progress {
 
 // Returns the positions of the rules that have to take the step, once each and in order.
 fn Requirements.woken_by(self, step: Step) -> List<Size> {
+  claim are_all_woken(result, @list, step, @history)
+
   var woken = @alarms.due_by(progress_after(@progress, step).now)
   match step {
     :advance(_) => {}
-    :observe(changed) => for id in changed {
+    :observe(changed) => for done, id in changed {
+      invariant every index, each in @list {
+        woken.has(index)
+          or (not each.monitor.is_due_by(@history.now)
+            and every earlier in changed[..done] { not each.rule.reads(earlier) })
+      }
+
       if @readers.get(id) is some(readers) { woken.extend(readers) }
     }
     :finish => return List.filled_by(@list.size, index => index)
@@ -171,6 +194,11 @@ fn step_each(
   past: ProofOnly<History>,
 ) -> List<Finding> {
   proved require past.allows(step) and every each in list { each.follows(past) }
+  proved require past.is_timely() and progress == past.progress()
+  proved require past.is_told_of_changes(step, signals) and are_all_woken(woken, list, step, past)
+  proved require open_count == list.sum(each => each.monitor.open_count())
+  claim open_count == list.sum(each => each.monitor.open_count())
+  claim every i, each in list { woken.has(i) or identical(each, (old list)[i]) }
   claim every i, each in list {
     each.follows(past.after(step, signals)) and identical(each.rule, (old list)[i].rule)
   }
@@ -182,11 +210,31 @@ fn step_each(
   claim every each in result { falls_between(each.verdict, past, past.after(step, signals)) }
   claim is_by_rule(result)
 
+  prove every each in list {
+    if each.is_idle_at(step, past) { each.follows(past.after(step, signals)) }
+  } by {
+    if each.is_idle_at(step, past) { idle_rules_keep_up(each, step, signals, past) }
+  }
+
   var findings = List<Finding>()
   for at, index in woken {
     // What's been found so far belongs to this step, and to earlier rules.
     invariant every each in findings {
       woken[..at].has(each.index) and falls_between(each.verdict, past, past.after(step, signals))
+    }
+
+    invariant every i, each in list {
+      if woken[..at].has(i) {
+        each.follows(past.after(step, signals)) and identical(each.rule, (old list)[i].rule)
+      } else {
+        identical(each, (old list)[i])
+      }
+    }
+
+    invariant open_count == list.sum(each => each.monitor.open_count())
+    invariant is_by_rule(findings)
+    invariant every each: Finding {
+      has_given(list, each) == (has_given(old list, each) or findings.has(each))
     }
 
     open_count -= list[index].monitor.open_count()
@@ -222,6 +270,12 @@ fn in_order(take findings: List<Finding>) -> List<Finding> {
 pub fn Requirements.first_overflow(self, room: Int, time: Nanos) -> Nanos? {
   claim if result is some(opening) { @history.is_over or @history.allows(:advance(opening)) }
   claim if result is some(opening) { opening < time }
+
+  prove every each in @list {
+    if not @history.is_over and each.monitor.opening_before(time) is some(opening) {
+      @history.allows(:advance(opening))
+    }
+  }
 
   // Each rule opens at most one between two timestamps.
   if @list.size <= room { return none }

@@ -8,7 +8,17 @@ pub proof fn finds_what_is_owed(all: Requirements, finding: Finding) {
   claim all.found.has(finding) == all.history.owes(all.rules(), finding)
 
   if all.list.get(finding.index) is some(requirement) {
-    monitor.gives_what_is_settled(requirement.monitor, finding.verdict)
+    if all.history.is_over {
+      monitor.gives_what_is_settled(requirement.monitor, finding.verdict)
+    } else {
+      samples = all.history.stream_for(requirement.rule).samples
+      monitor.owes_nothing_asleep(
+        requirement.monitor,
+        samples,
+        all.history.progress(),
+        finding.verdict,
+      )
+    }
   }
 }
 
@@ -16,6 +26,10 @@ pub proof fn finds_what_is_owed(all: Requirements, finding: Finding) {
 pub proof fn finds_nothing_at_start(all: Requirements) {
   require all.history.snapshots.size <= 1
   claim all.found.is_empty()
+
+  prove every each in all.list { each.monitor.verdicts().is_empty() }
+
+  if all.found.first() is some(finding) { prove has_given(all.list, finding) }
 }
 
 // By the end, each trigger that rose and lasted long enough has had one verdict, and no other has.
@@ -80,12 +94,83 @@ pub proof fn passing_is_earned(all: Requirements, rows: [Row], index: Size) {
   }
 }
 
-// Its monitor has been shown this history, and nothing else.
+// Its monitor has been shown this history and nothing else, but for a stretch that it slept
+// through.
 spec fn Requirement.follows(self, history: History) -> Bool {
   opaque
   @monitor.timing() == @rule.timing
-    and @monitor.stream() == history.stream_for(@rule)
-    and if history.is_over { @monitor.open_count() == 0 } else { @monitor.is_live() }
+    and if history.is_over {
+      @monitor.stream() == history.stream_for(@rule) and @monitor.open_count() == 0
+    } else {
+      @monitor.can_catch_up(history.stream_for(@rule).samples, history.progress())
+    }
+}
+
+// Nothing of its own falls due at this step, and none of its signals changes.
+spec fn Requirement.is_idle_at(self, step: Step, past: History) -> Bool {
+  match step {
+    :advance(time) => not @monitor.is_due_by(time)
+    :observe(changed) => not @monitor.is_due_by(past.now)
+      and every id in changed { not @rule.reads(id) }
+    :finish => false
+  }
+}
+
+proof fn idle_rules_keep_up(each: Requirement, step: Step, signals: Signals, past: History) {
+  require each.follows(past) and each.is_idle_at(step, past)
+  require past.allows(step) and past.is_told_of_changes(step, signals)
+  claim each.follows(past.after(step, signals))
+
+  if step is :advance(time) {
+    openings.waiting_adds_an_opening(
+      past.samples_for(each.rule),
+      each.rule.timing.debounce,
+      past.now,
+      time,
+    )
+    monitor.sleeps_while_nothing_is_due(
+      each.monitor,
+      past.stream_for(each.rule).samples,
+      past.progress(),
+      time,
+    )
+  } else if past.snapshots.last() is some(last) {
+    command.facts_need_a_change(each.rule, last.signals, signals)
+    openings.openings_change_nothing(
+      past.samples_for(each.rule),
+      each.rule.timing.debounce,
+      past.now,
+    )
+    unchanged_rules_keep_up(each, step, signals, past)
+  }
+}
+
+proof fn unchanged_rules_keep_up(each: Requirement, step: Step, signals: Signals, past: History) {
+  require each.follows(past) and past.allows(step) and step is :observe(_)
+  require each.monitor.can_sleep_through(past.now, each.rule.facts_of(signals))
+  claim each.follows(past.after(step, signals))
+
+  samples = past.samples_for(each.rule)
+  sample = Sample { time: past.now, facts: each.rule.facts_of(signals) }
+  prove past.after(step, signals).samples_for(each.rule) == samples + [sample]
+  openings.a_sample_adds_itself(samples, each.rule.timing.debounce, sample)
+  monitor.sleeps_while_nothing_changes(
+    each.monitor,
+    past.stream_for(each.rule).samples,
+    past.progress(),
+    sample.facts,
+  )
+}
+
+spec fn is_reader(readers: Map<Id, List<Size>>, id: Id, index: Size) -> Bool {
+  readers.get(id) is some(indexes) and indexes.has(index)
+}
+
+// These are in order, and have every rule that isn't idle.
+spec fn are_all_woken(woken: [Size], list: [Requirement], step: Step, past: History) -> Bool {
+  (every j in 0..woken.size {
+    every i in 0..j { woken[i] < woken[j] }
+  }) and every index, each in list { woken.has(index) or each.is_idle_at(step, past) }
 }
 
 spec fn has_reached(history: History, verdict: Verdict) -> Bool {

@@ -64,6 +64,9 @@ pub spec fn Run.can_go_on(self) -> Bool {
     and @is_past_start == not @heard.complete_times.is_empty()
     and (@position is :gathering(_)) == (@heard.open_time is not none)
     and (every time in @heard.complete_times { time < now or @position == :judged(time) })
+    and (if @requirements.history.snapshots.last() is some(last) {
+      @signals.has_values_of(last.signals)
+    })
     and (every reading in @heard.readings { reading.time <= now })
     and every id: Id {
       identical(@newest_value(id), value_at(@heard.readings, id, now))
