@@ -35,6 +35,7 @@ pub proof fn facts_need_a_change(rule: Rule, before: Signals, after: Signals) {
 
   claim rule.facts_of(after) == rule.facts_of(before)
 
+  // That's true of each of its conditions.
   condition.depends_on_what_it_reads(rule.trigger, before, after)
   condition.depends_on_what_it_reads(rule.response, before, after)
   if rule.release is some(release) { condition.depends_on_what_it_reads(release, before, after) }

@@ -41,10 +41,11 @@ fn Requirement.take_step(
 
   spec samples = past.samples_for(@rule)
   spec debounce = @rule.timing.debounce
+  stream: ProofOnly<List<Sample>> = proof_only(past.stream_for(@rule).samples)
   match step {
     :advance(time) => {
       proof openings.waiting_adds_an_opening(samples, debounce, past.now, time)
-      @monitor.catch_up(progress, proof_only(past.stream_for(@rule).samples))
+      @monitor.catch_up(progress, stream)
       @monitor.advance(time)
     }
     :observe(_) => {
@@ -57,11 +58,11 @@ fn Requirement.take_step(
       prove past.after(step, signals).samples_for(@rule)
         == samples + [Sample { time: past.now, facts }]
       proof openings.a_sample_adds_itself(samples, debounce, Sample { time: past.now, facts })
-      @monitor.catch_up(progress, proof_only(past.stream_for(@rule).samples))
+      @monitor.catch_up(progress, stream)
       @monitor.observe(facts)
     }
     :finish => {
-      @monitor.catch_up(progress, proof_only(past.stream_for(@rule).samples))
+      @monitor.catch_up(progress, stream)
       @monitor.finish()
     }
   }
@@ -82,7 +83,7 @@ pub type Requirements {
   pub readonly history: ProofOnly<History> = proof_only(History {}),
   pub readonly found: ProofOnly<List<Finding>> = proof_only([]),  // all that take_step has returned
 }
-  // Every rule has been shown the same timestamps, each once and in order.
+  // Every rule has been shown the same timestamps, each once and in order, or can catch up on them.
   claim every requirement in @list { requirement.follows(@history) }
   claim @history.is_timely()
   claim @progress == @history.progress()
@@ -142,13 +143,24 @@ pub fn Requirements.take_step(edit self, step: Step, signals: Signals) -> List<F
   findings =
     in_order(step_each(edit @list, edit @open_count, woken, step, signals, @progress, @history))
   @progress = progress_after(@progress, step)
-  for index in woken {
-    @alarms.renew(index, @list[index].monitor.next_due(), @progress.now)
-  }
+  renew_alarms(edit @alarms, @list, woken, @progress.now)
 
+  // This step makes the proof quicker.
+  proof later_findings_follow(@found, findings, @history, @history.after(step, signals))
   @history = proof_only(@history.after(step, signals))
   @found = proof_only(@found + findings)
   findings
+}
+
+fn renew_alarms(edit alarms: Alarms, list: [Requirement], woken: [Size], now: Nanos) {
+  proved require every i, each in list {
+    woken.has(i) or alarms.rings_by(i, each.monitor.next_due())
+  }
+
+  claim every i, each in list { alarms.rings_by(i, each.monitor.next_due()) }
+  claim alarms.times.size == old alarms.times.size
+
+  for index in woken { alarms.renew(index, list[index].monitor.next_due(), now) }
 }
 
 fn progress_after(before: Progress, step: Step) -> Progress {
@@ -229,12 +241,6 @@ fn step_each(
       } else {
         identical(each, (old list)[i])
       }
-    }
-
-    invariant open_count == list.sum(each => each.monitor.open_count())
-    invariant is_by_rule(findings)
-    invariant every each: Finding {
-      has_given(list, each) == (has_given(old list, each) or findings.has(each))
     }
 
     open_count -= list[index].monitor.open_count()

@@ -189,6 +189,13 @@ spec fn falls_between(verdict: Verdict, before: History, after: History) -> Bool
   has_reached(after, verdict) and not has_reached(before, verdict)
 }
 
+proof fn later_findings_follow(found: [Finding], more: [Finding], before: History, after: History) {
+  require is_in_order(found) and is_in_order(more) and before.now <= after.now
+  require every each in found { has_reached(before, each.verdict) }
+  require every each in more { falls_between(each.verdict, before, after) }
+  claim is_in_order(found + more)
+}
+
 spec fn has_given(list: [Requirement], finding: Finding) -> Bool {
   finding.index < list.size and list[finding.index].monitor.verdicts().has(finding.verdict)
 }
