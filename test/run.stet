@@ -205,7 +205,7 @@ fn bursts() -> Text {
 fn check_busy_shutdown(port: net.Port, shut_down: concurrent fn()) {
   var rules = "", stream: Text = "at 0s go=0\n"
   for i in 0..2000 { rules.add("rule r{i}: when go == 1 then go == 1\n") }
-  for i in 1..=100_000 { stream.add("at {i}s\n") }
+  for i in 1..=100_000 { stream.add("at {i}s go=-{i}\n") }
 
   benches = List.filled_by(20, _ => net.connect("127.0.0.1", port))
   for bench in benches {
