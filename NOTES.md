@@ -1,7 +1,9 @@
 # Notes
 
 ## Open questions
-None.
+- Should a bench lose its place five minutes after its run, even if it's still reading a long
+  report? One of 100,000 verdicts takes over eight minutes at 200 replies a second. For now it gets
+  them all, and its time only starts once the last reply has been sent.
 
 ## Rules that must always hold
 1. A pass or a failure is what the signals really showed. A response exactly at its deadline passes.

@@ -45,9 +45,9 @@ The server replies:
     done passed=0 failed=1 undecided=1 unexercised=1
 
 ## What a bench sends
-One command on each line, with all the rules and aliases first. A `#` starts a comment at the
-start of a line or after a space or a tab, and any other `#` outside a comment makes a bad line. Read
-the replies while you send a long stream, since the server stops reading from a bench that doesn't.
+One command on each line, with all the rules and aliases first. A `#` starts a comment at the start
+of a line or after a space or a tab, and any other `#` outside a comment makes a bad line. Read the
+replies while you send a long stream, since the server stops reading from a bench that doesn't.
 
 | Command | Meaning |
 |-|-|
@@ -153,12 +153,12 @@ Only that memory limits its aliases, and about 130,000 of the longest would fill
 - **Names and words are case-sensitive.** `state != fault` is true at `state=FAULT`.
 - **A misspelled signal** in an `at` or `alias` line is taken for one that no rule names. So after
   `Lamp=off` or `lmap=off`, `lamp` keeps its old value.
-- **A signal that no rule or alias names, and that first turns up after the first timestamp,** clashes
-  with no word. `actual != wanted` then compares with the word `wanted`, whatever that signal does.
+- **A signal that no rule or alias names, and that first turns up after the first timestamp,**
+  clashes with no word. `actual != wanted` then compares with the word, whatever that signal does.
 - **Lines after `end` are ignored.** If two recordings are joined, the first one's `end` hides all of
   the second.
-- **A bench that reads very slowly may be cut off without a report.** Reading 50 KB a second while
-  replies wait, which is about 500 short verdicts, is safe with Linux's usual socket buffers.
+- **A bench that reads very slowly may be cut off without a report.** It's safe to read at least
+  20 KB a second while replies wait, which is about 200 short verdicts.
 
 ## What's proved and what's tested
 The proofs cover which verdicts and summary a run gets, and when. They take it on trust that each
@@ -179,8 +179,9 @@ These are **proved** for every run:
 - No two aliases have the same name, and no alias's name is a rule's signal or an alias's SIGNAL. A
   well-formed `alias` line is refused if it would break that, has a rule's bare word or comes after
   the stream has started, and only then.
-- Every rule is shown each complete timestamp once, and in order. Each signal then has the last value
-  that it was given at or before that time, whichever lines the changes were on.
+- Every rule is judged on each complete timestamp once, and in order. Each signal then has the last
+  value that it was given at or before that time, whichever lines the changes were on. The server
+  skips a rule with no changed signal and nothing due, and that never changes or delays a verdict.
 - Each verdict's outcome and times are what the stream shows, and no other verdict would be. Nothing
   passes unless its response came in time, and a response exactly at its deadline is never called
   late. A verdict is a failure if its response was late or didn't hold, with no excuse by then, and
@@ -218,6 +219,7 @@ The rest is **only tested**:
   too soon.
 - That an extra `sync`, or a timestamp that changes nothing, changes no verdict, value or order.
 - That the limit on open obligations holds at an opening between timestamps.
+- That idle rules, and being right at that limit, don't slow a replay.
 - All the text of the replies: words such as `pass`, `fail`, `done` and `true_at_start`, the names
   and numbers, the deciding values, and the totals in the last line.
 - Sending `ok`, `aliased`, `synced` and `error`, and that `synced` follows the verdicts it settles.
@@ -232,8 +234,11 @@ timestamps to random runs, also at small limits. src/model_names.tests draws run
 signals share names, and checks which line is refused, and that quotes change nothing else.
 src/model_aliases.tests draws runs whose aliases share names with both, and compares each run with
 one whose recording was rewritten to need none. src/main.tests covers connections, a full server, a
-shutdown at any moment, and a bench that stops reading or outgrows its memory. test/run.stet runs
-the built server at its limits on terms and obligations, with a million lines, with 600,000 signals
-at the start, with 20,000 aliases, with millions of triggers in bursts, with 60 benches at once, and
-through a shutdown while 20 are streaming. test/behind.stet has benches that read slowly and go on
-sending after their runs.
+shutdown at any moment, a bench that stops reading or outgrows its memory, and whatever a bench does
+in the minute after its run.
+
+test/run.stet runs the built server at its limits on terms and obligations, with a million lines,
+with 600,000 signals at the start, with 20,000 aliases, with millions of triggers in bursts, with 60
+benches at once, and through a shutdown while 20 are streaming. test/behind.stet has benches that
+read slowly and go on sending after their runs. test/speed.stet times replays with idle rules, or at
+the limit, against easier twins.
