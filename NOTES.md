@@ -1,10 +1,5 @@
 # Notes
 
-## Open questions
-- Should a bench lose its place five minutes after its run, even if it's still reading a long
-  report? One of 100,000 verdicts takes over eight minutes at 200 replies a second. For now it gets
-  them all, and its time only starts once the last reply has been sent.
-
 ## Rules that must always hold
 1. A pass or a failure is what the signals really showed. A response exactly at its deadline passes.
 2. Every trigger that rose and lasted long enough gets exactly one verdict, however many obligations
@@ -23,46 +18,46 @@
 12. A change that's sent under an alias goes to its signal, and to no other.
 
 ## Other rules
-- A trigger that's already true at the first timestamp opens no obligation, since nobody saw it
-  happen. Its rule gets an `unchecked` line and a mark in the summary, and neither is a verdict.
-- A release doesn't cancel a response that's still owed. After a 10 ms tap on the switch, the lamp
-  still has to light within its 50 ms. It just needn't stay on.
-- A response that flickers gets no second try, since the hold starts at the first response.
-- A hold of exactly the stated length is enough.
-- If one timestamp gives a signal two values, the later one counts, and no rule sees the earlier.
-- An aborted run's last timestamp may be missing some changes, so it isn't judged unless a `sync`
-  completed it. An opening at a moment that isn't judged gets no verdict.
-- A response that's already true at the opening counts from the opening, and so does its hold.
-- A release counts from the opening's own moment on, and one from before that doesn't.
-- The limit on open obligations holds at an opening between timestamps too. The run is aborted at
-  that moment, as if the bench had sent a `sync` for it.
+These are the ones that neither SPEC.md nor README.md gives.
+
+### Verdicts
+- A hold starts at the first response from the opening on. So a response that's already true counts
+  from the opening, and one that flickers gets no second try. Exactly the stated length is enough.
 - One response answers every obligation of its rule that's waiting.
+- A release counts from the opening's own moment on, and doesn't cancel a response that's still owed.
+  After a 10 ms tap on the switch, the lamp still has to light in time. It just needn't stay on.
 - Verdicts come in order of their `at`. For the same `at`, the `held` ones come first (except with
   `for 0ms`), since no change at that moment can affect them. Then come the other passes, the
   failures and the cancelled, as one group, and last the undecided. Each group is in the order of
-  its rules, and then of their triggers.
+  its rules, and then of their openings.
 - A `held` verdict shows the values from the hold's last instant, without any change that came
   exactly at its end.
 - `least_spare` covers every response that came in time, even one that was then dropped. But a
   requirement with only cancelled verdicts shows none.
-- Whole numbers are compared and shown exactly. So is any number beyond ±2^53, which can have up to
-  309 significant digits. The rest are rounded to 64-bit floats, so `0.10000000000000001` is `0.1`.
-- A line that makes a bare word clash, and has some other fault as well, gets the other's error.
-- A signal that no rule names still needs a well-formed name and value, so `vin=1HG` is a bad line.
-- A line with a misplaced `#` gets that error, even if it has an earlier fault in its syntax.
+
+### Timestamps and values
+- If one timestamp gives a signal two values, the later one counts, and no rule sees the earlier.
 - The time of a `sync` or an `end` is a timestamp too, so one that comes before the starting values
   aborts the run.
-- A last line with no line ending may have been cut short, so it isn't read, even if it's `end`.
+- If an opening between timestamps is one too many for the limit on open obligations, the run is
+  aborted at that moment, as if the bench had sent a `sync` for it.
+- Whole numbers are compared and shown exactly. So is any number beyond ±2^53, which can have up to
+  309 significant digits. The rest are rounded to 64-bit floats, so `0.10000000000000001` is `0.1`.
+
+### Bad lines
 - Two rules in a run can't have the same name.
-- An `alias` line with several faults gets the first of these reasons: it's late, its name is taken,
-  its name is a signal, its signal is an alias.
-- A rule that names an alias is only refused for that if it isn't late, a repeat or over the limit.
+- A signal that no rule names still needs a well-formed name and value, so `vin=1HG` is a bad line.
+- A last line with no line ending may have been cut short, so it isn't read, even if it's `end`.
+- A line with several faults gets one error. A misplaced `#` comes first, wherever it is, then any
+  other error with a column, and a bare word's clash comes last. In between, the order for a rule is
+  that it's late, its name is taken, it's over the limit, or it names an alias. For an alias, it's
+  that it's late, its name is taken, its name is a signal, or its signal is an alias.
+
+### Connections
 - A bench that stalls for a minute in the middle of a line gets an aborted report. One that reads
   nothing for a minute while replies wait, or whose run outgrows its memory, is cut off without one.
 - A shutdown aborts a run at its next line, even if more lines or an `end` are waiting to be read.
   The bench then has about three seconds to read its replies, before it may be cut off.
-- The server has a place for about one bench for each 128 MiB of its memory. When all are taken, a
-  newcomer gets `error the server is full`, or replaces a connection that has sent no line.
-- A bench whose run is over keeps its place until it closes its side, or for just over four minutes
-  from when the last reply was handed to the network. A newcomer can't take it sooner.
-- There's no quota for a host, so one may take every place.
+- The server has a place for about one bench for each 128 MiB of its memory, and one host may take
+  them all. A newcomer then gets `error the server is full`, or replaces a connection that has sent
+  no line. It never replaces any other, even one whose run is over.

@@ -139,15 +139,21 @@ Its `requirement` line then ends with `true_at_start`, whatever its status. Neit
 they change no count or status.
 
 A bad line, a missing `end`, an hour of silence or a shutdown gets `error` and the reason. The same
-report follows, but its last line starts with `aborted`. Only trust a run that's `done`.
+report follows, but its last line starts with `aborted`. The last timestamp may be missing some
+changes, so it isn't judged unless a `sync` completed it, and an opening at a moment that isn't
+judged gets no verdict. Only trust a run that's `done`.
 
-Once a run is over, whatever the bench sends gets no reply. It sees the connection close right after
-the last reply, and has four minutes from when that's sent to read them all. Then close your own side
-too, or the run keeps its place on the server for those four minutes.
+Once a run is over, whatever the bench sends gets no reply. A bench that's still reading a long
+report gets all of it, and sees the connection close right after the last reply. From when that
+reply has been sent, it has four minutes to read the rest. Then close your own side too, or the run
+keeps its place on the server for those four minutes.
 
 A line can have 16,384 bytes, and a name 128. A condition can nest 32 deep. A run can have 10,000
 terms (comparisons and `not`s) in its rules, 100,000 obligations open at once, and 64 MiB of memory.
 Only that memory limits its aliases, and about 130,000 of the longest would fill it.
+
+A first line that looks like an HTTP request, even a comment such as `# over HTTP/2`, aborts the run
+as if it had no `end`. That keeps a web page from sending commands through its visitor's browser.
 
 ## What you get no warning of
 - **Names and words are case-sensitive.** `state != fault` is true at `state=FAULT`.
