@@ -5,45 +5,11 @@ import sim
 import tasks
 import server/listener
 import server/scenarios { checkpoint, close, send_sigterm, wait, write_bytes }
+import ./bench {
+  aborted_report, expect_lamp_passes, press_switch, pulses, read_to_end, report_on, send,
+  with_options, with_server,
+}
 import ./run { Run }
-
-fn with_server(scenario: fn()) {
-  scenarios.run(main, settings: ["--listen", "127.0.0.1:8090"], scenario)
-}
-
-// The same server, with limits that are small enough to reach.
-fn with_options(options: listener.Options, scenario: fn()) {
-  scenarios.run(() => {
-    _ = listener.serve(
-      "127.0.0.1",
-      8090,
-      options,
-      _ => {},
-      connection => talk.handle_connection(edit connection),
-      talk.send_goodbye,
-    )
-    0
-  }, scenario)
-}
-
-// Sends text on the named connection, which stays open, and returns what arrives within a second.
-fn send(connection: Str, text: Str) -> Text {
-  write_bytes(connection, text, 1s).bytes().utf8_lossy()
-}
-
-// Leaves one obligation open, with its deadline at 150 ms.
-fn press_switch(connection: Str) {
-  rule = "rule lit: when switch == 1 then lamp == on within 50ms\n"
-  stream = "at 0ms switch=0 lamp=off\nat 100ms switch=1\nsync 100ms\n"
-  expect send(connection, rule + stream) == "ok lit\nsynced 100ms\n"
-}
-
-const aborted_report = """
-  undecided lit 1 waiting at=100ms trigger=100ms deadline=150ms | switch=1 lamp=off
-  requirement lit undecided pass=0 fail=0 undecided=1
-  aborted passed=0 failed=0 undecided=1 unexercised=0
-
-  """
 
 test "a verdict arrives while the stream is open, and `end` closes it" with scenarios {
   with_server(() => {
@@ -150,42 +116,11 @@ test "a newcomer does take the place of a connection that has sent nothing" with
   })
 }
 
-// Opens `count` obligations, one each millisecond, which all have an hour to go.
-fn pulses(count: Int) -> Text {
-  var lines: Text = "rule r: when a == 1 then b == 1 within 3600s\nat 0ms a=0 b=0\n"
-  for i in 1..=count { lines.add("at {i}ms a=1\nat {i}.5ms a=0\n") }
-  lines
-}
-
 // Sends a whole run, and reads nothing. The replies are more than the network will hold.
 fn stalled_bench() -> net.Conn {
   bench = net.connect("127.0.0.1", 8090)
   bench.add("{pulses(2000)}end 7200s\n")
   bench
-}
-
-// Reads until the connection is closed. If it's reset, which discards whatever hadn't been read,
-// the text ends with `[reset]`.
-fn read_to_end(bench: net.Conn) -> Text {
-  var received = List<u8>()
-  loop {
-    match tasks.limit_waits(1s, () => Net.read(bench, edit received, 65_536)) {
-      :ok(_) => {}
-      :closed => return received.utf8_lossy()
-      :malformed => return received.utf8_lossy() + "[reset]"
-      else => panic("the connection was left open")
-    }
-  }
-}
-
-// Finishes the run that press_switch began.
-fn expect_lamp_passes(connection: Str) {
-  expect send(connection, "at 130ms lamp=on\nend\n") == """
-    pass lit 1 responded at=130ms trigger=100ms deadline=150ms response=130ms spare=20ms | switch=1 lamp=on
-    requirement lit passed pass=1 fail=0 undecided=0 least_spare=20ms
-    done passed=1 failed=0 undecided=0 unexercised=0
-
-    """
 }
 
 test "a bench that stops reading for under a minute loses nothing, and holds nobody up"
@@ -409,14 +344,6 @@ test "a run gets the same replies however it's split up, and whoever else connec
 
     expect replies == example_replies
   })
-}
-
-// Sends a whole run on a new connection, and closes that side. Returns every reply but the `ok`s.
-fn report_on(lines: [Str]) -> List<Text> {
-  bench = net.connect("127.0.0.1", 8090)
-  bench.add("{lines.join("\n")}\n")
-  _ = Net.shutdown(bench)
-  read_to_end(bench).lines().filter(line => not line.starts_with("ok ")).map(line => copy line)
 }
 
 test "a bare word is refused at the line that gives its name a starting value" with scenarios {
