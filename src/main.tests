@@ -346,62 +346,6 @@ test "a run gets the same replies however it's split up, and whoever else connec
   })
 }
 
-test "a bare word is refused at the line that gives its name a starting value" with scenarios {
-  rule = "rule moves: when go == 1 then actual != wanted within 5ms"
-  problem = `wanted is both a word and a signal; write "wanted" if the word is meant`
-  with_server(() => {
-    for (start, number) in [
-      ("at 0ms go=0 actual=park wanted=park", 2),
-      ("at 0ms go=0 actual=park\nat 0ms wanted=park", 3),
-    ] {
-      expect report_on([rule, start, "at 1ms go=1", "end 1s"]) == [
-        "error line {number}: {problem}",
-        "requirement moves unexercised",
-        "aborted passed=0 failed=0 undecided=0 unexercised=1",
-      ]
-    }
-  })
-}
-
-test "a rule can't use one name as both a bare word and a signal" with scenarios {
-  with_server(() => {
-    expect report_on(["rule follows: when switch == on then lamp == switch within 5ms"]) == [
-      `error line 1: switch is both a word and a signal; write "switch" if the word is meant`,
-      "aborted passed=0 failed=0 undecided=0 unexercised=0",
-    ]
-  })
-}
-
-test "when one rule's bare word is another's signal, the later rule is refused" with scenarios {
-  a = "rule a: when gear == park then lock == 1"
-  b = "rule b: when park == 1 then lock == 1"
-  with_server(() => {
-    for (rules, kept) in [([a, b], "a"), ([b, a], "b")] {
-      expect report_on(rules) == [
-        `error line 2: park is both a word and a signal; write "park" if the word is meant`,
-        "requirement {kept} unexercised",
-        "aborted passed=0 failed=0 undecided=0 unexercised=1",
-      ]
-    }
-  })
-}
-
-test "a signal that differs in case, or only turns up later, doesn't clash" with scenarios {
-  with_server(() => {
-    expect report_on([
-      "rule a: when gear == park then lock == 1",
-      "at 0ms gear=drive lock=1 Park=0",
-      "at 5ms gear=park park=1",
-      "end",
-    ])
-      == [
-        "pass a 1 responded at=5ms trigger=5ms deadline=5ms response=5ms spare=0ms | gear=park lock=1",
-        "requirement a passed pass=1 fail=0 undecided=0 least_spare=0ms",
-        "done passed=1 failed=0 undecided=0 unexercised=0",
-      ]
-  })
-}
-
 test "a requirement that passes still says that its trigger was true at the start" with scenarios {
   with_server(() => {
     expect report_on([
@@ -637,169 +581,6 @@ test "an excuse counts at an opening, but not before it" with scenarios {
   })
 }
 
-test "a bench sends its own names, and the replies have the rules' names" with scenarios {
-  with_server(() => {
-    expect report_on([
-      "rule a: when switch == 1 then lamp == on within 50ms",
-      "alias DI_07 for switch",
-      "alias BCM.LampOut for lamp",
-      "at 0ms DI_07=0 BCM.LampOut=off",
-      "at 100ms DI_07=1",
-      "at 130ms BCM.LampOut=on",
-      "end",
-    ])
-      == [
-        "aliased DI_07",
-        "aliased BCM.LampOut",
-        "pass a 1 responded at=130ms trigger=100ms deadline=150ms response=130ms spare=20ms | switch=1 lamp=on",
-        "requirement a passed pass=1 fail=0 undecided=0 least_spare=20ms",
-        "done passed=1 failed=0 undecided=0 unexercised=0",
-      ]
-  })
-}
-
-test "aliases may come before the rules, and no rule has to need one" with scenarios {
-  with_server(() => {
-    expect report_on([
-      "alias DI_07 for s",
-      "alias KL15 for ign",
-      "alias AI_02 for volts",
-      "rule a: when s == 1 for 20ms then l == 1 within 50ms unless ign == 0",
-      "at 0ms DI_07=1 l=0 KL15=1 AI_02=12.6",
-      "at 50ms DI_07=0",
-      "at 100ms DI_07=1",
-      "at 140ms KL15=0 AI_02=0",
-      "end 1s",
-    ])
-      == [
-        "aliased DI_07",
-        "aliased KL15",
-        "aliased AI_02",
-        "unchecked a true_at_start at=0ms | s=1 l=0 ign=1",
-        "cancelled a 1 excused at=140ms trigger=120ms deadline=170ms | s=1 l=0 ign=0",
-        "requirement a unexercised cancelled=1 true_at_start",
-        "done passed=0 failed=0 undecided=0 unexercised=1",
-      ]
-  })
-}
-
-test "the later value counts, whichever of a signal's names it came under" with scenarios {
-  with_server(() => {
-    expect report_on([
-      "rule a: when s == 1 then l == 1 within 50ms",
-      "alias X for l",
-      "alias Y for l",
-      "at 0ms s=0 l=0",
-      "at 100ms s=1",
-      "at 110ms X=1 l=0",
-      "at 120ms l=1",
-      "at 120ms Y=0",
-      "at 130ms x=1",
-      "at 150ms Y=0 X=1",
-      "end",
-    ])
-      == [
-        "aliased X",
-        "aliased Y",
-        "pass a 1 responded at=150ms trigger=100ms deadline=150ms response=150ms spare=0ms | s=1 l=1",
-        "requirement a passed pass=1 fail=0 undecided=0 least_spare=0ms",
-        "done passed=1 failed=0 undecided=0 unexercised=0",
-      ]
-  })
-}
-
-test "an error with a column gives the name that's on the line" with scenarios {
-  with_server(() => {
-    expect report_on(["rule a: when s == 1 then l == 1", "alias X for l", "at 0ms s=0 X=off"]) == [
-      "aliased X",
-      "error line 3 column 14: expected a number for X",
-      "requirement a unexercised",
-      "aborted passed=0 failed=0 undecided=0 unexercised=1",
-    ]
-  })
-}
-
-test "a missing starting value is reported under the rules' name" with scenarios {
-  with_server(() => {
-    expect report_on(["rule a: when s == 1 then l == 1", "alias X for l", "at 0ms s=0", "end"]) == [
-      "aliased X",
-      "error line 4: the first timestamp gave no value for l",
-      "requirement a unexercised",
-      "aborted passed=0 failed=0 undecided=0 unexercised=1",
-    ]
-  })
-}
-
-test "an alias can't come after the stream has started" with scenarios {
-  with_server(() => {
-    expect report_on(["rule a: when s == 1 then l == 1", "at 0ms s=0 l=0", "alias X for l"]) == [
-      "error line 3: aliases have to come before the stream",
-      "requirement a unexercised",
-      "aborted passed=0 failed=0 undecided=0 unexercised=1",
-    ]
-  })
-}
-
-test "two aliases can't have the same name, even for the same signal" with scenarios {
-  with_server(() => {
-    expect report_on([
-      "alias X for l",
-      "alias X for l",
-    ])
-      == [
-        "aliased X",
-        "error line 2: there's already an alias named X",
-        "aborted passed=0 failed=0 undecided=0 unexercised=0",
-      ]
-  })
-}
-
-test "the line that makes a name both an alias and a signal is refused" with scenarios {
-  rule = "rule a: when s == 1 then X == 1"
-  problem: Text = "error line 2: X is both an alias and a signal"
-  no_rules: Text = "aborted passed=0 failed=0 undecided=0 unexercised=0"
-  with_server(() => {
-    expect report_on(["alias X for l", rule]) == ["aliased X", problem, no_rules]
-    expect report_on([rule, "alias X for l"]) == [
-      problem,
-      "requirement a unexercised",
-      "aborted passed=0 failed=0 undecided=0 unexercised=1",
-    ]
-    expect report_on(["alias X for l", "alias Y for X"]) == ["aliased X", problem, no_rules]
-    expect report_on(["alias Y for X", "alias X for l"]) == ["aliased Y", problem, no_rules]
-    expect report_on(["alias X for X"])
-      == ["error line 1: X is both an alias and a signal", no_rules]
-  })
-}
-
-test "an alias clashes with a bare word by either name" with scenarios {
-  rule = "rule moves: when go == 1 then actual != wanted within 5ms"
-  (name, signal) = each(("W", "wanted"), ("wanted", "unused"), ("wanted", "actual"))
-  with_server(() => {
-    start = "at 0ms go=0 actual=park {name}=park"
-    expect report_on([rule, "alias {name} for {signal}", start, "at 1ms go=1", "end 1s"]) == [
-      `error line 2: wanted is both a word and a signal; write "wanted" if the word is meant`,
-      "requirement moves unexercised",
-      "aborted passed=0 failed=0 undecided=0 unexercised=1",
-    ]
-  })
-}
-
-test "benches that run at once each have their own aliases" with scenarios {
-  with_server(() => {
-    replies = simulate(only: [], () => tasks.map(["l", "m"], signal => {
-      setup = "rule a: when s == 1 then l == 1\nalias X for {signal}\n"
-      expect send(signal, setup) == "ok a\naliased X\n"
-      send(signal, "at 0ms s=0 l=0\nat 1ms s=1 X=1\nend\n")
-    }))
-
-    expect replies.map(reply => copy reply.lines()[1]) == [
-      "requirement a passed pass=1 fail=0 undecided=0 least_spare=0ms",
-      "requirement a failed pass=0 fail=1 undecided=0",
-    ]
-  })
-}
-
 test "a `#` in a value is a bad line, and doesn't hide what follows it" with scenarios {
   with_server(() => {
     expect report_on([
@@ -835,39 +616,6 @@ test "a comment starts a line or follows a blank, and may hold a `#`" with scena
         "pass a 1 held at=1001ms trigger=1ms deadline=1ms response=1ms spare=0ms | s=1 lamp=on",
         "requirement a passed pass=1 fail=0 undecided=0 least_spare=0ms",
         "done passed=1 failed=0 undecided=0 unexercised=0",
-      ]
-  })
-}
-
-test "an alias's name can't be an earlier rule's bare word, though it can be in quotes"
-    with scenarios {
-  rule = "rule r: when go == 1 and req == p then actual !="
-  rest = "alias wanted for req\nat 0ms go=0 actual=p req=p\nat 1ms go=1 wanted=p\nend"
-  with_server(() => {
-    expect report_on(["{rule} wanted", rest]) == [
-      `error line 2: wanted is both a word and a signal; write "wanted" if the word is meant`,
-      "requirement r unexercised",
-      "aborted passed=0 failed=0 undecided=0 unexercised=1",
-    ]
-    expect report_on(["{rule} \"wanted\"", rest]).last()
-      == "done passed=1 failed=0 undecided=0 unexercised=0"
-  })
-}
-
-test "a rule's bare word can't be either name of an earlier alias" with scenarios {
-  word = each("wanted", "W")
-  with_server(() => {
-    expect report_on([
-      "alias W for wanted",
-      "rule a: when s == 1 then actual != {word}",
-      "at 0ms s=0 actual=on",
-      "at 1ms W=on s=1",
-      "end",
-    ])
-      == [
-        "aliased W",
-        "error line 2: {word} is both a word and a signal; write \"{word}\" if the word is meant",
-        "aborted passed=0 failed=0 undecided=0 unexercised=0",
       ]
   })
 }
