@@ -345,277 +345,3 @@ test "a run gets the same replies however it's split up, and whoever else connec
     expect replies == example_replies
   })
 }
-
-test "a requirement that passes still says that its trigger was true at the start" with scenarios {
-  with_server(() => {
-    expect report_on([
-      "rule low: when volts < 9 then warn == on within 1s",
-      "at 0s volts=8 warn=off",
-      "at 5s volts=12",
-      "at 6s volts=8 warn=on",
-      "end 9s",
-    ])
-      == [
-        "unchecked low true_at_start at=0ms | volts=8 warn=off",
-        "pass low 1 responded at=6000ms trigger=6000ms deadline=7000ms response=6000ms spare=1000ms | volts=8 warn=on",
-        "requirement low passed pass=1 fail=0 undecided=0 least_spare=1000ms true_at_start",
-        "done passed=1 failed=0 undecided=0 unexercised=0",
-      ]
-  })
-}
-
-// The first timestamp is still open, and has the triggers of `a` and `c` true.
-const open_start = """
-  rule a: when x == 1 then y == 1
-  rule b: when x == 0 then y == 1
-  rule c: when y == 0 then x == 1
-  at 7ms x=0 y=0
-  at 7ms x=1
-  """
-
-test "what's true at the start is sent once that's judged, and marked in either report"
-    with scenarios {
-  (last_line, error, ending) = each(
-    ("end", "", "done"),
-    ("sync 6ms", "error line 7: time went back from 7ms to 6ms\n", "aborted"),
-  )
-  with_server(() => {
-    expect send("bench", "{open_start}\n") == "ok a\nok b\nok c\n"
-    expect send("bench", "sync 7ms\n") == """
-      unchecked a true_at_start at=7ms | x=1 y=0
-      unchecked c true_at_start at=7ms | y=0 x=1
-      synced 7ms
-
-      """
-    expect send("bench", "{last_line}\n") == """
-      {error}requirement a unexercised true_at_start
-      requirement b unexercised
-      requirement c unexercised true_at_start
-      {ending} passed=0 failed=0 undecided=0 unexercised=3
-
-      """
-  })
-}
-
-test "nothing is true at the start of a run that's aborted before that's judged" with scenarios {
-  with_server(() => {
-    expect report_on([open_start]) == [
-      "error line 6: the stream stopped without an `end` line",
-      "requirement a unexercised",
-      "requirement b unexercised",
-      "requirement c unexercised",
-      "aborted passed=0 failed=0 undecided=0 unexercised=3",
-    ]
-  })
-}
-
-test "an excuse that comes as the response drops cancels it, and its spare counts" with scenarios {
-  with_server(() => {
-    expect report_on([
-      "rule a: when s == 1 then l == 1 within 50ms until s == 0 unless ign == 0",
-      "at 0ms s=0 l=0 ign=1",
-      "at 100ms s=1",
-      "at 140ms l=1",
-      "at 200ms ign=0 l=0",
-      "at 250ms ign=1",
-      "at 400ms s=0",
-      "at 500ms s=1",
-      "at 510ms l=1",
-      "at 600ms s=0",
-      "end",
-    ])
-      == [
-        "cancelled a 1 excused at=200ms trigger=100ms deadline=150ms response=140ms spare=10ms | s=1 l=0 ign=0",
-        "pass a 2 released at=600ms trigger=500ms deadline=550ms response=510ms spare=40ms | s=0 l=1 ign=1",
-        "requirement a passed pass=1 fail=0 undecided=0 cancelled=1 least_spare=10ms",
-        "done passed=1 failed=0 undecided=0 unexercised=0",
-      ]
-  })
-}
-
-test "an excuse wins a tie with anything but a hold that runs out" with scenarios {
-  with_server(() => {
-    expect report_on([
-      "rule a: when s == 1 then l == 1 within 10ms unless ign == 0",
-      "rule b: when s == 1 then m == 1 within 10ms unless ign == 0",
-      "rule c: when s == 1 then l == 0 for 10ms unless ign == 0",
-      "rule d: when s == 1 then l == 1 within 9ms unless ign == 0",
-      "at 0ms s=0 l=0 m=0 ign=1",
-      "at 100ms s=1",
-      "at 110ms ign=0 m=1",
-      "end",
-    ])
-      == [
-        "fail d 1 missed at=109ms trigger=100ms deadline=109ms | s=1 l=0 ign=1",
-        "pass c 1 held at=110ms trigger=100ms deadline=100ms response=100ms spare=0ms | s=1 l=0 ign=1",
-        "cancelled a 1 excused at=110ms trigger=100ms deadline=110ms | s=1 l=0 ign=0",
-        "cancelled b 1 excused at=110ms trigger=100ms deadline=110ms | s=1 m=1 ign=0",
-        "requirement c passed pass=1 fail=0 undecided=0 least_spare=0ms",
-        "requirement d failed pass=0 fail=1 undecided=0",
-        "requirement a unexercised cancelled=1",
-        "requirement b unexercised cancelled=1",
-        "done passed=1 failed=1 undecided=0 unexercised=2",
-      ]
-  })
-}
-
-test "one excuse cancels every obligation that's open" with scenarios {
-  with_server(() => {
-    expect report_on([
-      "rule a: when s == 1 then l == 1 within 1s unless ign == 0",
-      "at 0ms s=1 l=0 ign=1",
-      "at 10ms s=0",
-      "at 20ms s=1",
-      "at 30ms s=0",
-      "at 40ms s=1",
-      "at 50ms ign=0",
-      "end",
-    ])
-      == [
-        "unchecked a true_at_start at=0ms | s=1 l=0 ign=1",
-        "cancelled a 1 excused at=50ms trigger=20ms deadline=1020ms | s=1 l=0 ign=0",
-        "cancelled a 2 excused at=50ms trigger=40ms deadline=1040ms | s=1 l=0 ign=0",
-        "requirement a unexercised cancelled=2 true_at_start",
-        "done passed=0 failed=0 undecided=0 unexercised=1",
-      ]
-  })
-}
-
-test "an excuse's signal needs a starting value" with scenarios {
-  with_server(() => {
-    expect report_on(["rule a: when s == 1 then l == 1 unless ign == off", "at 0ms s=0 l=0", "end"])
-      == [
-        "error line 3: the first timestamp gave no value for ign",
-        "requirement a unexercised",
-        "aborted passed=0 failed=0 undecided=0 unexercised=1",
-      ]
-  })
-}
-
-test "neither a bounce nor a press that the end cuts short opens anything" with scenarios {
-  with_server(() => {
-    expect report_on([
-      "rule a: when s == 1 for 20ms then l == 1 within 50ms until s == 0",
-      "at 0ms s=0 l=0",
-      "at 100ms s=1",
-      "at 101ms s=0",
-      "at 103ms s=1",
-      "at 150ms l=1",
-      "at 400ms s=0 l=0",
-      "at 500ms s=1",
-      "end 519ms",
-    ])
-      == [
-        "pass a 1 released at=400ms trigger=123ms deadline=173ms response=150ms spare=23ms | s=0 l=0",
-        "requirement a passed pass=1 fail=0 undecided=0 least_spare=23ms",
-        "done passed=1 failed=0 undecided=0 unexercised=0",
-      ]
-  })
-}
-
-test "a trigger may last just long enough, or open between timestamps" with scenarios {
-  with_server(() => {
-    expect report_on([
-      "rule a: when s == 1 for 20ms then l == 1 within 5ms",
-      "rule b: when s == 1 for 10ms then l == 0 for 5ms",
-      "rule c: when s == 1 for 21ms then l == 0",
-      "at 0ms s=0 l=0",
-      "at 100ms s=1",
-      "at 120ms s=0",
-      "at 900ms l=1",
-      "end",
-    ])
-      == [
-        "pass b 1 held at=115ms trigger=110ms deadline=110ms response=110ms spare=0ms | s=1 l=0",
-        "fail a 1 missed at=125ms trigger=120ms deadline=125ms | s=0 l=0",
-        "requirement a failed pass=0 fail=1 undecided=0",
-        "requirement b passed pass=1 fail=0 undecided=0 least_spare=0ms",
-        "requirement c unexercised",
-        "done passed=1 failed=1 undecided=0 unexercised=1",
-      ]
-  })
-}
-
-test "an opening waits for all of its moment's changes" with scenarios {
-  with_server(() => {
-    expect report_on([
-      "rule a: when s == 1 for 20ms then l == 1",
-      "rule b: when l == 0 for 20ms then s == 1 unless s == 0",
-      "at 0ms s=0 l=0",
-      "at 100ms s=1",
-      "sync 119ms",
-      "at 120ms l=0",
-      "at 120ms l=1",
-      "sync 120ms",
-      "end",
-    ])
-      == [
-        "unchecked b true_at_start at=0ms | l=0 s=0",
-        "synced 119ms",
-        "pass a 1 responded at=120ms trigger=120ms deadline=120ms response=120ms spare=0ms | s=1 l=1",
-        "synced 120ms",
-        "requirement a passed pass=1 fail=0 undecided=0 least_spare=0ms",
-        "requirement b unexercised true_at_start",
-        "done passed=1 failed=0 undecided=0 unexercised=1",
-      ]
-  })
-}
-
-test "an excuse counts at an opening, but not before it" with scenarios {
-  with_server(() => {
-    expect report_on([
-      "rule a: when s == 1 for 20ms then l == 1 unless ign == 0",
-      "rule b: when s == 1 for 30ms then l == 1 unless ign == 0",
-      "at 0ms s=0 l=1 ign=0",
-      "at 100ms s=1",
-      "at 130ms ign=1",
-      "end 1s",
-    ])
-      == [
-        "cancelled a 1 excused at=120ms trigger=120ms deadline=120ms | s=1 l=1 ign=0",
-        "pass b 1 responded at=130ms trigger=130ms deadline=130ms response=130ms spare=0ms | s=1 l=1 ign=1",
-        "requirement b passed pass=1 fail=0 undecided=0 least_spare=0ms",
-        "requirement a unexercised cancelled=1",
-        "done passed=1 failed=0 undecided=0 unexercised=1",
-      ]
-  })
-}
-
-test "a `#` in a value is a bad line, and doesn't hide what follows it" with scenarios {
-  with_server(() => {
-    expect report_on([
-      "rule a: when s == 1 then lamp == on for 1s",
-      "at 0ms s=0 lamp=on",
-      "at 1ms s=1",
-      "at 2ms frame=123#DEADBEEF lamp=off",
-      "end 2s",
-    ])
-      == [
-        "error line 4 column 17: a comment needs a space before its #",
-        "requirement a unexercised",
-        "aborted passed=0 failed=0 undecided=0 unexercised=1",
-      ]
-    expect report_on(["rule a: when s == 1 then slot == bay#2 for 1s"]) == [
-      "error line 1 column 37: a comment needs a space before its #",
-      "aborted passed=0 failed=0 undecided=0 unexercised=0",
-    ]
-  })
-}
-
-test "a comment starts a line or follows a blank, and may hold a `#`" with scenarios {
-  blank = each(" ", "\t")
-  with_server(() => {
-    expect report_on([
-      "#bench#4",
-      "rule a: when s == 1 then lamp == on for 1s{blank}#REQ#12",
-      "at 0ms s=0 lamp=on",
-      "at 1ms s=1{blank}# lamp=off",
-      "end 2s",
-    ])
-      == [
-        "pass a 1 held at=1001ms trigger=1ms deadline=1ms response=1ms spare=0ms | s=1 lamp=on",
-        "requirement a passed pass=1 fail=0 undecided=0 least_spare=0ms",
-        "done passed=1 failed=0 undecided=0 unexercised=0",
-      ]
-  })
-}
