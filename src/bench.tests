@@ -6,6 +6,9 @@ import server/scenarios { write_bytes }
 import ./main
 import ./talk
 
+pub const example: [u8] = embed "../examples/lamp.txt"
+pub const example_replies: [u8] = embed "../examples/lamp.replies.txt"
+
 pub fn with_server(scenario: fn()) {
   scenarios.run(main.main, settings: ["--listen", "127.0.0.1:8090"], scenario)
 }
