@@ -40,3 +40,12 @@ test "a comment starts a line or follows a blank, and may hold a `#`" with scena
       ]
   })
 }
+
+test "a misplaced `#` is reported before an earlier fault" with scenarios {
+  with_server(() => {
+    expect report_on(["at 5 x=1#2"]) == [
+      "error line 1 column 9: a comment needs a space before its #",
+      "aborted passed=0 failed=0 undecided=0 unexercised=0",
+    ]
+  })
+}

@@ -70,3 +70,24 @@ test "an opening waits for all of its moment's changes" with scenarios {
       ]
   })
 }
+
+test "a release that's been true from the start counts at an opening between timestamps"
+    with scenarios {
+  with_server(() => {
+    expect report_on([
+      "rule a: when s == 1 for 20ms then l == 1 within 50ms until k == 0",
+      "at 0ms s=0 l=0 k=0",
+      "at 100ms s=1",
+      "at 110ms x=1",
+      "at 121ms k=1",
+      "at 160ms l=1",
+      "at 161ms l=0",
+      "end",
+    ])
+      == [
+        "pass a 1 released at=160ms trigger=120ms deadline=170ms response=160ms spare=10ms | s=1 l=1 k=1",
+        "requirement a passed pass=1 fail=0 undecided=0 least_spare=10ms",
+        "done passed=1 failed=0 undecided=0 unexercised=0",
+      ]
+  })
+}

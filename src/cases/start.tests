@@ -75,3 +75,13 @@ test "an excuse's signal needs a starting value" with scenarios {
       ]
   })
 }
+
+test "a `sync` before the starting values aborts the run" with scenarios {
+  with_server(() => {
+    expect report_on(["rule a: when s == 1 then l == 1 within 5ms", "sync 0ms"]) == [
+      "error line 2: the first timestamp gave no value for s",
+      "requirement a unexercised",
+      "aborted passed=0 failed=0 undecided=0 unexercised=1",
+    ]
+  })
+}

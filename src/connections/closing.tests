@@ -3,7 +3,7 @@ import net
 import tasks
 import server/listener
 import server/scenarios { wait }
-import ../bench { press_switch, pulses, read_to_end, report_on, with_options }
+import ../bench { press_switch, pulses, read_to_end, report_on, send, with_options }
 import ../talk
 
 type Chatter = nothing | sync | half_line | garbage | flood
@@ -41,6 +41,19 @@ test "a bench has a minute to read its report, whatever it sends and whoever els
     }
 
     expect read_to_end(bench) == owed
+  })
+}
+
+test "a bench that has read its report gives up its place by closing" with scenarios {
+  with_options(listener.Options { ..talk.options, max_connections: 1 }, () => {
+    bench = net.connect("127.0.0.1", 8090)
+    bench.add("end\n")
+    expect read_to_end(bench) == "done passed=0 failed=0 undecided=0 unexercised=0\n"
+    expect send("early", "sync 0s\n") == "error the server is full\n"
+
+    _ = Net.shutdown(bench)
+    wait(1s)
+    expect send("late", "sync 0s\n") == "synced 0ms\n"
   })
 }
 
