@@ -57,6 +57,18 @@ test "a bench that has read its report gives up its place by closing" with scena
   })
 }
 
+test "a connection that spoke HTTP or was replaced keeps no place, though it stays open"
+    with scenarios {
+  first_line = each("GET / HTTP/1.1\r\n", "")
+  with_options(listener.Options { ..talk.options, max_connections: 1 }, () => {
+    stranger = net.connect("127.0.0.1", 8090)
+    stranger.add(first_line)
+    wait(10s)
+    press_switch("newcomer")
+    expect read_to_end(stranger).starts_with("error line 1: ")
+  })
+}
+
 test "a bench that never closes its side loses its place within five minutes" with scenarios {
   chatter = each(Chatter.nothing, Chatter.sync, Chatter.half_line)
   with_options(listener.Options { ..talk.options, max_connections: 1 }, () => {
