@@ -122,8 +122,8 @@ pub fn parse(line: Str, edit signals: Signals, aliases: Aliases) -> Command {
   command
 }
 
-// Such a line is the last of its run, whether it's accepted or not.
-pub fn is_end(line: Str) -> Bool { line.trim_start().starts_with("end") }
+// An `end` line is the last of its run, whether it's accepted or not.
+pub fn is_end(line: Str) -> Bool { syntax.starts_with_keyword(line, "end") }
 
 // NAME: when CONDITION [for TIME] then CONDITION [within TIME] [for TIME | until CONDITION]
 //   [unless CONDITION]

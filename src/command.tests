@@ -115,3 +115,11 @@ test "only a line that no run survives is taken for an end" (rest: Text) {
   command = parsed(line) catch _ { return }
   expect is_end(line) == (command is :end(_))
 }
+
+test is_end {
+  "end"       => true
+  "\tend 5ms" => true
+  "end soon"  => true
+  "endless"   => false
+  "# end"     => false
+}

@@ -25,6 +25,12 @@ pub fn eat_keyword(edit input: Scanner, keyword: Str) -> Bool {
   input.eat_keyword(keyword, token_bytes)
 }
 
+// This needs no Scanner, so it's cheap enough to ask of every line before it's parsed.
+pub inline fn starts_with_keyword(line: Str, keyword: Str) -> Bool {
+  rest = line.trim_start().strip_prefix(keyword) else return false
+  not (rest.get(0) is some(next) and token_bytes.has(next))
+}
+
 pub fn expect_keyword(edit input: Scanner, keyword: Str) {
   if not eat_keyword(edit input, keyword) { fail input.error("expected `{keyword}`") }
 }
