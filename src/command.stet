@@ -1,83 +1,13 @@
 // Parses the lines that a bench sends.
 import scan { Scanner }
 import ./aliases { Alias, Aliases }
-import ./condition { Condition }
-import ./monitor { Facts, Hold, Timing }
+import ./condition
+import ./monitor { Hold, Timing }
 import ./nanos { Nanos }
+import ./rule { Rule }
 import ./signals { Id, Signals, Value }
 import ./syntax { eat_keyword, expect_keyword, read_time }
 import ./vocabulary { Names }
-
-// A requirement, as its engineer stated it.
-pub data Rule {
-  name: Text,
-  trigger: Condition,
-  response: Condition,
-  release: Condition?,
-  excuse: Condition?,
-  timing: Timing,
-}
-
-pub spec fn Rule.facts_of(self, signals: Signals) -> Facts {
-  Facts {
-    trigger: @trigger.is_true_of(signals),
-    response: @response.is_true_of(signals),
-    release: @release is some(release) and release.is_true_of(signals),
-    excuse: @excuse is some(excuse) and excuse.is_true_of(signals),
-  }
-}
-
-// A rule's facts can only change if one of its own signals does.
-pub proof fn facts_need_a_change(rule: Rule, before: Signals, after: Signals) {
-  require every id: Id {
-    if rule.reads(id) { after.agrees_with(before, id) }
-  }
-
-  claim rule.facts_of(after) == rule.facts_of(before)
-
-  // That's true of each of its conditions.
-  condition.depends_on_what_it_reads(rule.trigger, before, after)
-  condition.depends_on_what_it_reads(rule.response, before, after)
-  if rule.release is some(release) { condition.depends_on_what_it_reads(release, before, after) }
-  if rule.excuse is some(excuse) { condition.depends_on_what_it_reads(excuse, before, after) }
-}
-
-pub fn Rule.facts(self, signals: Signals) -> Facts {
-  claim result == @facts_of(signals)
-
-  Facts {
-    trigger: @trigger.holds(signals),
-    response: @response.holds(signals),
-    release: @release is some(release) and release.holds(signals),
-    excuse: @excuse is some(excuse) and excuse.holds(signals),
-  }
-}
-
-pub fn Rule.term_count(self) -> Int {
-  @trigger.term_count()
-    + @response.term_count()
-    + (@release?.term_count() else 0)
-    + (@excuse?.term_count() else 0)
-}
-
-pub spec fn Rule.reads(self, id: Id) -> Bool {
-  @trigger.reads(id)
-    or @response.reads(id)
-    or (@release is some(release) and release.reads(id))
-    or (@excuse is some(excuse) and excuse.reads(id))
-}
-
-// Returns each signal that the rule names, in the order that it first does.
-pub fn Rule.signal_ids(self) -> List<Id> {
-  claim every id: Id { result.has(id) == @reads(id) }
-
-  var ids = Set<Id>()
-  @trigger.add_signals_to(edit ids)
-  @response.add_signals_to(edit ids)
-  if @release is some(release) { release.add_signals_to(edit ids) }
-  if @excuse is some(excuse) { excuse.add_signals_to(edit ids) }
-  ids.keys()
-}
 
 pub data Change { signal: Id, value: Value }
 
@@ -139,7 +69,7 @@ fn parse_rule(edit input: Scanner, edit signals: Signals, edit names: Names) -> 
   response = condition.parse(edit input, edit signals, edit names)
   within: Nanos = if eat_keyword(edit input, "within") { read_time(edit input) } else { 0 }
 
-  var hold = Hold.nothing, release: Condition? = none
+  var hold = Hold.nothing, release: condition.Condition? = none
   if eat_keyword(edit input, "for") {
     hold = :lasting(read_time(edit input))
   } else if eat_keyword(edit input, "until") {
@@ -147,7 +77,7 @@ fn parse_rule(edit input: Scanner, edit signals: Signals, edit names: Names) -> 
     release = condition.parse(edit input, edit signals, edit names)
   }
 
-  var excuse: Condition? = none
+  var excuse: condition.Condition? = none
   if eat_keyword(edit input, "unless") {
     excuse = condition.parse(edit input, edit signals, edit names)
   }

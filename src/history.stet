@@ -1,11 +1,11 @@
 // What a run's rules have been shown, and the order that their verdicts are owed in. Nothing here
 // runs.
-import ./command { Rule }
 import ./meaning { Sample, Stream }
 import ./monitor { Progress }
 import ./nanos { Nanos }
 import ./openings { with_openings }
 import ./requirements { Finding, Row, Step }
+import ./rule { Rule }
 import ./signals { Id, Signals }
 import ./verdict { Verdict }
 

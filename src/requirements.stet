@@ -6,13 +6,13 @@
 part requirements_terms
 
 import ./alarms { Alarms }
-import ./command { Rule }
 import ./history { History, are_rows_for, is_in_order, is_listed_before, is_summary, verdicts_for }
 import ./meaning { Sample, Stream }
 import ./monitor { Monitor, Progress }
 import ./nanos { Nanos }
 import ./openings
 import ./report
+import ./rule { Rule }
 import ./signals { Id, Signals }
 import ./verdict { Tally, Verdict }
 

@@ -135,7 +135,7 @@ proof fn idle_rules_keep_up(each: Requirement, step: Step, signals: Signals, pas
       time,
     )
   } else if past.snapshots.last() is some(last) {
-    command.facts_need_a_change(each.rule, last.signals, signals)
+    rule.facts_need_a_change(each.rule, last.signals, signals)
     openings.openings_change_nothing(
       past.samples_for(each.rule),
       each.rule.timing.debounce,

@@ -7,12 +7,13 @@ part run_terms
 
 import scan
 import ./aliases { Alias, Aliases }
-import ./command { Change, Rule }
+import ./command { Change }
 import ./history { History, is_in_order }
 import ./nanos { Nanos, format }
 import ./outbox { Outbox }
 import ./report { Ending }
 import ./requirements { Finding, Requirements, Step }
+import ./rule { Rule }
 import ./script { Reading, Script, readings_of, value_at, values_last }
 import ./signals { Id, Signals, Value }
 import ./vocabulary { Names, Vocabulary }

@@ -1,9 +1,10 @@
 // What a bench's commands add up to: its rules, its aliases, its timestamps, and each signal's
 // value at each of them. Nothing here runs.
 import ./aliases { Alias }
-import ./command { Change, Command, Rule }
+import ./command { Change, Command }
 import ./history { History }
 import ./nanos { Nanos }
+import ./rule { Rule }
 import ./signals { Id, Value }
 
 pub spec data Reading { time: Nanos, change: Change }
