@@ -7,13 +7,13 @@ import ./nanos { Nanos }
 import ./rule { Rule }
 import ./signals { Id, Signals, Value }
 import ./syntax { eat_keyword, expect_keyword, read_time }
-import ./vocabulary { Names }
+import ./vocabulary { Mentions }
 
 pub data Change { signal: Id, value: Value }
 
 pub type Command =
   | blank
-  | rule(Rule, Names)
+  | rule(Rule, Mentions)
   | alias(Alias)
   | at(time: Nanos, changes: List<Change>, others: List<Text>)
   | sync(Nanos)
@@ -37,9 +37,9 @@ pub fn parse(line: Str, edit signals: Signals, aliases: Aliases) -> Command {
   } else if eat_keyword(edit input, "sync") {
     :sync(read_time(edit input))
   } else if eat_keyword(edit input, "rule") {
-    var names = Names {}
-    rule = parse_rule(edit input, edit signals, edit names)
-    :rule(rule, names)
+    var mentions = Mentions {}
+    rule = parse_rule(edit input, edit signals, edit mentions)
+    :rule(rule, mentions)
   } else if eat_keyword(edit input, "alias") {
     :alias(parse_alias(edit input))
   } else if eat_keyword(edit input, "end") {
@@ -57,16 +57,16 @@ pub fn is_end(line: Str) -> Bool { syntax.starts_with_keyword(line, "end") }
 
 // NAME: when CONDITION [for TIME] then CONDITION [within TIME] [for TIME | until CONDITION]
 //   [unless CONDITION]
-fn parse_rule(edit input: Scanner, edit signals: Signals, edit names: Names) -> Rule {
+fn parse_rule(edit input: Scanner, edit signals: Signals, edit mentions: Mentions) -> Rule {
   claim signals.has_values_of(old signals)
 
   name = syntax.read_name(edit input)
   if not input.eat_token(":") { fail input.error("expected `:`") }
   expect_keyword(edit input, "when")
-  trigger = condition.parse(edit input, edit signals, edit names)
+  trigger = condition.parse(edit input, edit signals, edit mentions)
   debounce: Nanos = if eat_keyword(edit input, "for") { read_time(edit input) } else { 0 }
   expect_keyword(edit input, "then")
-  response = condition.parse(edit input, edit signals, edit names)
+  response = condition.parse(edit input, edit signals, edit mentions)
   within: Nanos = if eat_keyword(edit input, "within") { read_time(edit input) } else { 0 }
 
   var hold = Hold.nothing, release: condition.Condition? = none
@@ -74,12 +74,12 @@ fn parse_rule(edit input: Scanner, edit signals: Signals, edit names: Names) -> 
     hold = :lasting(read_time(edit input))
   } else if eat_keyword(edit input, "until") {
     hold = :until_release
-    release = condition.parse(edit input, edit signals, edit names)
+    release = condition.parse(edit input, edit signals, edit mentions)
   }
 
   var excuse: condition.Condition? = none
   if eat_keyword(edit input, "unless") {
-    excuse = condition.parse(edit input, edit signals, edit names)
+    excuse = condition.parse(edit input, edit signals, edit mentions)
   }
 
   Rule { name, trigger, response, release, excuse, timing: Timing { debounce, within, hold } }

@@ -32,11 +32,11 @@ test "a rule covers the signals and terms of all three conditions" {
 }
 
 test "an excuse counts like any other condition, and its signals come last" {
-  :rule(rule, names) =
+  :rule(rule, mentions) =
     parsed("rule a: when b > 1 then b > 2 until c > 1 unless not lamp == off") else panic("no rule")
   expect rule.signal_ids() == [1, 2, 0]
   expect rule.term_count() == 5
-  expect names.bare_words == ["off"]
+  expect mentions.bare_words == ["off"]
 }
 
 test "the commands of a stream" {

@@ -3,7 +3,7 @@ import scan { Scanner }
 import ./number { Number }
 import ./signals { Id, Signals, Value }
 import ./syntax
-import ./vocabulary { Names }
+import ./vocabulary { Mentions }
 
 // Each symbol comes before any that it starts with.
 table Relation | symbol: Str | is_order: Bool {
@@ -112,15 +112,15 @@ const max_nesting = 32
 pub fn parse(
   edit input: Scanner,
   edit signals: Signals,
-  edit names: Names,
+  edit mentions: Mentions,
   depth: Int = 0,
 ) -> Condition {
   claim signals.has_values_of(old signals)
 
   // allow(may-not-terminate): each level adds to `depth`, which parse_term limits.
-  var parts: List<Condition> = [parse_conjunction(edit input, edit signals, edit names, depth)]
+  var parts: List<Condition> = [parse_conjunction(edit input, edit signals, edit mentions, depth)]
   while syntax.eat_keyword(edit input, "or") {
-    parts.push(parse_conjunction(edit input, edit signals, edit names, depth))
+    parts.push(parse_conjunction(edit input, edit signals, edit mentions, depth))
   }
 
   if parts.size == 1 { parts.remove(0) } else { :any_of(parts) }
@@ -129,14 +129,14 @@ pub fn parse(
 fn parse_conjunction(
   edit input: Scanner,
   edit signals: Signals,
-  edit names: Names,
+  edit mentions: Mentions,
   depth: Int,
 ) -> Condition {
   claim signals.has_values_of(old signals)
 
-  var parts: List<Condition> = [parse_term(edit input, edit signals, edit names, depth)]
+  var parts: List<Condition> = [parse_term(edit input, edit signals, edit mentions, depth)]
   while syntax.eat_keyword(edit input, "and") {
-    parts.push(parse_term(edit input, edit signals, edit names, depth))
+    parts.push(parse_term(edit input, edit signals, edit mentions, depth))
   }
 
   if parts.size == 1 { parts.remove(0) } else { :all_of(parts) }
@@ -145,7 +145,7 @@ fn parse_conjunction(
 fn parse_term(
   edit input: Scanner,
   edit signals: Signals,
-  edit names: Names,
+  edit mentions: Mentions,
   depth: Int,
 ) -> Condition {
   claim signals.has_values_of(old signals)
@@ -155,19 +155,23 @@ fn parse_term(
   }
 
   if syntax.eat_keyword(edit input, "not") {
-    return :opposite(parse_term(edit input, edit signals, edit names, depth + 1))
+    return :opposite(parse_term(edit input, edit signals, edit mentions, depth + 1))
   }
 
   if not input.eat_token("(") {
-    return parse_comparison(edit input, edit signals, edit names)
+    return parse_comparison(edit input, edit signals, edit mentions)
   }
 
-  inner = parse(edit input, edit signals, edit names, depth + 1)
+  inner = parse(edit input, edit signals, edit mentions, depth + 1)
   if not input.eat_token(")") { fail input.error("expected `)`") }
   inner
 }
 
-fn parse_comparison(edit input: Scanner, edit signals: Signals, edit names: Names) -> Condition {
+fn parse_comparison(
+  edit input: Scanner,
+  edit signals: Signals,
+  edit mentions: Mentions,
+) -> Condition {
   claim signals.has_values_of(old signals)
 
   name = syntax.read_name(edit input)
@@ -183,8 +187,8 @@ fn parse_comparison(edit input: Scanner, edit signals: Signals, edit names: Name
     fail input.error_at(start, "expected a {e.expected.name} for {name}")
   }
 
-  names.signals.push(name)
-  if quoted is none and wanted is :word(word) { names.bare_words.push(word) }
+  mentions.signals.push(name)
+  if quoted is none and wanted is :word(word) { mentions.bare_words.push(word) }
   :compare(signal, relation, wanted)
 }
 

@@ -6,8 +6,8 @@ fn answer(text: Str) -> Text {
     :number(number.parse("12") else panic("a number")),
   )
   signals.set(signals.find_or_add("gear", :word), :word("park"))
-  var names = Names {}
-  condition = parse(edit input, edit signals, edit names) catch e {
+  var mentions = Mentions {}
+  condition = parse(edit input, edit signals, edit mentions) catch e {
     return "{e.column}: {e.message}"
   }
 
@@ -76,8 +76,8 @@ test "a condition nests at most 32 deep" {
 test "a condition knows its size, and names each signal once" {
   var signals = Signals()
   var input = syntax.scanner("a > 1 and not (b == on or a > 5)")
-  var ids = Set<Id>(), names = Names {}
-  condition = parse(edit input, edit signals, edit names)
+  var ids = Set<Id>(), mentions = Mentions {}
+  condition = parse(edit input, edit signals, edit mentions)
   condition.add_signals_to(edit ids)
   expect condition.term_count() == 4
   expect ids.keys().map(id => copy signals.name(id)) == ["a", "b"]
@@ -109,8 +109,8 @@ test "whole numbers of any size are compared and shown exactly, however they're 
     (">=", actual >= wanted),
   ] {
     text = "n {symbol} {wanted}"
-    var input = syntax.scanner(text), names = Names {}
-    condition = parse(edit input, edit signals, edit names)
+    var input = syntax.scanner(text), mentions = Mentions {}
+    condition = parse(edit input, edit signals, edit mentions)
     expect condition.holds(signals) == is_true
   }
 }

@@ -16,7 +16,7 @@ import ./requirements { Finding, Requirements, Step }
 import ./rule { Rule }
 import ./script { Reading, Script, readings_of, value_at, values_last }
 import ./signals { Id, Signals, Value }
-import ./vocabulary { Names, Vocabulary }
+import ./vocabulary { Mentions, Vocabulary }
 
 // These limit the memory of one run, and the work for one timestamp.
 const max_terms = 10_000
@@ -45,7 +45,7 @@ pub type Run {
   position: Position = :not_started,
   is_past_start: Bool = false,  // The first timestamp has been judged.
   requirements: Requirements = Requirements(),
-  names: Set<Text> = Set(),
+  rule_names: Set<Text> = Set(),
   vocabulary: Vocabulary = Vocabulary(),
   aliases: Aliases = Aliases(),
   term_count: Int = 0,
@@ -92,9 +92,9 @@ pub fn Run.accept<E>(edit self, line: Str, send: fn(Str) fails E) -> Bool uses n
 
   match take command.parse(line, edit @signals, @aliases) {
     :blank => {}
-    :rule(rule, names) => {
+    :rule(rule, mentions) => {
       reply = "ok {rule.name}"
-      @add_rule(rule, names)
+      @add_rule(rule, mentions)
       send(reply)
     }
     :alias(alias) => {
@@ -128,23 +128,26 @@ pub fn Run.abort<E>(edit self, send: fn(Str) fails E) uses nothing {
   @finish(:aborted, send)
 }
 
-fn Run.add_rule(edit self, take rule: Rule, names: Names) {
+fn Run.add_rule(edit self, take rule: Rule, mentions: Mentions) {
   proved require @can_go_on()
   claim if succeeds {
-    @can_go_on() and identical(@heard, (old @heard).after(:rule(rule, names)))
+    @can_go_on() and identical(@heard, (old @heard).after(:rule(rule, mentions)))
   }
 
   claim if fails Refusal { @has_stopped_at(old @heard) }
-  claim before clash_over(word) { (old @heard).after(:rule(rule, names)).has_clash_over(word) }
+  claim before clash_over(word) {
+    (old @heard).after(:rule(rule, mentions)).has_clash_over(word)
+  }
+
   claim before alias_clash_over(name) {
-    (old @heard).after(:rule(rule, names)).has_alias_clash_over(name)
+    (old @heard).after(:rule(rule, mentions)).has_alias_clash_over(name)
   }
 
   if @position is not :not_started {
     fail Refusal { message: "rules have to come before the stream" }
   }
 
-  if not @names.add(rule.name) {
+  if not @rule_names.add(rule.name) {
     fail Refusal { message: "there's already a rule named {rule.name}" }
   }
 
@@ -153,16 +156,16 @@ fn Run.add_rule(edit self, take rule: Rule, names: Names) {
     fail Refusal { message: "a run's rules can have at most {max_terms} terms" }
   }
 
-  if names.signals.first_where(signal => @aliases.has(signal)) is some(name) {
+  if mentions.signals.first_where(signal => @aliases.has(signal)) is some(name) {
     fail alias_clash_over(name)
   }
 
-  if @vocabulary.add(names) is some(word) { fail clash_over(word) }
-  if names.bare_words.first_where(each => @aliases.mention(each)) is some(word) {
+  if @vocabulary.add(mentions) is some(word) { fail clash_over(word) }
+  if mentions.bare_words.first_where(each => @aliases.mention(each)) is some(word) {
     fail clash_over(word)
   }
 
-  @heard = proof_only(@heard.after(:rule(rule, names)))
+  @heard = proof_only(@heard.after(:rule(rule, mentions)))
   @requirements.add(rule)
 }
 

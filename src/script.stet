@@ -23,12 +23,12 @@ pub spec data Script {
 pub spec fn Script.after(self, command: Command) -> Script {
   match command {
     :blank => self
-    :rule(rule, names) => Script {
+    :rule(rule, mentions) => Script {
       ..self,
       rules: @rules + [rule],
-      bare_words: @bare_words + names.bare_words,
-      rule_signals: @rule_signals + names.signals,
-      signal_names: @signal_names + names.signals,
+      bare_words: @bare_words + mentions.bare_words,
+      rule_signals: @rule_signals + mentions.signals,
+      signal_names: @signal_names + mentions.signals,
     }
     :alias(alias) => Script {
       ..self,
