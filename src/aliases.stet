@@ -1,4 +1,4 @@
-// A bench's own names for signals.
+// A bench's own names for signals. vocabulary.stet says which names an alias may have.
 
 pub data Alias { name: Text, signal: Text }
 

@@ -1,7 +1,7 @@
 // Parses the lines that a bench sends.
 import scan { Scanner }
 import ./aliases { Alias, Aliases }
-import ./condition
+import ./condition { Condition }
 import ./monitor { Hold, Timing }
 import ./nanos { Nanos }
 import ./rule { Rule }
@@ -69,7 +69,7 @@ fn parse_rule(edit input: Scanner, edit signals: Signals, edit mentions: Mention
   response = condition.parse(edit input, edit signals, edit mentions)
   within: Nanos = if eat_keyword(edit input, "within") { read_time(edit input) } else { 0 }
 
-  var hold = Hold.nothing, release: condition.Condition? = none
+  var hold = Hold.nothing, release: Condition? = none
   if eat_keyword(edit input, "for") {
     hold = :lasting(read_time(edit input))
   } else if eat_keyword(edit input, "until") {
@@ -77,7 +77,7 @@ fn parse_rule(edit input: Scanner, edit signals: Signals, edit mentions: Mention
     release = condition.parse(edit input, edit signals, edit mentions)
   }
 
-  var excuse: condition.Condition? = none
+  var excuse: Condition? = none
   if eat_keyword(edit input, "unless") {
     excuse = condition.parse(edit input, edit signals, edit mentions)
   }

@@ -6,7 +6,7 @@
 part run_terms
 
 import scan
-import ./aliases { Alias, Aliases }
+import ./aliases { Alias }
 import ./command { Change }
 import ./history { History, is_in_order }
 import ./nanos { Nanos, format }
@@ -16,7 +16,7 @@ import ./requirements { Finding, Requirements, Step }
 import ./rule { Rule }
 import ./script { Reading, Script, readings_of, value_at, values_last }
 import ./signals { Id, Signals, Value }
-import ./vocabulary { Mentions, Vocabulary }
+import ./vocabulary { Clash, Mentions, Vocabulary }
 
 // These limit the memory of one run, and the work for one timestamp.
 const max_terms = 10_000
@@ -25,13 +25,7 @@ const max_open_obligations = 100_000
 // Why a well-formed line can't be accepted.
 pub data Refusal { message: Text }
 
-fn clash_over(word: Str) -> Refusal {
-  Refusal { message: "{word} is both a word and a signal; write \"{word}\" if the word is meant" }
-}
-
-fn alias_clash_over(name: Str) -> Refusal {
-  Refusal { message: "{name} is both an alias and a signal" }
-}
+fn refusal_for(clash: Clash) -> Refusal { Refusal { message: clash.message() } }
 
 // How far the stream has come.
 type Position =
@@ -45,9 +39,7 @@ pub type Run {
   position: Position = :not_started,
   is_past_start: Bool = false,  // The first timestamp has been judged.
   requirements: Requirements = Requirements(),
-  rule_names: Set<Text> = Set(),
   vocabulary: Vocabulary = Vocabulary(),
-  aliases: Aliases = Aliases(),
   term_count: Int = 0,
   open_count: Int = 0,  // at the last timestamp that was judged
   max_open: Int = max_open_obligations,
@@ -60,7 +52,7 @@ pub type Run {
     not @heard.bare_words.has(alias.name) and not @heard.bare_words.has(alias.signal)
   }
   // No name in an `at` line could mean two signals.
-  claim every name: Text { not @heard.has_alias_clash_over(name) }
+  claim every name: Text { not @heard.has_clash(:alias_and_signal(name)) }
   claim every j, later in @heard.aliases {
     every i in 0..j { @heard.aliases[i].name != later.name }
   }
@@ -90,7 +82,7 @@ pub fn Run.accept<E>(edit self, line: Str, send: fn(Str) fails E) -> Bool uses n
     after command.parse(_, _, _) returned :alias(_) { Run.add_alias failed _ }
   }
 
-  match take command.parse(line, edit @signals, @aliases) {
+  match take command.parse(line, edit @signals, @vocabulary.aliases) {
     :blank => {}
     :rule(rule, mentions) => {
       reply = "ok {rule.name}"
@@ -135,37 +127,23 @@ fn Run.add_rule(edit self, take rule: Rule, mentions: Mentions) {
   }
 
   claim if fails Refusal { @has_stopped_at(old @heard) }
-  claim before clash_over(word) {
-    (old @heard).after(:rule(rule, mentions)).has_clash_over(word)
-  }
-
-  claim before alias_clash_over(name) {
-    (old @heard).after(:rule(rule, mentions)).has_alias_clash_over(name)
-  }
+  claim before refusal_for(clash) { (old @heard).after(:rule(rule, mentions)).has_clash(clash) }
 
   if @position is not :not_started {
     fail Refusal { message: "rules have to come before the stream" }
   }
 
-  if not @rule_names.add(rule.name) {
-    fail Refusal { message: "there's already a rule named {rule.name}" }
-  }
+  if @vocabulary.clash_with_rule_name(rule.name) is some(clash) { fail refusal_for(clash) }
 
   @term_count += rule.term_count()
   if @term_count > max_terms {
     fail Refusal { message: "a run's rules can have at most {max_terms} terms" }
   }
 
-  if mentions.signals.first_where(signal => @aliases.has(signal)) is some(name) {
-    fail alias_clash_over(name)
-  }
-
-  if @vocabulary.add(mentions) is some(word) { fail clash_over(word) }
-  if mentions.bare_words.first_where(each => @aliases.mention(each)) is some(word) {
-    fail clash_over(word)
-  }
+  if @vocabulary.clash_with_mentions(mentions) is some(clash) { fail refusal_for(clash) }
 
   @heard = proof_only(@heard.after(:rule(rule, mentions)))
+  @vocabulary.add_rule(rule.name, mentions)
   @requirements.add(rule)
 }
 
@@ -176,17 +154,14 @@ fn Run.add_alias(edit self, alias: Alias) {
   }
 
   claim if fails { @has_stopped_at(old @heard) }
-  claim before clash_over(word) { (old @heard).after(:alias(alias)).has_clash_over(word) }
-  claim before alias_clash_over(name) {
-    (old @heard).after(:alias(alias)).has_alias_clash_over(name)
-  }
+  claim before refusal_for(clash) { (old @heard).after(:alias(alias)).has_clash(clash) }
 
   // It's refused if it's late, repeats a name or makes a clash, and only then.
   claim fails
     == ((old @heard).latest_time() is not none
       or (any earlier in old @heard.aliases { earlier.name == alias.name })
-      or (old @heard).after(:alias(alias)).has_alias_clash_over(alias.name)
-      or (old @heard).after(:alias(alias)).has_alias_clash_over(alias.signal)
+      or (old @heard).after(:alias(alias)).has_clash(:alias_and_signal(alias.name))
+      or (old @heard).after(:alias(alias)).has_clash(:alias_and_signal(alias.signal))
       or (old @heard).bare_words.has(alias.name)
       or (old @heard).bare_words.has(alias.signal))
 
@@ -194,22 +169,10 @@ fn Run.add_alias(edit self, alias: Alias) {
     fail Refusal { message: "aliases have to come before the stream" }
   }
 
-  if @aliases.has(alias.name) {
-    fail Refusal { message: "there's already an alias named {alias.name}" }
-  }
-
-  if @vocabulary.signals.has(alias.name) or @aliases.has_one_for(alias.name) {
-    fail alias_clash_over(alias.name)
-  }
-
-  if alias.signal == alias.name or @aliases.has(alias.signal) {
-    fail alias_clash_over(alias.signal)
-  }
-
-  if @vocabulary.bare_word_among([alias.name, alias.signal]) is some(word) { fail clash_over(word) }
+  if @vocabulary.clash_with_alias(alias) is some(clash) { fail refusal_for(clash) }
 
   @heard = proof_only(@heard.after(:alias(alias)))
-  @aliases.add(alias)
+  @vocabulary.add_alias(alias)
 }
 
 fn Run.gather<E>(
@@ -225,8 +188,8 @@ fn Run.gather<E>(
   }
 
   claim if fails Refusal { @has_stopped_at(old @heard) }
-  claim before clash_over(word) {
-    (old @heard).after(:at(time, changes, others)).has_clash_over(word)
+  claim before refusal_for(clash) {
+    (old @heard).after(:at(time, changes, others)).has_clash(clash)
   }
 
   if @position == :judged(time) {
@@ -234,8 +197,8 @@ fn Run.gather<E>(
   }
 
   @move_to(time, send)
-  if not @is_past_start and @vocabulary.bare_word_among(others) is some(word) {
-    fail clash_over(word)
+  if not @is_past_start and @vocabulary.clash_with_signals(others) is some(clash) {
+    fail refusal_for(clash)
   }
 
   @heard = proof_only(@heard.naming(others))

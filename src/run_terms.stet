@@ -60,7 +60,7 @@ pub spec fn Run.can_go_on(self) -> Bool {
   @is_open()
     and @has_judged_all()
     and @knows_all_names()
-    and @aliases.are(@heard.aliases)
+    and @vocabulary.aliases.are(@heard.aliases)
     and @is_past_start == not @heard.complete_times.is_empty()
     and (@position is :gathering(_)) == (@heard.open_time is not none)
     and (every time in @heard.complete_times { time < now or @position == :judged(time) })
@@ -73,13 +73,15 @@ pub spec fn Run.can_go_on(self) -> Bool {
     }
 }
 
-// It knows every bare word, and every signal for as long as another rule may come.
+// It knows every rule and bare word, and every signal for as long as another rule may come.
 spec fn Run.knows_all_names(self) -> Bool {
   every name: Text {
     @vocabulary.bare_words.has(name) == @heard.bare_words.has(name)
-      and @vocabulary.signals.has(name) == @heard.rule_signals.has(name)
+      and @vocabulary.rule_signals.has(name) == @heard.rule_signals.has(name)
+      and @vocabulary.rule_names.has(name) == (any each in @heard.rules { each.name == name })
       and if @position is :not_started {
-        (@vocabulary.signals.has(name) or @aliases.mention(name)) == @heard.signal_names.has(name)
+        (@vocabulary.rule_signals.has(name) or @vocabulary.aliases.mention(name))
+          == @heard.signal_names.has(name)
       }
   }
 }

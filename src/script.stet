@@ -6,6 +6,7 @@ import ./history { History }
 import ./nanos { Nanos }
 import ./rule { Rule }
 import ./signals { Id, Value }
+import ./vocabulary { Clash }
 
 pub spec data Reading { time: Nanos, change: Change }
 
@@ -50,13 +51,14 @@ pub spec fn Script.naming(self, others: [Text]) -> Script {
   Script { ..self, signal_names: @signal_names + others }
 }
 
-pub spec fn Script.has_clash_over(self, name: Text) -> Bool {
-  @bare_words.has(name) and @signal_names.has(name)
-}
-
-pub spec fn Script.has_alias_clash_over(self, name: Text) -> Bool {
-  (any each in @aliases { each.name == name })
-    and (@rule_signals.has(name) or any each in @aliases { each.signal == name })
+pub spec fn Script.has_clash(self, clash: Clash) -> Bool {
+  match clash {
+    :two_rules(name) => @rules.count(each => each.name == name) > 1
+    :two_aliases(name) => @aliases.count(each => each.name == name) > 1
+    :alias_and_signal(name) => (any each in @aliases { each.name == name })
+      and (@rule_signals.has(name) or any each in @aliases { each.signal == name })
+    :word_and_signal(name) => @bare_words.has(name) and @signal_names.has(name)
+  }
 }
 
 pub spec fn readings_of(time: Nanos, changes: [Change]) -> [Reading] {

@@ -103,3 +103,14 @@ test "a rule's bare word can't be either name of an earlier alias" with scenario
       ]
   })
 }
+
+test "of a rule's clashes, its words come before its signals, and aliases come last"
+    with scenarios {
+  (conditions, name) =
+    each(("park == 1 then x == X or x == gear", "gear"), ("x == X then park == 1", "park"))
+  with_server(() => {
+    earlier = "rule a: when gear == park then lock == 1\nalias X for lock"
+    expect report_on([earlier, "rule b: when {conditions}"])[1]
+      == "error line 3: {name} is both a word and a signal; write \"{name}\" if the word is meant"
+  })
+}
