@@ -23,7 +23,7 @@ pub data Timing { debounce: Nanos = 0, within: Nanos, hold: Hold }
 // Which of a requirement's conditions are true.
 pub data Facts { trigger: Bool, response: Bool, release: Bool, excuse: Bool }
 
-// How far a stream has come.
+// All that a monitor needs to know of the timestamps that it slept through, in order to catch up.
 pub data Progress { now: Nanos = 0, is_now_observed: Bool = false, last_observed: Nanos = 0 }
 
 // When the response last became true, if that still matters to an open obligation.

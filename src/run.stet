@@ -27,21 +27,21 @@ pub data Refusal { message: Text }
 
 fn refusal_for(clash: Clash) -> Refusal { Refusal { message: clash.message() } }
 
-// How far the stream has come.
-type Position =
-  | not_started
+// What the bench may send next. The rules keep their own time in a monitor.Progress, which doesn't
+// tell a stream that hasn't started from one that's gathering the changes for 0ms.
+type Phase =
+  | not_started       // Rules and aliases may still come.
   | gathering(Nanos)  // More changes may come with this timestamp.
-  | judged(Nanos)
+  | judged(Nanos)     // The next change needs a later timestamp.
 
 pub type Run {
   signals: Signals = Signals(),  // as they were at the last timestamp that was judged
   gathered: Map<Id, Value> = Map(),
-  position: Position = :not_started,
+  phase: Phase = :not_started,
   is_past_start: Bool = false,  // The first timestamp has been judged.
   requirements: Requirements = Requirements(),
   vocabulary: Vocabulary = Vocabulary(),
   term_count: Int = 0,
-  open_count: Int = 0,  // at the last timestamp that was judged
   max_open: Int = max_open_obligations,
   outbox: Outbox = Outbox(),
   pub readonly heard: ProofOnly<Script> = proof_only(Script {}),  // the lines that it has accepted
@@ -129,7 +129,7 @@ fn Run.add_rule(edit self, take rule: Rule, mentions: Mentions) {
   claim if fails Refusal { @has_stopped_at(old @heard) }
   claim before refusal_for(clash) { (old @heard).after(:rule(rule, mentions)).has_clash(clash) }
 
-  if @position is not :not_started {
+  if @phase is not :not_started {
     fail Refusal { message: "rules have to come before the stream" }
   }
 
@@ -165,7 +165,7 @@ fn Run.add_alias(edit self, alias: Alias) {
       or (old @heard).bare_words.has(alias.name)
       or (old @heard).bare_words.has(alias.signal))
 
-  if @position is not :not_started {
+  if @phase is not :not_started {
     fail Refusal { message: "aliases have to come before the stream" }
   }
 
@@ -192,7 +192,7 @@ fn Run.gather<E>(
     (old @heard).after(:at(time, changes, others)).has_clash(clash)
   }
 
-  if @position == :judged(time) {
+  if @phase == :judged(time) {
     fail Refusal { message: "{format(time)} was already synced" }
   }
 
@@ -204,7 +204,7 @@ fn Run.gather<E>(
   @heard = proof_only(@heard.naming(others))
   spec before: Script = @heard
   for index, change in take changes {
-    invariant @can_go_on() and @position == :gathering(time)
+    invariant @can_go_on() and @phase == :gathering(time)
     invariant identical(@heard, Script {
       ..before,
       readings: before.readings + readings_of(time, (old changes)[..index]),
@@ -224,7 +224,7 @@ fn Run.move_to<E>(edit self, time: Nanos, send: fn(Str) fails E) {
 
   claim if fails Refusal { @has_stopped_at(old @heard) }
 
-  if @position is :gathering(now) | :judged(now) {
+  if @phase is :gathering(now) | :judged(now) {
     if time < now {
       fail Refusal { message: "time went back from {format(now)} to {format(time)}" }
     }
@@ -235,7 +235,7 @@ fn Run.move_to<E>(edit self, time: Nanos, send: fn(Str) fails E) {
   @judge(send)
 
   // The limit holds at an opening too, or it would depend on which timestamps the bench sent.
-  if @requirements.first_overflow(@max_open - @open_count, time) is some(opening) {
+  if @requirements.first_overflow(@max_open - @requirements.open_count, time) is some(opening) {
     @advance(opening, send)
     @judge(send)
     panic("a moment with too many obligations open is refused")
@@ -245,16 +245,14 @@ fn Run.move_to<E>(edit self, time: Nanos, send: fn(Str) fails E) {
 }
 
 fn Run.advance<E>(edit self, time: Nanos, send: fn(Str) fails E) {
-  proved require @can_go_on() and @position is not :gathering(_)
+  proved require @can_go_on() and @phase is not :gathering(_)
   proved require @requirements.history.allows(:advance(time))
   claim if succeeds {
-    @can_go_on()
-      and identical(@heard, (old @heard).reaching(time))
-      and @position == :gathering(time)
+    @can_go_on() and identical(@heard, (old @heard).reaching(time)) and @phase == :gathering(time)
   }
 
   proof values_last(@heard.readings, @requirements.history.now, time)
-  @position = :gathering(time)
+  @phase = :gathering(time)
   @heard = proof_only(@heard.reaching(time))
   @take_step(:advance(time), send)
 }
@@ -265,14 +263,14 @@ fn Run.judge<E>(edit self, send: fn(Str) fails E) {
   claim if succeeds { @can_go_on() and identical(@heard, (old @heard).completed()) }
   claim if fails Refusal { @has_stopped_at(old @heard) }
 
-  :gathering(now) = @position else return
+  :gathering(now) = @phase else return
   changed = @signals.set_all(@gathered)
   @gathered.clear()
   if not @is_past_start and @signals.first_without_value() is some(name) {
     fail Refusal { message: "the first timestamp gave no value for {name}" }
   }
 
-  @position = :judged(now)
+  @phase = :judged(now)
   @heard = proof_only(@heard.completed())
   @take_step(:observe(changed), send)
   if not @is_past_start {
@@ -281,8 +279,7 @@ fn Run.judge<E>(edit self, send: fn(Str) fails E) {
     @outbox.send_unchecked(@requirements.true_at_start(), now, @requirements, @signals, send)
   }
 
-  @open_count = @requirements.open_count
-  if @open_count > @max_open {
+  if @requirements.open_count > @max_open {
     fail Refusal { message: "more than {@max_open} obligations are open" }
   }
 }

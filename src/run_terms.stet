@@ -5,7 +5,7 @@ part of run
 // `unchecked` lines and verdicts.
 pub spec fn Run.is_open(self) -> Bool {
   past: History = @requirements.history
-  not past.is_over and @outbox.sent.ending is none and @has_sent_all() and match @position {
+  not past.is_over and @outbox.sent.ending is none and @has_sent_all() and match @phase {
     :not_started => identical(past, History {})
     :gathering(now) => past.now == now and not past.is_now_observed
     :judged(now) => past.now == now and past.is_now_observed
@@ -62,8 +62,8 @@ pub spec fn Run.can_go_on(self) -> Bool {
     and @knows_all_names()
     and @vocabulary.aliases.are(@heard.aliases)
     and @is_past_start == not @heard.complete_times.is_empty()
-    and (@position is :gathering(_)) == (@heard.open_time is not none)
-    and (every time in @heard.complete_times { time < now or @position == :judged(time) })
+    and (@phase is :gathering(_)) == (@heard.open_time is not none)
+    and (every time in @heard.complete_times { time < now or @phase == :judged(time) })
     and (if @requirements.history.snapshots.last() is some(last) {
       @signals.has_values_of(last.signals)
     })
@@ -79,7 +79,7 @@ spec fn Run.knows_all_names(self) -> Bool {
     @vocabulary.bare_words.has(name) == @heard.bare_words.has(name)
       and @vocabulary.rule_signals.has(name) == @heard.rule_signals.has(name)
       and @vocabulary.rule_names.has(name) == (any each in @heard.rules { each.name == name })
-      and if @position is :not_started {
+      and if @phase is :not_started {
         (@vocabulary.rule_signals.has(name) or @vocabulary.aliases.mention(name))
           == @heard.signal_names.has(name)
       }
