@@ -31,13 +31,13 @@ pub fn Outbox.send_unchecked<E>(
   // Each rule gets its own line, in order.
   claim before deliver(line, _) {
     indexes.get(deliver.calls.size) is some(next)
-      and line == requirements.unchecked_line(next, start, signals)
+      and line == unchecked_line(next, start, requirements, signals)
   }
 
   claim if succeeds { deliver.calls.size == indexes.size and deliver never failed }
 
   for index in indexes {
-    deliver(requirements.unchecked_line(index, start, signals), send)
+    deliver(unchecked_line(index, start, requirements, signals), send)
   }
 
   @sent = proof_only(Sent { ..@sent, unchecked: indexes })
@@ -58,12 +58,13 @@ pub fn Outbox.send_verdicts<E>(
 
   // Each finding gets its own line, in order.
   claim before deliver(line, _) {
-    findings.get(deliver.calls.size) is some(next) and line == requirements.line_for(next, signals)
+    findings.get(deliver.calls.size) is some(next)
+      and line == verdict_line(next, requirements, signals)
   }
 
   claim if succeeds { deliver.calls.size == findings.size and deliver never failed }
 
-  for finding in findings { deliver(requirements.line_for(finding, signals), send) }
+  for finding in findings { deliver(verdict_line(finding, requirements, signals), send) }
   @sent = proof_only(Sent { ..@sent, findings: @sent.findings + findings })
 }
 
@@ -88,6 +89,15 @@ pub fn Outbox.send_summary<E>(edit self, rows: [Row], ending: Ending, send: fn(S
 
   deliver(report.last_line(ending, rows.map(row => row.tally.status())), send)
   @sent = proof_only(Sent { ..@sent, rows, ending })
+}
+
+fn unchecked_line(index: Size, start: Nanos, requirements: Requirements, signals: Signals) -> Text {
+  report.unchecked_line(requirements.name(index), start, requirements.shown(index), signals)
+}
+
+fn verdict_line(finding: Finding, requirements: Requirements, signals: Signals) -> Text {
+  Finding { index, verdict } = finding
+  report.verdict_line(requirements.name(index), verdict, requirements.shown(index), signals)
 }
 
 // A claim can't name the calls of a callback, so they all go through here.

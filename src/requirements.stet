@@ -11,7 +11,6 @@ import ./meaning { Sample, Stream }
 import ./monitor { Monitor, Progress }
 import ./nanos { Nanos }
 import ./openings
-import ./report
 import ./rule { Rule }
 import ./signals { Id, Signals }
 import ./verdict { Tally, Verdict }
@@ -107,6 +106,11 @@ pub fn Requirements.new() -> Requirements {
 
   Requirements {}
 }
+
+pub fn Requirements.name(self, index: Size) -> Str { @list[index].rule.name }
+
+// The signals whose values a reply about this rule shows.
+pub fn Requirements.shown(self, index: Size) -> [Id] { @list[index].shown }
 
 pub fn Requirements.add(edit self, take rule: Rule) {
   proved require identical(@history, History {})
@@ -298,11 +302,6 @@ pub fn Requirements.first_overflow(self, room: Int, time: Nanos) -> Nanos? {
   none
 }
 
-pub fn Requirements.line_for(self, finding: Finding, signals: Signals) -> Text {
-  requirement = @list[finding.index]
-  report.verdict_line(requirement.rule.name, finding.verdict, requirement.shown, signals)
-}
-
 // Returns the positions of the rules whose triggers were true at the first timestamp.
 pub fn Requirements.true_at_start(self) -> List<Size> {
   claim @history.leaves_unchecked(@rules(), result)
@@ -313,11 +312,6 @@ pub fn Requirements.true_at_start(self) -> List<Size> {
   }
 
   indexes
-}
-
-pub fn Requirements.unchecked_line(self, index: Size, start: Nanos, signals: Signals) -> Text {
-  requirement = @list[index]
-  report.unchecked_line(requirement.rule.name, start, requirement.shown, signals)
 }
 
 // The requirements that were never exercised are listed last.
