@@ -3,7 +3,7 @@
 //
 // A step only wakes the rules that fall due or read a signal that changed. The rest cost nothing,
 // and catch up when they're next woken.
-part requirements_terms
+part requirements_limit, requirements_summary, requirements_terms
 
 import ./alarms { Alarms }
 import ./history { History, are_rows_for, is_in_order, is_listed_before, is_summary, verdicts_for }
@@ -69,9 +69,6 @@ fn Requirement.take_step(
 
 // A verdict, and the position of its rule in the run.
 pub data Finding { index: Size, verdict: Verdict }
-
-// What the summary says of one requirement.
-pub data Row { name: Text, tally: Tally, is_true_at_start: Bool }
 
 pub type Requirements {
   list: List<Requirement> = [],
@@ -273,68 +270,4 @@ fn in_order(take findings: List<Finding>) -> List<Finding> {
 
   findings.sort_by(each => (each.verdict.at, Int(each.verdict.stage())))
   findings
-}
-
-// Returns the first opening before `time` that would leave over `room` more obligations open than
-// now, if nothing changes until then.
-pub fn Requirements.first_overflow(self, room: Int, time: Nanos) -> Nanos? {
-  claim if result is some(opening) { @history.is_over or @history.allows(:advance(opening)) }
-  claim if result is some(opening) { opening < time }
-
-  prove every each in @list {
-    if not @history.is_over and each.monitor.opening_before(time) is some(opening) {
-      @history.allows(:advance(opening))
-    }
-  }
-
-  // Each rule opens at most one between two timestamps.
-  if @list.size <= room { return none }
-  due = @alarms.due_by(time)
-  openings = due.filter_map(index => @list[index].monitor.opening_before(time)).sorted()
-  if openings.size <= room { return none }
-
-  closings = due.flat_map(index => @list[index].monitor.closings_before(time)).sorted()
-  for index, opening in openings {
-    closed = closings.partition_point(closing => closing <= opening)
-    if index + 1 - closed > room { return opening }
-  }
-
-  none
-}
-
-// Returns the positions of the rules whose triggers were true at the first timestamp.
-pub fn Requirements.true_at_start(self) -> List<Size> {
-  claim @history.leaves_unchecked(@rules(), result)
-
-  var indexes = List<Size>()
-  for index, each in @list {
-    if each.monitor.is_true_at_start() { indexes.push(index) }
-  }
-
-  indexes
-}
-
-// The requirements that were never exercised are listed last.
-pub fn Requirements.summary(self) -> List<Row> {
-  claim is_summary(result, @rules(), @history, @found)
-
-  rows = @list.map(each => Row {
-    name: each.rule.name,
-    tally: each.monitor.tally(),
-    is_true_at_start: each.monitor.is_true_at_start(),
-  })
-
-  prove every i in 0..rows.size { rows[i].tally.sums_up(verdicts_for(i, @found)) } by {
-    finds_each_verdict_once(self, i)
-  }
-
-  // These steps make the proof quicker. Adding a rule's openings leaves its first sample alone.
-  prove every i, row in rows {
-    row.is_true_at_start == @history.is_true_at_start(@list[i].rule)
-  }
-
-  prove are_rows_for(rows, @rules(), @history, @found)
-
-  rows.filter(row => row.tally.status() != :unexercised)
-    + rows.filter(row => row.tally.status() == :unexercised)
 }
