@@ -1,9 +1,6 @@
 // All of a run's requirements, which take each step together. Nothing here is sent, so no step can
 // fail halfway.
-//
-// A step only wakes the rules that fall due or read a signal that changed. The rest cost nothing,
-// and catch up when they're next woken.
-part requirements_limit, requirements_summary, requirements_terms
+part requirements_limit, requirements_summary, requirements_terms, requirements_waking
 
 import ./alarms { Alarms }
 import ./history { History, are_rows_for, is_in_order, is_listed_before, is_summary, verdicts_for }
@@ -121,17 +118,6 @@ pub fn Requirements.add(edit self, take rule: Rule) {
   @list.push(Requirement { rule, shown, monitor })
 }
 
-fn add_reader(edit readers: Map<Id, List<Size>>, ids: [Id], index: Size) {
-  claim every id in ids { is_reader(readers, id, index) }
-  claim every id: Id {
-    every other: Size {
-      if is_reader(old readers, id, other) { is_reader(readers, id, other) }
-    }
-  }
-
-  for id in ids { readers.get_or_insert(id, []).push(index) }
-}
-
 // Returns the verdicts that the step settles, in the order that they're to be sent.
 pub fn Requirements.take_step(edit self, step: Step, signals: Signals) -> List<Finding> {
   proved require @history.allows(step) and @history.is_told_of_changes(step, signals)
@@ -153,47 +139,12 @@ pub fn Requirements.take_step(edit self, step: Step, signals: Signals) -> List<F
   findings
 }
 
-fn renew_alarms(edit alarms: Alarms, list: [Requirement], woken: [Size], now: Nanos) {
-  proved require every i, each in list {
-    woken.has(i) or alarms.rings_by(i, each.monitor.next_due())
-  }
-
-  claim every i, each in list { alarms.rings_by(i, each.monitor.next_due()) }
-  claim alarms.times.size == old alarms.times.size
-
-  for index in woken { alarms.renew(index, list[index].monitor.next_due(), now) }
-}
-
 fn progress_after(before: Progress, step: Step) -> Progress {
   match step {
     :advance(now) => Progress { ..before, now, is_now_observed: false }
     :observe(_) => Progress { ..before, is_now_observed: true, last_observed: before.now }
     :finish => before
   }
-}
-
-// Returns the positions of the rules that have to take the step, once each and in order.
-fn Requirements.woken_by(self, step: Step) -> List<Size> {
-  claim are_all_woken(result, @list, step, @history)
-
-  var woken = @alarms.due_by(progress_after(@progress, step).now)
-  match step {
-    :advance(_) => {}
-    :observe(changed) => for done, id in changed {
-      invariant every index, each in @list {
-        woken.has(index)
-          or (not each.monitor.is_due_by(@history.now)
-            and every earlier in changed[..done] { not each.rule.reads(earlier) })
-      }
-
-      if @readers.get(id) is some(readers) { woken.extend(readers) }
-    }
-    :finish => return List.filled_by(@list.size, index => index)
-  }
-
-  woken.sort()
-  woken.dedup()
-  woken
 }
 
 // Returns what the step settles, one woken rule after another.
