@@ -17,24 +17,30 @@ pub type Step =
   | observe(changed: List<Id>)  // All of the timestamp's changes are in.
   | finish                      // The stream is over.
 
+// One step, with all that a rule needs in order to take it.
+type Turn {
+  step: read Step,
+  signals: read Signals,
+  progress: Progress,  // before the step
+  past: ProofOnly<History>,
+}
+  claim @past.allows(@step) and @past.is_told_of_changes(@step, @signals)
+  claim @past.is_timely() and @progress == @past.progress()
+
+spec fn Turn.after(self) -> History { @past.after(@step, @signals) }
+
 type Requirement { rule: Rule, shown: List<Id>, monitor: Monitor }
 
-fn Requirement.take_step(
-  edit self,
-  step: Step,
-  signals: Signals,
-  progress: Progress,
-  past: ProofOnly<History>,
-) -> List<Verdict> {
-  proved require @follows(past) and past.allows(step)
-  proved require past.is_timely() and progress == past.progress()
-  claim @follows(past.after(step, signals)) and identical(@rule, old @rule)
+fn Requirement.take_turn(edit self, turn: Turn) -> List<Verdict> {
+  proved require @follows(turn.past)
+  claim @follows(turn.after()) and identical(@rule, old @rule)
   claim @monitor.verdicts() == (old @monitor).verdicts() + result
   claim every i, verdict in result {
     verdict.number == (old @monitor).verdicts().size + i + 1
-      and falls_between(verdict, past, past.after(step, signals))
+      and falls_between(verdict, turn.past, turn.after())
   }
 
+  Turn { step, signals, progress, past } = turn
   spec samples = past.samples_for(@rule)
   spec debounce = @rule.timing.debounce
   stream: ProofOnly<List<Sample>> = proof_only(past.stream_for(@rule).samples)
@@ -127,8 +133,8 @@ pub fn Requirements.take_step(edit self, step: Step, signals: Signals) -> List<F
 
   proof history.steps_are_timely(@history, step, signals)
   woken = @woken_by(step)
-  findings =
-    in_order(step_each(edit @list, edit @open_count, woken, step, signals, @progress, @history))
+  turn = Turn { step, signals, progress: @progress, past: @history }
+  findings = in_order(step_each(edit @list, edit @open_count, woken, turn))
   @progress = progress_after(@progress, step)
   renew_alarms(edit @alarms, @list, woken, @progress.now)
 
@@ -152,51 +158,49 @@ fn step_each(
   edit list: [Requirement],
   edit open_count: Int,
   woken: [Size],
-  step: Step,
-  signals: Signals,
-  progress: Progress,
-  past: ProofOnly<History>,
+  turn: Turn,
 ) -> List<Finding> {
-  proved require past.allows(step) and every each in list { each.follows(past) }
-  proved require past.is_timely() and progress == past.progress()
-  proved require past.is_told_of_changes(step, signals) and are_all_woken(woken, list, step, past)
+  proved require every each in list { each.follows(turn.past) }
+  proved require are_all_woken(woken, list, turn.step, turn.past)
   proved require open_count == list.sum(each => each.monitor.open_count())
   claim open_count == list.sum(each => each.monitor.open_count())
   claim every i, each in list { woken.has(i) or identical(each, (old list)[i]) }
   claim every i, each in list {
-    each.follows(past.after(step, signals)) and identical(each.rule, (old list)[i].rule)
+    each.follows(turn.after()) and identical(each.rule, (old list)[i].rule)
   }
 
   claim every each: Finding {
     has_given(list, each) == (has_given(old list, each) or result.has(each))
   }
 
-  claim every each in result { falls_between(each.verdict, past, past.after(step, signals)) }
+  claim every each in result { falls_between(each.verdict, turn.past, turn.after()) }
   claim is_by_rule(result)
 
   prove every each in list {
-    if each.is_idle_at(step, past) { each.follows(past.after(step, signals)) }
+    if each.is_idle_at(turn.step, turn.past) { each.follows(turn.after()) }
   } by {
-    if each.is_idle_at(step, past) { idle_rules_keep_up(each, step, signals, past) }
+    if each.is_idle_at(turn.step, turn.past) {
+      idle_rules_keep_up(each, turn.step, turn.signals, turn.past)
+    }
   }
 
   var findings = List<Finding>()
   for at, index in woken {
     // What's been found so far belongs to this step, and to earlier rules.
     invariant every each in findings {
-      woken[..at].has(each.index) and falls_between(each.verdict, past, past.after(step, signals))
+      woken[..at].has(each.index) and falls_between(each.verdict, turn.past, turn.after())
     }
 
     invariant every i, each in list {
       if woken[..at].has(i) {
-        each.follows(past.after(step, signals)) and identical(each.rule, (old list)[i].rule)
+        each.follows(turn.after()) and identical(each.rule, (old list)[i].rule)
       } else {
         identical(each, (old list)[i])
       }
     }
 
     open_count -= list[index].monitor.open_count()
-    verdicts = list[index].take_step(step, signals, progress, past)
+    verdicts = list[index].take_turn(turn)
     open_count += list[index].monitor.open_count()
     add_findings(edit findings, index, verdicts)
   }
