@@ -24,7 +24,7 @@ test "a rule's deadline and hold are both optional" {
   expect timing_of("within 5ns until switch == 0") == Timing { within: 5, hold: :until_release }
 }
 
-test "a rule covers the signals and terms of all three conditions" {
+test "a rule covers the signals and terms of its trigger, response and release" {
   :rule(rule, _) =
     parsed("rule a: when b > 1 then lamp == on until c > 1 or b < 1") else panic("no rule")
   expect rule.signal_ids() == [1, 0, 2]

@@ -328,12 +328,15 @@ pub fn Monitor.closings_before(self, time: Nanos) -> List<Int> {
   }
 
   opening = @opening_before(time) else return closings
-  var opened = copy @evidence
-  opened.advance(opening)
-  _ = opened.observe(@evidence.last_facts else panic("a trigger was seen to rise"))
-  if opened.standing(opening).0.grade is not :undecided {
+
+  // Whether the new obligation closes depends on the evidence at its opening. That's played out on
+  // a copy, since this is only a forecast, and the run may stop before then.
+  var foreseen = copy @evidence
+  foreseen.advance(opening)
+  _ = foreseen.observe(@evidence.last_facts else panic("a trigger was seen to rise"))
+  if foreseen.standing(opening).0.grade is not :undecided {
     closings.push(opening)
-  } else if opened.expiry(opening) is some(expiry) and expiry < time {
+  } else if foreseen.expiry(opening) is some(expiry) and expiry < time {
     closings.push(expiry)
   }
 

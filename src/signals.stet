@@ -34,6 +34,9 @@ pub spec fn Signals.id_of(self, name: Text) -> Id? { @ids.get(name) }
 
 pub spec fn Signals.latest(self, id: Id) -> Value? { (try @list.get(id)).value }
 
+// No condition could tell the signal's two values apart. It takes both equalities, since a value
+// holds a float. 0 and -0 are only `==`, and `set_all` sees no change there. An untouched value is
+// only known to be `identical`, as the proofs don't rule out a NaN.
 pub spec fn Signals.agrees_with(self, other: Signals, id: Id) -> Bool {
   identical(@latest(id), other.latest(id)) or other.latest(id) == @latest(id)
 }
