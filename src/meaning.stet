@@ -2,7 +2,7 @@
 // numbers, and is proved to agree with this. Nothing here runs.
 import ./monitor { Facts, Timing }
 import ./nanos { Nanos }
-import ./openings { trigger_times }
+import ./openings { opening_times }
 import ./verdict { Verdict }
 
 // The facts from one timestamp, which stay true until the next.
@@ -38,20 +38,20 @@ pub spec fn Stream.has_excuse_within(self, from: Int, through: Int) -> Bool {
 // Whether a verdict is what the stream shows. The cases rule each other out, so an undecided
 // verdict is only right if the evidence settles nothing yet.
 pub spec fn Stream.bears_out(self, verdict: Verdict, timing: Timing) -> Bool {
-  Verdict { outcome, at, triggered, deadline, .. } = verdict
-  if deadline != triggered + timing.within or not triggered <= at <= @now { return false }
+  Verdict { outcome, at, opened, deadline, .. } = verdict
+  if deadline != opened + timing.within or not opened <= at <= @now { return false }
 
   // The first excuse cancels it, unless its hold has run out just then.
   has_run_out = outcome is :held and verdict.responded is some(start) and start < at
-  if @has_excuse_within(triggered, at - 1) { return false }
+  if @has_excuse_within(opened, at - 1) { return false }
   if not has_run_out and @has_excuse_within(at, at) != (outcome is :excused) { return false }
 
   responded = verdict.responded else {
     if outcome is :excused {
-      return at <= deadline and @has_response_over(triggered, at, false)
+      return at <= deadline and @has_response_over(opened, at, false)
     }
 
-    return @has_response_over(triggered, deadline + 1, false)
+    return @has_response_over(opened, deadline + 1, false)
       and if @is_complete_through(deadline) {
         outcome == :missed and at == deadline
       } else {
@@ -59,13 +59,13 @@ pub spec fn Stream.bears_out(self, verdict: Verdict, timing: Timing) -> Bool {
       }
   }
 
-  is_first_in_time = triggered <= responded <= deadline
+  is_first_in_time = opened <= responded <= deadline
     and @has_response_at(responded, true)
-    and @has_response_over(triggered, responded, false)
+    and @has_response_over(opened, responded, false)
   is_hold_over = match timing.hold {
     :nothing => true
     :lasting(length) => responded + length <= at
-    :until_release => @has_release_within(triggered, at)
+    :until_release => @has_release_within(opened, at)
   }
 
   is_first_in_time
@@ -77,21 +77,21 @@ pub spec fn Stream.bears_out(self, verdict: Verdict, timing: Timing) -> Bool {
       // It's at the first moment by which both the response and the release have come.
       :released => timing.hold is :until_release
         and is_hold_over
-        and (at == responded or not @has_release_within(triggered, at - 1))
+        and (at == responded or not @has_release_within(opened, at - 1))
       :dropped => not is_hold_over and @has_response_at(at, false)
       :holding => not is_hold_over and at == @now and @has_response_over(at, at + 1, true)
       :excused => responded < at and match timing.hold {
         :nothing | :lasting(_) => not is_hold_over
-        :until_release => not @has_release_within(triggered, at - 1)
+        :until_release => not @has_release_within(opened, at - 1)
       }
       :missed | :waiting => false
     }
 }
 
-// The verdict is numbered for one of the stream's triggers, and is what became of that trigger.
+// The verdict is numbered for one of the stream's openings, and is what became of that obligation.
 pub spec fn Stream.calls_for(self, verdict: Verdict, timing: Timing) -> Bool {
   opaque
-  trigger_times(@samples, timing.debounce).get(verdict.number - 1) == verdict.triggered
+  opening_times(@samples, timing.debounce).get(verdict.number - 1) == verdict.opened
     and @bears_out(verdict, timing)
 }
 
@@ -119,7 +119,7 @@ pub proof fn verdicts_are_fair(stream: Stream, verdict: Verdict, timing: Timing)
   require stream.bears_out(verdict, timing)
 
   spec has_responded = any sample in stream.samples {
-    sample.facts.response and 0 <= sample.time - verdict.triggered <= timing.within
+    sample.facts.response and 0 <= sample.time - verdict.opened <= timing.within
   }
 
   // Nothing passes unless the response really came in time.
@@ -134,18 +134,18 @@ pub proof fn grades_are_deserved(stream: Stream, verdict: Verdict, timing: Timin
   require stream.bears_out(verdict, timing)
   require every sample in stream.samples { sample.time <= stream.now }  // as a monitor claims
 
-  spec deadline = verdict.triggered + timing.within
+  spec deadline = verdict.opened + timing.within
   spec is_late = stream.is_complete_through(deadline)
-    and stream.has_response_over(verdict.triggered, deadline + 1, false)
-    and not stream.has_excuse_within(verdict.triggered, deadline)
+    and stream.has_response_over(verdict.opened, deadline + 1, false)
+    and not stream.has_excuse_within(verdict.opened, deadline)
   spec has_lapsed = verdict.responded is some(start) and any sample in stream.samples {
     start <= sample.time
       and not sample.facts.response
-      and not stream.has_excuse_within(verdict.triggered, sample.time)
+      and not stream.has_excuse_within(verdict.opened, sample.time)
       and match timing.hold {
         :nothing => false
         :lasting(length) => sample.time < start + length
-        :until_release => not stream.has_release_within(verdict.triggered, sample.time)
+        :until_release => not stream.has_release_within(verdict.opened, sample.time)
       }
   }
 
@@ -172,17 +172,17 @@ pub proof fn excuses_only_cancel(
   }
 
   require stream.bears_out(verdict, timing) and plain.bears_out(unexcused, timing)
-  require verdict.triggered == unexcused.triggered and verdict.number == unexcused.number
+  require verdict.opened == unexcused.opened and verdict.number == unexcused.number
 
   claim if verdict.outcome.grade == :cancelled {
     stream.has_excuse_within(verdict.at, verdict.at)
-      and verdict.triggered <= verdict.at <= unexcused.at
+      and verdict.opened <= verdict.at <= unexcused.at
   } else {
     verdict == unexcused
   }
 
   // Nothing stays open past an excuse.
-  claim not stream.has_excuse_within(verdict.triggered, verdict.at - 1)
+  claim not stream.has_excuse_within(verdict.opened, verdict.at - 1)
 }
 
 // The time to spare runs from the first response to the deadline, and only a verdict whose response
@@ -190,22 +190,22 @@ pub proof fn excuses_only_cancel(
 pub proof fn spare_is_what_was_left(stream: Stream, verdict: Verdict, timing: Timing) {
   require stream.bears_out(verdict, timing)
 
-  spec deadline = verdict.triggered + timing.within
+  spec deadline = verdict.opened + timing.within
   claim if verdict.spare() is some(spare) {
     0 <= spare <= timing.within
       and stream.has_response_at(deadline - spare, true)
-      and stream.has_response_over(verdict.triggered, deadline - spare, false)
+      and stream.has_response_over(verdict.opened, deadline - spare, false)
   } else if verdict.outcome.grade == :cancelled {
-    stream.has_response_over(verdict.triggered, verdict.at, false)
+    stream.has_response_over(verdict.opened, verdict.at, false)
   } else {
-    stream.has_response_over(verdict.triggered, deadline + 1, false)
+    stream.has_response_over(verdict.opened, deadline + 1, false)
   }
 }
 
-// A stream never bears out two different verdicts for the same trigger.
+// A stream never bears out two different verdicts for the same obligation.
 pub proof fn verdict_is_unique(stream: Stream, one: Verdict, other: Verdict, timing: Timing) {
   require stream.bears_out(one, timing) and stream.bears_out(other, timing)
-  require one.triggered == other.triggered and one.number == other.number
+  require one.opened == other.opened and one.number == other.number
   claim one == other
 }
 
@@ -215,5 +215,5 @@ pub proof fn verdict_is_final(stream: Stream, later: Stream, verdict: Verdict, t
   require later.continues(stream)
   claim later.calls_for(verdict, timing)
 
-  openings.triggers_are_kept(stream.samples, later.samples, timing.debounce)
+  openings.openings_are_kept(stream.samples, later.samples, timing.debounce)
 }

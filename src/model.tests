@@ -1,5 +1,5 @@
 // Compares a run with a slow model that's written from the spec's words. The model writes out every
-// tick of the stream, and looks forward from each trigger. After every line, the run has to
+// tick of the stream, and looks forward from each opening. After every line, the run has to
 // have sent exactly the verdicts that the model can settle by then, in order, and nothing else.
 import random { Rng }
 import ./model_conditions { Test, Values, random_changes, random_test, reading }
@@ -26,19 +26,19 @@ fn Trace.shows(self, test: Test, tick: Int) -> Bool { test.holds(@ticks[tick]) }
 // `tick` is the one whose values decided it.
 data Fate { grade: Text, outcome: Text, at: Int, tick: Int }
 
-fn response_time(rule: Rule, trace: Trace, triggered: Int) -> Int? {
-  for tick in triggered..min(triggered + rule.within + 1, trace.ticks.size) {
+fn response_time(rule: Rule, trace: Trace, opened: Int) -> Int? {
+  for tick in opened..min(opened + rule.within + 1, trace.ticks.size) {
     if trace.shows(rule.response, tick) { return tick }
   }
 
   none
 }
 
-fn fate_of(rule: Rule, trace: Trace, triggered: Int) -> Fate {
-  fate = unexcused_fate_of(rule, trace, triggered)
+fn fate_of(rule: Rule, trace: Trace, opened: Int) -> Fate {
+  fate = unexcused_fate_of(rule, trace, opened)
   excuse = rule.excuse else return fate
   has_run_out = fate.outcome == "held" and rule.hold is :lasting(length) and length > 0
-  for tick in triggered..min(fate.at + 1, trace.ticks.size) {
+  for tick in opened..min(fate.at + 1, trace.ticks.size) {
     if trace.shows(excuse, tick) and not (tick == fate.at and has_run_out) {
       return Fate { grade: "cancelled", outcome: "excused", at: tick, tick }
     }
@@ -47,10 +47,10 @@ fn fate_of(rule: Rule, trace: Trace, triggered: Int) -> Fate {
   fate
 }
 
-fn unexcused_fate_of(rule: Rule, trace: Trace, triggered: Int) -> Fate {
+fn unexcused_fate_of(rule: Rule, trace: Trace, opened: Int) -> Fate {
   last = trace.ticks.size - 1
-  responded = response_time(rule, trace, triggered) else {
-    deadline = triggered + rule.within
+  responded = response_time(rule, trace, opened) else {
+    deadline = opened + rule.within
     if deadline <= last {
       return Fate { grade: "fail", outcome: "missed", at: deadline, tick: deadline }
     }
@@ -69,7 +69,7 @@ fn unexcused_fate_of(rule: Rule, trace: Trace, triggered: Int) -> Fate {
 
     if tick > last { break }
     if rule.hold is :until(release) {
-      for earlier in triggered..=tick {
+      for earlier in opened..=tick {
         if trace.shows(release, earlier) {
           return Fate { grade: "pass", outcome: "released", at: tick, tick }
         }

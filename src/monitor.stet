@@ -1,5 +1,6 @@
 // Follows every obligation of one requirement. It knows nothing of signals: at each timestamp it's
-// only told which of the requirement's conditions are true.
+// only told which of the requirement's conditions are true. The trigger is one of those, and an
+// opening is the moment when it has risen and lasted long enough to open an obligation.
 //
 // A timestamp reaches it in two steps. `advance` says that nothing changed before that time, and
 // `observe` gives the conditions once all of the timestamp's changes are in. An obligation that
@@ -11,7 +12,7 @@ part monitor_terms
 
 import ./meaning { Sample, Stream }
 import ./nanos { Nanos }
-import ./openings { opening_after, trigger_times, with_next_opening }
+import ./openings { opening_after, opening_times, with_next_opening }
 import ./verdict { Outcome, Tally, Verdict }
 
 // What the response has to do once it has come.
@@ -91,8 +92,8 @@ fn Evidence.advance(edit self, now: Nanos) {
 // Returns whether an obligation opens now.
 fn Evidence.observe(edit self, facts: Facts) -> Bool {
   proved require not @is_now_observed
-  claim @triggers()
-    == if result { (old self).triggers() + [Int(@now)] } else { (old self).triggers() }
+  claim @openings()
+    == if result { (old self).openings() + [Int(@now)] } else { (old self).openings() }
 
   has_risen = facts.trigger and @last_facts is some(last) and not last.trigger
   if has_risen { @next_opening = @now + @timing.debounce }
@@ -138,22 +139,22 @@ fn Evidence.is_excused(self) -> Bool {
   @is_now_observed and @last_facts is some(facts) and facts.excuse
 }
 
-// A response that was already true at the trigger counts from the trigger.
-fn Evidence.response_to(self, triggered: Nanos) -> Nanos? {
+// A response that was already true at the opening counts from the opening.
+fn Evidence.response_to(self, opened: Nanos) -> Nanos? {
   match @response {
-    :since(start) => max(triggered, start)
-    :just_ended(start) if triggered < @now => max(triggered, start)
+    :since(start) => max(opened, start)
+    :just_ended(start) if opened < @now => max(opened, start)
     :just_ended(_) | :absent => none
   }
 }
 
-// How the obligation that opened at `triggered` stands, and the moment that decided it.
-fn Evidence.standing(self, triggered: Nanos) -> (Outcome, Int) {
+// How the obligation from `opened` stands, and the moment that decided it.
+fn Evidence.standing(self, opened: Nanos) -> (Outcome, Int) {
   // An excuse wins every tie. A hold that ran out just now was closed before the excuse was seen.
   if @is_excused() { return (:excused, @now) }
 
-  responded = @response_to(triggered) else {
-    deadline = triggered + @timing.within
+  responded = @response_to(opened) else {
+    deadline = opened + @timing.within
     is_too_late = deadline < @now or (deadline == @now and @is_now_observed)
     return if is_too_late { (:missed, deadline) } else { (:waiting, @now) }
   }
@@ -162,31 +163,31 @@ fn Evidence.standing(self, triggered: Nanos) -> (Outcome, Int) {
   match @timing.hold {
     :nothing => (:responded, responded)
     :lasting(length) if responded + length <= @now => (:held, responded + length)
-    :until_release if @last_release is some(release) and release >= triggered => (:released, @now)
+    :until_release if @last_release is some(release) and release >= opened => (:released, @now)
     :lasting(_) | :until_release => (if @response is :since(_) { :holding } else { :dropped }, @now)
   }
 }
 
 // When time alone would settle an obligation that's open.
-fn Evidence.expiry(self, triggered: Nanos) -> Int? {
-  responded = @response_to(triggered) else return triggered + @timing.within
+fn Evidence.expiry(self, opened: Nanos) -> Int? {
+  responded = @response_to(opened) else return opened + @timing.within
   if @timing.hold is :lasting(length) { responded + length } else { none }
 }
 
-fn Evidence.verdict(self, number: Int, triggered: Nanos) -> Verdict {
-  claim if @covers(triggered) { @stream().bears_out(result, @timing) }
+fn Evidence.verdict(self, number: Int, opened: Nanos) -> Verdict {
+  claim if @covers(opened) { @stream().bears_out(result, @timing) }
 
-  (outcome, at) = @standing(triggered)
-  deadline = triggered + @timing.within
-  var responded = @response_to(triggered)
+  (outcome, at) = @standing(opened)
+  deadline = opened + @timing.within
+  var responded = @response_to(opened)
   if outcome is :excused and responded == @now { responded = none }
-  Verdict { number, outcome, at, triggered, deadline, responded }
+  Verdict { number, outcome, at, opened, deadline, responded }
 }
 
 // The obligations of one requirement. They all have the same timing, so an earlier one is never
 // settled after a later one, and only the oldest needs to be looked at.
 type Obligations {
-  open: Deque<Nanos> = Deque(),  // when each was triggered, oldest first
+  open: Deque<Nanos> = Deque(),  // when each opened, oldest first
   peak: Size = 0,                // the most that `open` has held since it was last shrunk
   tally: Tally = Tally {},
   given: ProofOnly<List<Verdict>> = proof_only([]),
@@ -195,26 +196,26 @@ type Obligations {
 
 // Closes the obligations that the evidence settles, or all of them at the end of the stream.
 fn Obligations.close(edit self, evidence: Evidence, is_end: Bool) -> List<Verdict> {
-  proved require @account_for(evidence.triggers()) and @are_covered_by(evidence)
-  claim @account_for(evidence.triggers())
-  claim @have_reported(old self, result, evidence.triggers())
+  proved require @account_for(evidence.openings()) and @are_covered_by(evidence)
+  claim @account_for(evidence.openings())
+  claim @have_reported(old self, result, evidence.openings())
   claim if is_end { @open.is_empty() }
   claim @are_covered_by(evidence)
-  claim every triggered in @open.items() { evidence.leaves_open(triggered) }
+  claim every opened in @open.items() { evidence.leaves_open(opened) }
   claim every verdict in result { evidence.stream().bears_out(verdict, evidence.timing) }
   claim if not is_end {
     every verdict in result { verdict.outcome.grade != :undecided }
   }
 
-  claim if every triggered in (old @open).items() { evidence.leaves_open(triggered) } {
+  claim if every opened in (old @open).items() { evidence.leaves_open(opened) } {
     every verdict in result { verdict.outcome.grade == :undecided }
   }
 
   @peak = max(@peak, @open.size)
   var verdicts = List<Verdict>()
-  while @open.first() is some(triggered) {
-    invariant @account_for(evidence.triggers())
-    invariant @have_reported(old self, verdicts, evidence.triggers())
+  while @open.first() is some(opened) {
+    invariant @account_for(evidence.openings())
+    invariant @have_reported(old self, verdicts, evidence.openings())
     invariant @are_covered_by(evidence)
     invariant @tally.sums_up(@given)
     invariant every each in verdicts { evidence.stream().bears_out(each, evidence.timing) }
@@ -224,7 +225,7 @@ fn Obligations.close(edit self, evidence: Evidence, is_end: Bool) -> List<Verdic
         and every each in verdicts { each.outcome.grade == :undecided }
     }
 
-    verdict = evidence.verdict(@tally.total() + 1, triggered)
+    verdict = evidence.verdict(@tally.total() + 1, opened)
     if verdict.outcome.grade is :undecided and not is_end { break }
     @tally.add(verdict)
     @given = proof_only(@given + [verdict])
@@ -248,15 +249,15 @@ inline fn Obligations.close_settled(edit self, evidence: Evidence) -> List<Verdi
 }
 
 pub type Monitor { evidence: Evidence, obligations: Obligations = Obligations {} }
-  claim @obligations.account_for(@evidence.triggers())
+  claim @obligations.account_for(@evidence.openings())
   claim @obligations.are_covered_by(@evidence)
   claim @evidence.calls_for_all(@obligations.given)
   // No verdict is held back once the evidence settles it.
-  claim every triggered in @obligations.open.items() { @evidence.leaves_open(triggered) }
+  claim every opened in @obligations.open.items() { @evidence.leaves_open(opened) }
 
-// Each trigger that was closed got one verdict, which the stream bears out and the tally counts.
+// Each obligation that was closed got one verdict, which the stream bears out and the tally counts.
 spec fn Monitor.has_reported(self, before: Monitor, verdicts: [Verdict]) -> Bool {
-  @obligations.have_reported(before.obligations, verdicts, @evidence.triggers())
+  @obligations.have_reported(before.obligations, verdicts, @evidence.openings())
     and @evidence.timing == before.evidence.timing
     and every verdict in verdicts { @evidence.stream().bears_out(verdict, @evidence.timing) }
 }
@@ -271,8 +272,8 @@ pub fn Monitor.new(timing: Timing) -> Monitor {
 pub fn Monitor.tally(self) -> Tally {
   claim result.sums_up(@verdicts())
 
-  // A requirement that was never triggered has nothing that could make it pass.
-  claim if @evidence.triggers().is_empty() { result.status() == :unexercised }
+  // A requirement that opened no obligation has nothing that could make it pass.
+  claim if @evidence.openings().is_empty() { result.status() == :unexercised }
 
   @obligations.tally
 }
@@ -321,8 +322,8 @@ pub fn Monitor.opening_before(self, time: Nanos) -> Nanos? {
 // The moments before `time` at which obligations close, if nothing changes until then.
 pub fn Monitor.closings_before(self, time: Nanos) -> List<Int> {
   var closings = List<Int>()
-  for triggered in @obligations.open {
-    expiry = @evidence.expiry(triggered) else break
+  for opened in @obligations.open {
+    expiry = @evidence.expiry(opened) else break
     if expiry >= time { break }
     closings.push(expiry)
   }
@@ -401,7 +402,7 @@ pub fn Monitor.finish(edit self) -> List<Verdict> {
   claim @evidence.stream() == (old @evidence).stream()
   claim @has_reported(old self, result)
   claim every verdict in result { verdict.outcome.grade == :undecided }
-  claim @obligations.closed() == @evidence.triggers().size
+  claim @obligations.closed() == @evidence.openings().size
 
   @obligations.close(@evidence, is_end: true)
 }

@@ -40,7 +40,7 @@ test "a response passes up to its deadline, and no later" {
   expect play(at_once, [(10, "tr"), (20, ""), (30, "t")]) == "responded at 10, missed at 30"
 }
 
-test "a response from before the trigger only counts if it's still true" {
+test "a response from before the opening only counts if it's still true" {
   expect play(in_time, [(5, "r"), (10, "tr")]) == "responded at 10"
   expect play(in_time, [(5, "r"), (10, "t"), (99, "t")]) == "missed at 60"
 }
@@ -125,9 +125,8 @@ test "a deadline stays open until its own timestamp has been observed" {
   _ = monitor.advance(10)
   _ = monitor.observe(facts_of("t"))
   expect monitor.advance(60).is_empty()
-  expect monitor.observe(facts_of("r")) == [
-    Verdict { number: 1, outcome: :responded, at: 60, triggered: 10, deadline: 60, responded: 60 },
-  ]
+  expect monitor.observe(facts_of("r"))
+    == [Verdict { number: 1, outcome: :responded, at: 60, opened: 10, deadline: 60, responded: 60 }]
 }
 
 type Short = Int where 0 <= it <= 9

@@ -49,7 +49,7 @@ spec fn Evidence.is_unchanged_over(self, samples: [Sample], progress: Progress) 
     and (not progress.is_now_observed or samples.last()?.time == progress.now)
     and opening_after(samples, @timing.debounce) == @next_opening
     and (if @next_opening is some(opening) { opening >= progress.now })
-    and trigger_times(samples, @timing.debounce) == @triggers()
+    and opening_times(samples, @timing.debounce) == @openings()
 }
 
 proof fn sleep_settles_nothing(monitor: Monitor, samples: [Sample], progress: Progress) {
@@ -57,32 +57,27 @@ proof fn sleep_settles_nothing(monitor: Monitor, samples: [Sample], progress: Pr
 
   spec evidence = monitor.evidence.caught_up(progress, proof_only(samples))
   claim monitor.obligations.are_covered_by(evidence)
-  claim every triggered in monitor.obligations.open.items() { evidence.leaves_open(triggered) }
+  claim every opened in monitor.obligations.open.items() { evidence.leaves_open(opened) }
   claim evidence.calls_for_all(monitor.verdicts())
 
   verdicts_are_final(monitor, evidence)
-  prove every triggered in monitor.obligations.open.items() {
-    evidence.covers(triggered) and evidence.leaves_open(triggered)
+  prove every opened in monitor.obligations.open.items() {
+    evidence.covers(opened) and evidence.leaves_open(opened)
   } by {
-    sleep_leaves_open(monitor.evidence, samples, progress, triggered)
+    sleep_leaves_open(monitor.evidence, samples, progress, opened)
   }
 }
 
-proof fn sleep_leaves_open(
-  before: Evidence,
-  samples: [Sample],
-  progress: Progress,
-  triggered: Nanos,
-) {
+proof fn sleep_leaves_open(before: Evidence, samples: [Sample], progress: Progress, opened: Nanos) {
   require before.is_unchanged_over(samples, progress)
-  require before.covers(triggered) and before.leaves_open(triggered)
-  require if before.expiry(triggered) is some(expiry) {
+  require before.covers(opened) and before.leaves_open(opened)
+  require if before.expiry(opened) is some(expiry) {
     progress.now < expiry or before.stream() == stream_of(samples, progress)
   }
 
   spec after = before.caught_up(progress, proof_only(samples))
-  claim after.covers(triggered)
-  claim after.leaves_open(triggered)
+  claim after.covers(opened)
+  claim after.leaves_open(opened)
 }
 
 // Even while it sleeps, a monitor has returned just the settled verdicts that its stream calls for.
@@ -144,8 +139,8 @@ pub proof fn gives_what_is_settled(monitor: Monitor, verdict: Verdict) {
   } else {
     // Its obligation is still open, so the only verdict that the stream bears out is undecided.
     prove monitor.obligations.open.items()[verdict.number - 1 - monitor.verdicts().size]
-      == verdict.triggered
-    standing = monitor.evidence.verdict(verdict.number, verdict.triggered)
+      == verdict.opened
+    standing = monitor.evidence.verdict(verdict.number, verdict.opened)
 
     // That one is right, so no other can be.
     meaning.verdict_is_unique(monitor.stream(), verdict, standing, monitor.timing())
@@ -155,13 +150,13 @@ pub proof fn gives_what_is_settled(monitor: Monitor, verdict: Verdict) {
 pub proof fn gives_one_for_each_opening(monitor: Monitor, time: Int) {
   require monitor.open_count() == 0
 
-  spec triggers = trigger_times(monitor.stream().samples, monitor.timing().debounce)
-  claim monitor.verdicts().count(each => each.triggered == time) == triggers.count_of(time)
+  spec times = opening_times(monitor.stream().samples, monitor.timing().debounce)
+  claim monitor.verdicts().count(each => each.opened == time) == times.count_of(time)
 
-  prove monitor.verdicts().map(each => Int(each.triggered)) == triggers
+  prove monitor.verdicts().map(each => Int(each.opened)) == times
 }
 
-// The stream calls for these verdicts, which are those of its first triggers.
+// The stream calls for these verdicts, which are those of its first openings.
 spec fn Evidence.calls_for_all(self, verdicts: [Verdict]) -> Bool {
   every i, verdict in verdicts {
     verdict.number == i + 1 and @stream().calls_for(verdict, @timing)
@@ -184,67 +179,65 @@ spec fn Evidence.stream(self) -> Stream {
   Stream { samples: @seen, now: @now, is_now_observed: @is_now_observed }
 }
 
-spec fn Evidence.triggers(self) -> [Int] { trigger_times(@seen, @timing.debounce) }
+spec fn Evidence.openings(self) -> [Int] { opening_times(@seen, @timing.debounce) }
 
-// The evidence hasn't forgotten anything that the obligation from `triggered` depends on.
-spec fn Evidence.covers(self, triggered: Nanos) -> Bool {
-  (any sample in @seen { sample.time == triggered })
-    and not @stream().has_excuse_within(triggered, @now - 1)
-    and (not @is_excused() or @was_open_until_now(triggered))
-    and if @response_to(triggered) is some(responded) {
-      responded <= triggered + @timing.within
-        and @stream().has_response_over(triggered, responded, false)
+// The evidence hasn't forgotten anything that the obligation from `opened` depends on.
+spec fn Evidence.covers(self, opened: Nanos) -> Bool {
+  (any sample in @seen { sample.time == opened })
+    and not @stream().has_excuse_within(opened, @now - 1)
+    and (not @is_excused() or @was_open_until_now(opened))
+    and if @response_to(opened) is some(responded) {
+      responded <= opened + @timing.within
+        and @stream().has_response_over(opened, responded, false)
         and if @timing.hold is :until_release and responded < @now {
-          not @stream().has_release_within(triggered, @now - 1)
+          not @stream().has_release_within(opened, @now - 1)
         }
     } else {
-      @stream().has_response_over(triggered, @now + 1, false)
+      @stream().has_response_over(opened, @now + 1, false)
     }
 }
 
 // Nothing settled the obligation before the changes of the current timestamp.
-spec fn Evidence.was_open_until_now(self, triggered: Nanos) -> Bool {
-  responded = @response_to(triggered) else return @now <= triggered + @timing.within
+spec fn Evidence.was_open_until_now(self, opened: Nanos) -> Bool {
+  responded = @response_to(opened) else return @now <= opened + @timing.within
   responded == @now or match @timing.hold {
     :nothing => false
     :lasting(length) => @now < responded + length
-    :until_release => not @stream().has_release_within(triggered, @now - 1)
+    :until_release => not @stream().has_release_within(opened, @now - 1)
   }
 }
 
-spec fn Evidence.leaves_open(self, triggered: Nanos) -> Bool {
-  @standing(triggered).0.grade == :undecided
+spec fn Evidence.leaves_open(self, opened: Nanos) -> Bool {
+  @standing(opened).0.grade == :undecided
 }
 
 spec fn Obligations.are_covered_by(self, evidence: Evidence) -> Bool {
-  (every triggered in @open.items() { evidence.covers(triggered) })
-    and every i, later in @open.items() {
-      every j in 0..i { @open.items()[j] <= later }
-    }
+  (every opened in @open.items() { evidence.covers(opened) }) and every i, later in @open.items() {
+    every j in 0..i { @open.items()[j] <= later }
+  }
 }
 
 spec fn Obligations.closed(self) -> Int {
   @tally.passes + @tally.failures + @tally.undecided + @tally.cancelled
 }
 
-// The open obligations are all the triggers that have no verdict yet.
-spec fn Obligations.account_for(self, triggers: [Int]) -> Bool {
+// The open obligations are those of all the openings that have no verdict yet.
+spec fn Obligations.account_for(self, times: [Int]) -> Bool {
   @closed() == @given.size
-    and @closed() + @open.size == triggers.size
-    and every i, triggered in @open.items() { triggered == triggers[@closed() + i] }
+    and @closed() + @open.size == times.size
+    and every i, opened in @open.items() { opened == times[@closed() + i] }
 }
 
-// These are the verdicts of the triggers that were closed since `before`, one each and in order.
+// These are the verdicts of the obligations that were closed since `before`, one each and in order.
 spec fn Obligations.have_reported(
   self,
   before: Obligations,
   verdicts: [Verdict],
-  triggers: [Int],
+  times: [Int],
 ) -> Bool {
   @closed() == before.closed() + verdicts.size
     and @given == before.given + verdicts
     and every i, verdict in verdicts {
-      verdict.number == before.closed() + i + 1
-        and triggers.get(verdict.number - 1) == verdict.triggered
+      verdict.number == before.closed() + i + 1 and times.get(verdict.number - 1) == verdict.opened
     }
 }

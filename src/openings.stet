@@ -40,13 +40,13 @@ pub spec fn with_openings(samples: [Sample], debounce: Nanos, now: Nanos) -> [Sa
 }
 
 // The times of the samples at which an obligation opens.
-pub spec fn trigger_times(samples: [Sample], debounce: Nanos) -> [Int] {
+pub spec fn opening_times(samples: [Sample], debounce: Nanos) -> [Int] {
   if samples.size < 2 { return [] }
   before = samples[..samples.size - 1]
   last = samples[samples.size - 1]
   has_risen = last.facts.trigger and not before[before.size - 1].facts.trigger
   opens = (has_risen and debounce == 0) or opening_after(before, debounce) == Int(last.time)
-  earlier = trigger_times(before, debounce)
+  earlier = opening_times(before, debounce)
   if opens { earlier + [Int(last.time)] } else { earlier }
 }
 
@@ -77,7 +77,7 @@ pub proof fn opens_what_has_lasted(samples: [Sample], debounce: Nanos, now: Nano
   require is_timely(samples, now)
 
   spec is_complete = time < now or (samples.last() is some(latest) and latest.time == time)
-  claim trigger_times(with_openings(samples, debounce, now), debounce).count_of(time)
+  claim opening_times(with_openings(samples, debounce, now), debounce).count_of(time)
     == if is_complete and has_lasted(samples, time - debounce, time) { 1 } else { 0 }
 
   last = samples.last() else return
@@ -90,17 +90,17 @@ pub proof fn opens_what_has_lasted(samples: [Sample], debounce: Nanos, now: Nano
 // A trigger that's ever true has risen, or was true from the start.
 pub proof fn truth_has_a_start(samples: [Sample]) {
   require any sample in samples { sample.facts.trigger }
-  claim samples[0].facts.trigger or not trigger_times(samples, 0).is_empty()
+  claim samples[0].facts.trigger or not opening_times(samples, 0).is_empty()
 
   before = samples[..samples.size - 1]
   if any sample in before { sample.facts.trigger } { truth_has_a_start(before) }
 }
 
-pub proof fn triggers_are_kept(samples: [Sample], more: [Sample], debounce: Nanos) {
+pub proof fn openings_are_kept(samples: [Sample], more: [Sample], debounce: Nanos) {
   require samples.is_prefix_of(more)
-  claim trigger_times(samples, debounce).is_prefix_of(trigger_times(more, debounce))
+  claim opening_times(samples, debounce).is_prefix_of(opening_times(more, debounce))
 
-  if samples.size < more.size { triggers_are_kept(samples, more[..more.size - 1], debounce) }
+  if samples.size < more.size { openings_are_kept(samples, more[..more.size - 1], debounce) }
 }
 
 pub proof fn waiting_adds_an_opening(samples: [Sample], debounce: Nanos, now: Nanos, later: Nanos) {

@@ -16,15 +16,15 @@ proof fn last_sample_adds(samples: [Sample], debounce: Nanos, now: Nanos, time: 
   spec before = samples[..samples.size - 1]
   spec earlier = with_openings(before, debounce, last.time)
   spec is_added = opens_from_last(samples, debounce, time) and (time < now or time == last.time)
-  claim trigger_times(with_openings(samples, debounce, now), debounce).count_of(time)
-    == trigger_times(earlier, debounce).count_of(time) + if is_added { 1 } else { 0 }
+  claim opening_times(with_openings(samples, debounce, now), debounce).count_of(time)
+    == opening_times(earlier, debounce).count_of(time) + if is_added { 1 } else { 0 }
 
   openings_change_nothing(before, debounce, last.time)
   prove last_rise(earlier + [last]) == last_rise(samples)
   prove with_openings(samples, debounce, now) == with_next_opening(earlier + [last], debounce, now)
   last_rise_has_lasted(before, last.time, time - debounce)
-  prove trigger_times(earlier + [last], debounce).count_of(time)
-    == trigger_times(earlier, debounce).count_of(time)
+  prove opening_times(earlier + [last], debounce).count_of(time)
+    == opening_times(earlier, debounce).count_of(time)
       + if is_added and time == last.time { 1 } else { 0 }
 }
 

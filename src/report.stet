@@ -13,7 +13,7 @@ table word_for(grade: Grade) -> Str {
 // `shown` lists the rule's signals, which still have the values that decided the verdict.
 pub fn verdict_line(name: Str, verdict: Verdict, shown: [Id], signals: Signals) -> Text {
   var line = "{word_for(verdict.outcome.grade)} {name} {verdict.number} {verdict.outcome.name}"
-  line.add(" at={format(verdict.at)} trigger={format(verdict.triggered)}")
+  line.add(" at={format(verdict.at)} trigger={format(verdict.opened)}")
   line.add(" deadline={format(verdict.deadline)}")
   if verdict.responded is some(responded) { line.add(" response={format(responded)}") }
   if verdict.spare() is some(spare) { line.add(" spare={format(spare)}") }

@@ -15,7 +15,7 @@ const missed = Verdict {
   number: 2,
   outcome: :missed,
   at: 3_000_000,
-  triggered: 1_000_000,
+  opened: 1_000_000,
   deadline: 3_000_000,
   responded: none,
 }

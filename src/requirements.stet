@@ -218,7 +218,7 @@ fn add_findings(edit findings: List<Finding>, index: Size, verdicts: [Verdict]) 
   for verdict in verdicts { findings.push(Finding { index, verdict }) }
 }
 
-// The sort is stable, so ties stay in the order of their rules and triggers.
+// The sort is stable, so ties stay in the order of their rules and openings.
 fn in_order(take findings: List<Finding>) -> List<Finding> {
   proved require is_by_rule(findings)
   claim is_in_order(result) and is_permutation(result, findings)

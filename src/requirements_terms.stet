@@ -22,7 +22,7 @@ pub proof fn finds_what_is_owed(all: Requirements, finding: Finding) {
   }
 }
 
-// Nothing is triggered until after the first timestamp.
+// Nothing opens until after the first timestamp.
 pub proof fn finds_nothing_at_start(all: Requirements) {
   require all.history.snapshots.size <= 1
   claim all.found.is_empty()
@@ -40,7 +40,7 @@ pub proof fn judges_what_has_lasted(all: Requirements, index: Size, time: Int) {
   spec samples = all.history.samples_for(rule)
   spec is_due = openings.has_lasted(samples, time - rule.timing.debounce, time)
     and all.history.stream_for(rule).is_complete_through(time)
-  claim verdicts_for(index, all.found).count(each => each.triggered == time)
+  claim verdicts_for(index, all.found).count(each => each.opened == time)
     == if is_due { 1 } else { 0 }
 
   openings.opens_what_has_lasted(samples, rule.timing.debounce, all.history.now, time)
@@ -57,13 +57,13 @@ pub proof fn summary_is_fair(all: Requirements, rows: [Row], index: Size) {
   spec tally = rows[index].tally
   spec samples = all.history.stream_for(all.rules()[index]).samples
   spec debounce = all.rules()[index].timing.debounce
-  spec triggers = openings.trigger_times(samples, debounce)
+  spec times = openings.opening_times(samples, debounce)
 
-  // No trigger is left out or counted twice.
-  claim tally.passes + tally.failures + tally.undecided + tally.cancelled == triggers.size
+  // No obligation is left out or counted twice.
+  claim tally.passes + tally.failures + tally.undecided + tally.cancelled == times.size
 
-  // A requirement is unexercised if it was never triggered or always excused, and no other one is.
-  claim (tally.status() == :unexercised) == (triggers.size == tally.cancelled)
+  // A requirement is unexercised if it opened nothing or was always excused, and no other one is.
+  claim (tally.status() == :unexercised) == (times.size == tally.cancelled)
 
   // A trigger that was ever true and needn't last is never passed over in silence.
   claim if debounce == 0 and any sample in samples { sample.facts.trigger } {

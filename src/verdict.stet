@@ -17,8 +17,8 @@ pub table Outcome | grade: Grade {
 pub data Verdict {
   number: Int,  // 1 for a requirement's first obligation, and so on
   outcome: Outcome,
-  at: Int,           // the moment that decided it, or the end of the stream
-  triggered: Nanos,  // when the obligation opened
+  at: Int,        // the moment that decided it, or the end of the stream
+  opened: Nanos,  // when the obligation opened, which a reply calls `trigger`
   deadline: Int,
   responded: Nanos?,
 }

@@ -5,7 +5,7 @@ fn tally_of(outcomes: [Outcome]) -> Tally {
       number: index + 1,
       outcome,
       at: 0,
-      triggered: 0,
+      opened: 0,
       deadline: 0,
       responded: none,
     })
@@ -26,7 +26,7 @@ test "a tally keeps the closest call, among the responses that came" {
   responses: List<Nanos?> = [10, 45, none, 20]
   for responded in responses {
     outcome: Outcome = if responded is none { :missed } else { :responded }
-    tally.add(Verdict { number: 1, outcome, at: 50, triggered: 0, deadline: 50, responded })
+    tally.add(Verdict { number: 1, outcome, at: 50, opened: 0, deadline: 50, responded })
   }
 
   expect tally == Tally { passes: 3, failures: 1, undecided: 0, least_spare: 5 }
