@@ -2,14 +2,11 @@
 // refused at the first line that misuses a name. Until then it has to get the same replies as a
 // twin that has no aliases, and whose recording was rewritten to the signals' own names.
 import random { Rng }
-import ./run { Refusal, Run }
+import ./model_twin { Line, check_against_twin }
 
 const names: List<Text> = ["s", "S", "lamp", "BCM.Lamp", "DI_07", "for", "alias", "x", "y", "z"]
 
 fn random_name(edit rng: Rng) -> Text { names[rng.below(names.size)] }
-
-// A line, what the twin gets in its place, and the reasons that it may be refused with.
-data Line { text: Text, twin: Text = "", alias: Text? = none, errors: List<Text> = [] }
 
 // The lines so far, and how they've used each name.
 data Bench {
@@ -57,7 +54,7 @@ fn Bench.add_alias(edit self, edit rng: Rng) {
     @clashes()
   }
 
-  @lines.push(Line { text: "alias {name} for {signal}", alias: name, errors })
+  @lines.push(Line { text: "alias {name} for {signal}", own_reply: "aliased {name}", errors })
 }
 
 fn Bench.add_rule(edit self, edit rng: Rng) {
@@ -109,27 +106,9 @@ fn random_lines(edit rng: Rng) -> List<Line> {
   bench.lines + [Line { text: "end", twin: "end" }]
 }
 
-fn check_run(lines: [Line]) {
-  var run = Run(), sent = List<Text>(), twin = Run(), owed = List<Text>()
-  for line in lines {
-    _ = run.accept(line.text, reply => sent.push(reply)) catch Refusal(e) {
-      expect line.errors.has(e.message)
-      run.abort(reply => sent.push(reply))
-      twin.abort(reply => owed.push(reply))
-      expect sent == owed
-      return
-    }
-
-    expect line.errors == []
-    if line.alias is some(name) { owed.push("aliased {name}") }
-    _ = twin.accept(line.twin, reply => owed.push(reply))
-    expect sent == owed
-  }
-}
-
 test "a run with aliases is refused just when it misuses a name, and is otherwise like its twin" (
   seed: u64,
 ) {
   var rng = random.new(seed)
-  for _ in 0..10 { check_run(random_lines(edit rng)) }
+  for _ in 0..10 { check_against_twin(random_lines(edit rng)) }
 }
