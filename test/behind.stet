@@ -2,7 +2,7 @@
 // more unread replies than a simulated one.
 import net
 import tasks
-import ./harness { start_server, stop_server }
+import ./harness { start_server, stop_server, toggles }
 
 fn main() {
   (server, port) = start_server()
@@ -18,10 +18,9 @@ fn main() {
 
 // After its last line, it reads about 200 replies a second, and goes on sending `sync`.
 fn check_slow_bench(port: net.Port, last_line: Str, report: Str) {
-  var lines: Text = "rule a: when s == 1 then l == 1 within 5ms\nat 0ms s=0 l=1\n"
-  for time in 1..=10_000 { lines.add("at {time}ms s={time % 2}\n") }
+  start = "rule a: when s == 1 then l == 1 within 5ms\nat 0ms s=0 l=1\n"
   bench = net.connect("127.0.0.1", port)
-  bench.add("{lines}{last_line}\n")
+  bench.add(start + toggles(10_000, last_line))
 
   var received = List<u8>()
   while Net.read(bench, edit received, 2000) is :ok(_) {

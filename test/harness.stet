@@ -19,23 +19,38 @@ pub fn stop_server(server: exec.Child) {
   if exec.stop(server, :term, 10s) is not :exited(0) { panic("the server didn't stop cleanly") }
 }
 
-// Sends all of a run while it reads the replies, and returns those.
-pub fn replies_to(port: net.Port, lines: Str) -> Text {
+// Sends all of a run while it reads the replies, and returns those, or their last `keep` bytes.
+pub fn replies_to(port: net.Port, lines: Str, keep: Size? = none) -> Text {
   bench = net.connect("127.0.0.1", port)
   (_, replies) = tasks.all(
     () => {
       bench.add(lines.bytes)
       _ = Net.shutdown(bench)
     },
-    () => read_to_end(bench),
+    () => read_to_end(bench, keep),
   )
   replies
 }
 
-pub fn read_to_end(bench: net.Conn) -> Text {
+pub fn read_to_end(bench: net.Conn, keep: Size? = none, may_be_reset: Bool = false) -> Text {
   var received = List<u8>()
-  while bench.next() is some(bytes) { received.extend(bytes) }
+  loop {
+    match Net.read(bench, edit received, 65_536) {
+      :ok(_) => if keep is some(size) { received = copy received.last_items(size) }
+      :closed => break
+      :malformed if may_be_reset => break
+      else => panic("the connection broke after ...{received.last_items(500).utf8_lossy()}")
+    }
+  }
+
   received.utf8_lossy()
+}
+
+// The signal `s` changes each millisecond, and then the run has its last line.
+pub fn toggles(count: Int, last_line: Str = "end") -> Text {
+  var lines = ""
+  for time in 1..=count { lines.add("at {time}ms s={time % 2}\n") }
+  lines + "{last_line}\n"
 }
 
 pub fn expect_line(replies: Str, line: Str) {

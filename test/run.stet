@@ -16,22 +16,6 @@ fn main() {
   check_busy_shutdown(port, () => stop_server(server))
 }
 
-// Like replies_to, but keeps only the last of the replies, and stops at a reset as well as a close.
-fn last_replies_to(bench: net.Conn, lines: Str) -> Text {
-  (_, ending) = tasks.all(
-    () => Net.write(bench, lines),
-    () => {
-      var received = List<u8>()
-      while Net.read(bench, edit received, 65_536) is :ok(_) {
-        received = copy received.last_items(500)
-      }
-
-      received.utf8_lossy()
-    },
-  )
-  ending
-}
-
 const lamp_rule = """
   rule lit: when switch == 1 then lamp == on within 50ms until switch == 0
   at 0s switch=0 lamp=off
@@ -171,7 +155,7 @@ fn check_bursts(port: net.Port) {
   bystander = net.connect("127.0.0.1", port)
   bystander.add(lamp_rule + "at 100ms switch=1\nsync 100ms\n")
 
-  ending = last_replies_to(net.connect("127.0.0.1", port), bursts())
+  ending = replies_to(port, bursts(), keep: 500)
   expect_line(ending, "done passed=0 failed=0 undecided=240 unexercised=0")
 
   bystander.add("at 130ms lamp=on\nat 400ms switch=0\nend\n")
@@ -216,8 +200,10 @@ fn check_busy_shutdown(port: net.Port, shut_down: concurrent fn()) {
     }
   }
 
-  (endings, _) = tasks.all(
-    () => tasks.map(benches, bench => last_replies_to(bench, stream)),
+  // The server exits with input unread, so a reset may follow a report.
+  (_, endings, _) = tasks.all(
+    () => tasks.map(benches, bench => Net.write(bench, stream)),
+    () => tasks.map(benches, bench => read_to_end(bench, may_be_reset: true)),
     () => {
       _ = tasks.sleep(200ms)
       shut_down()

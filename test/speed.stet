@@ -1,6 +1,6 @@
 // Checks that a replay's time follows the work in it, by comparing it with an easier twin.
 import net
-import ./harness { expect_line, replies_to, start_server, stop_server }
+import ./harness { expect_line, replies_to, start_server, stop_server, toggles }
 
 fn main() {
   (server, port) = start_server()
@@ -31,13 +31,6 @@ fn timed_replies_to(port: net.Port, lines: Str) -> (Duration, Text) {
   replies = replies_to(port, lines)
   if not replies.contains("\ndone ") { panic("a run ended with ...{replies.last_bytes(500)}") }
   (Clock.monotonic() - start, replies)
-}
-
-// `s` changes each millisecond, and then the run ends.
-fn toggles(count: Int) -> Text {
-  var lines = ""
-  for time in 1..=count { lines.add("at {time}ms s={time % 2}\n") }
-  lines + "end\n"
 }
 
 fn check_at_limit(port: net.Port) {
