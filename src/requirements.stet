@@ -154,7 +154,7 @@ fn progress_after(before: Progress, step: Step) -> Progress {
 }
 
 // Returns what the step settles, one woken rule after another.
-fn step_each(
+inline fn step_each(
   edit list: [Requirement],
   edit open_count: Int,
   woken: [Size],

@@ -82,7 +82,7 @@ fn feed(edit run: Run, edit connection: Connection) -> Text? {
 }
 
 // Sends the replies to a line, and returns false if it ended the run.
-fn answer(edit run: Run, line: Str, edit connection: Connection) -> Bool {
+inline fn answer(edit run: Run, line: Str, edit connection: Connection) -> Bool {
   proved require run.can_go_on()
   claim if succeeds {
     if result { run.can_go_on() } else { Run.accept returned false }
