@@ -1,8 +1,11 @@
 # Timing rules over signals
 
-A TCP server that checks a test bench's signals against timed requirements. A bench connects, states
-its rules and streams timestamped changes. It gets each pass or failure as soon as the evidence
-settles it, and at the end a summary that lists the requirements that were never exercised.
+This is a TCP server that checks a test bench's signals against timed requirements, such as "when the
+switch is pressed, the lamp lights within 50 ms". A bench connects, states its rules and streams
+timestamped changes. It gets each pass or failure as soon as the evidence settles it, and at the end
+a summary that lists the requirements that were never exercised.
+
+To build the server and start it, run these commands in this folder. Ctrl-C stops it.
 
     stet build
     tmp/main --listen 127.0.0.1:9000
@@ -11,11 +14,11 @@ Each connection is a run of its own, and nothing is saved. There's no sign-in or
 listen only where your benches are.
 
 ## An example
-In another bash shell, send examples/lamp.txt:
+To check the recording in examples/lamp.txt, run this in another bash shell, in the same folder:
 
-    exec 3<>/dev/tcp/127.0.0.1/9000; cat examples/lamp.txt >&3; cat <&3
+    exec 3<>/dev/tcp/127.0.0.1/9000; cat examples/lamp.txt >&3; cat <&3; exec 3>&-
 
-It has these lines:
+The recording has these lines:
 
     rule lamp_lights: when switch == pressed then lamp == on within 50ms until switch == released
     rule chime_sounds: when door == open and speed > 5 then chime == on within 100ms for 2s
@@ -45,14 +48,15 @@ The server replies:
     done passed=0 failed=1 undecided=1 unexercised=1
 
 ## What a bench sends
-One command on each line, with all the rules and aliases first. A `#` starts a comment at the start
-of a line or after a space or a tab, and any other `#` outside a comment makes a bad line. Read the
-replies while you send a long stream, since the server stops reading from a bench that doesn't.
+A bench sends one command on each line, with all the rules and aliases first. A `#` starts a comment
+at the start of a line or after a space or a tab, and any other `#` outside a comment makes a bad
+line. Read the replies while you send a long stream, since the server stops reading from a bench
+that doesn't. NOTES.md has the finer points that this page leaves out.
 
 | Command | Meaning |
 |-|-|
-| `rule NAME: when TRIGGER [for TIME] then RESPONSE [within TIME] [for TIME \| until RELEASE] [unless EXCUSE]` | States a requirement. The reply is `ok NAME`. |
-| `alias NAME for SIGNAL` | Lets the bench use its own name: in an `at` line, `NAME=VALUE` is a change to SIGNAL. The reply is `aliased NAME`. |
+| `rule NAME: when TRIGGER [for TIME] then RESPONSE [within TIME] [for TIME \| until RELEASE] [unless EXCUSE]` | This states a requirement. The reply is `ok NAME`. |
+| `alias NAME for SIGNAL` | This lets the bench use its own name: in an `at` line, `NAME=VALUE` is a change to SIGNAL. The reply is `aliased NAME`. |
 | `at TIME SIGNAL=VALUE …` | These signals changed. Several lines may have the same time, and are judged together. |
 | `sync TIME` | Every change up to and including this time has been sent. The verdicts that this settles come next, and then `synced TIME`. |
 | `end [TIME]` | The stream is over, at this time or else at its last timestamp. |
@@ -114,9 +118,10 @@ The server replies:
   verdict only has `response=` and `spare=` if the response came before that moment.
 
 ## What the server sends
-A verdict has its grade, the rule, the trigger's number and the outcome. Then come its times, always
-in milliseconds: `at` is the moment that decided it, and `spare` is how long before the deadline the
-response came. After the `|` are the deciding values of the rule's signals.
+A verdict has its grade, the rule, the obligation's number and the outcome. Then come its times,
+always in milliseconds: `at` is the moment that decided it, `trigger` is when the obligation opened,
+and `spare` is how long before the deadline the response came. After the `|` are the deciding values
+of the rule's signals.
 
 | Grade | Outcome | Meaning |
 |-|-|-|
@@ -148,6 +153,7 @@ report gets all of it, and sees the connection close right after the last reply.
 reply has been sent, it has four minutes to read the rest. Then close your own side too, or the run
 keeps its place on the server for those four minutes.
 
+## Limits
 A line can have 16,384 bytes, and a name 128. A condition can nest 32 deep. A run can have 10,000
 terms (comparisons and `not`s) in its rules, 100,000 obligations open at once, and 64 MiB of memory.
 Only that memory limits its aliases, and about 130,000 of the longest would fill it.
@@ -167,84 +173,103 @@ as if it had no `end`. That keeps a web page from sending commands through its v
   20 KB a second while replies wait, which is about 200 short verdicts.
 
 ## What's proved and what's tested
-The proofs cover which verdicts and summary a run gets, and when. They take it on trust that each
-line is read correctly, that each rule's conditions are evaluated correctly, and that each reply is
-worded correctly and delivered. Those jobs are only tested.
+What's proved holds for every run, and `stet prove --thorough` checks it. What's only tested is tried
+on chosen and random runs by `stet test --thorough --scripts`. In short, the proofs cover which
+verdicts and summary a run gets, and when. Reading its lines, evaluating its conditions, and wording
+and delivering its replies are only tested.
 
-Four files say what's right: src/script.stet for a bench's commands, src/openings.stet for when a
-rule's obligations open, src/meaning.stet for their verdicts, and src/history.stet for the order of
-those, the `unchecked` lines and the summary.
-
-These are **proved** for every run:
+### Your lines mean what you wrote
+These are **proved**:
 
 - A run gets no verdict if a bare word (one without quotes) in a rule is also a rule's signal, a
   signal that the first timestamp gives a value, or either name in an `alias` line. The line that
-  brings the two together is refused, and no other line gets that error.
-- A change goes to the signal that it names, directly or by an alias, and to no other. It's ignored
-  if that signal wasn't found in any rule.
+  brings the two together is refused, and no other line is refused for that reason.
 - No two aliases have the same name, and no alias's name is a rule's signal or an alias's SIGNAL. A
   well-formed `alias` line is refused if it would break that, has a rule's bare word or comes after
   the stream has started, and only then.
+- A change goes to the signal that it names, directly or by an alias, and to no other. It's ignored
+  if that signal wasn't found in any rule.
 - Every rule is judged on each complete timestamp once, and in order. Each signal then has the last
-  value that it was given at or before that time, whichever lines the changes were on. The server
-  skips a rule with no changed signal and nothing due, and that never changes or delays a verdict.
+  value that it was given at or before that time, whichever lines the changes were on.
+
+Parsing is **only tested**, which includes finding a rule's bare words and signals, and so is which
+other lines are refused. It's also only tested that each comparison reads the signal that it names
+and gets the right answer, and that a rule's trigger, response, release and excuse aren't mixed up.
+
+### Each verdict is right
+These are **proved**:
+
 - Each verdict's outcome and times are what the stream shows, and no other verdict would be. Nothing
   passes unless its response came in time, and a response exactly at its deadline is never called
   late. A verdict is a failure if its response was late or didn't hold, with no excuse by then, and
   only then.
 - An obligation is only cancelled if its excuse was true while it was open, and it never stays open
   past that. Any other verdict is the one that the rule would get with no excuse.
+- The time to spare runs from the first response to the deadline, and is never negative.
+
+A verdict's text is **only tested**. That includes words such as `pass` and `fail`, the names and
+numbers, and the deciding values. The tests compare every reply of random runs with a slow model.
+
+### No verdict is missing, early or late
+These are **proved**:
+
 - After each line, the run has sent just the passes, failures and cancellations that the stream has
-  settled, and nothing that comes later can overturn one.
+  settled, in the order that NOTES.md gives. Nothing that comes later can overturn one.
 - By the end each trigger that rose and lasted long enough has had exactly one verdict, however many
   overlap, and no other has had any. What was still open is undecided. If a run is aborted before
   its last timestamp is complete, nothing opens at that timestamp.
-- Verdicts are sent in the order that NOTES.md gives.
-- The time to spare runs from the first response to the deadline, and is never negative.
+- The server skips a rule with no changed signal and nothing due, and that never changes or delays a
+  verdict.
+
+It's **only tested** that `ok`, `aliased` and `synced` are sent, that `synced` follows the verdicts
+that it settles, and that an extra `sync`, or a timestamp that changes nothing, changes no verdict,
+value or order.
+
+### The summary shows what wasn't checked
+These are **proved**:
+
 - The summary follows the last verdict, and has each requirement once, with the unexercised ones
   last. A requirement's counts and least time to spare are those of the verdicts sent for it.
 - A requirement is `passed` only if it has a pass, and all its other verdicts passed or were
   cancelled. It's `unexercised` if it opened no obligation or all were cancelled, and only then.
 - Once the first timestamp is judged, each rule whose trigger was true there has had one `unchecked`
   line, in order and before any verdict, and no other rule has. The summary marks just those rules.
+
+The text of those lines is **only tested**, and so are the totals in the last line.
+
+### A run that goes wrong says so
+These are **proved**:
+
 - A run is only `done` after an `end`. No rule or change from a refused line counts, though its time
   may complete the timestamp before it. Aborting a run judges no more of it.
-- Every run is either `done` or aborted with its report, unless a write fails or a read finds the
-  connection broken.
+- Every connection's run is either `done` or aborted with its report, unless a write fails or a read
+  finds the connection broken.
 
-The proofs say nothing about a run after it's cut off, or after a panic, which would end only that
-connection. That a signal has a value before a rule reads it is **checked at run time**, as are the
-limits on size and memory.
+It's **only tested** that the `error` line is sent, and that a refused line doesn't complete a
+timestamp too soon. So is the network's part: that each line is read, that each reply arrives
+whatever the bench sends after its run, and that a shutdown leaves time for the report.
 
-The rest is **only tested**:
+### The server copes with large runs and many benches
+None of this is proved, though the compiler does check that a run reads no clock or shared state.
+The limits on size and memory are **checked at run time**.
 
-- Parsing, which includes finding a rule's bare words and signals.
-- Evaluating conditions: that each comparison reads the signal that it names and gets the right
-  answer, and that a rule's trigger, response, release and excuse aren't mixed up.
-- Which other lines are accepted or refused, and that a refused line doesn't complete a timestamp
-  too soon.
-- That an extra `sync`, or a timestamp that changes nothing, changes no verdict, value or order.
-- That the limit on open obligations holds at an opening between timestamps.
-- That idle rules, and being right at that limit, don't slow a replay.
-- All the text of the replies: words such as `pass`, `fail`, `done` and `true_at_start`, the names
-  and numbers, the deciding values, and the totals in the last line.
-- Sending `ok`, `aliased`, `synced` and `error`, and that `synced` follows the verdicts it settles.
-- Connections: that each line is read, each reply arrives, a shutdown leaves time for the report, and
-  one bench can't hold up another or take its place. The compiler does check that a run reads no
-  clock or shared state.
+It's **only tested** that one bench can't hold up another or take its place, that the limit on open
+obligations holds at an opening between timestamps, and that neither idle rules nor being right at
+that limit slows a replay. The tests run the built server at its limits on terms and obligations,
+with millions of lines, and with 60 benches at once.
 
-src/model.tests compares every reply of a random run with a slow model, in order and after each
-line. It draws compound conditions, lasting triggers, excuses, lines with several changes, bad
-lines, and times from single nanoseconds to the latest there is. src/run.tests adds syncs and empty
-timestamps to random runs, also at small limits. src/model_names.tests draws runs whose words and
-signals share names, and checks which line is refused, and that quotes change nothing else.
-src/model_aliases.tests draws runs whose aliases share names with both, and compares each run with
-one whose recording was rewritten to need none. src/main.tests covers connections, a full server, a
-shutdown at any moment, a bench that stops reading or outgrows its memory, and whatever a bench does
-in the minute after its run.
-
-test/run.stet runs the built server at its limits on terms and obligations, with a million lines,
-with 600,000 signals at the start, with 20,000 aliases, with millions of triggers in bursts, with 60
-benches at once, and through a shutdown while 20 are streaming. test/behind.stet has benches that
-read slowly and go on sending after their runs. test/speed.stet times replays with idle rules, or at
-the limit, against easier twins.
+### What the proofs assume
+- **The definitions say what you mean.** They're in src/script.stet for a bench's commands,
+  src/openings.stet for when obligations open, src/meaning.stet for their verdicts, and
+  src/history.stet for the order of those, the `unchecked` lines and the summary.
+- **The code returns.** The proofs take it that comparing two values, and wording a verdict or an
+  `unchecked` line, neither panics nor runs forever. They say nothing about a run after it's cut
+  off, or after a panic, which would end only that connection. That a signal has a value before a
+  rule reads it is checked at run time.
+- **The proof-only values can be worked out.** The proofs reason about a record of every line that a
+  run accepted, every timestamp that it judged and every verdict that it sent. The server never
+  builds that record. Where its definition uses the server's own code, as it does to compare two
+  values, the proofs assume that this code would return an answer.
+- **Stet and the machine keep their promises.** Stet's libraries are proved separately. The proofs
+  take it that reads from the network behave as Stet describes, and that each task runs and changes
+  only what it's given.
